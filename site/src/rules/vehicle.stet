@@ -1,0 +1,54 @@
+// A vehicle's size and place. Each one drives toward larger `front`, whichever way its road runs.
+import ./units { Across, Along, Lane, Speed, center_of }
+
+// The most speed that any vehicle gains in a tick.
+pub const best_pickup = 120
+
+// The least space that there ever is between two bumpers.
+pub const bumper_space = 300
+
+pub table Kind | length: Int | half_width: Int | pickup: Int {
+  car          | 4200        | 900             | 110
+  taxi         | 4400        | 900             | best_pickup
+  van          | 5200        | 1000            | 100
+  truck        | 9000        | 1100            | 80
+}
+
+// What a driver carries over from one tick to the next. Each field counts ticks.
+pub data Mood {
+  // How much longer the driver's foot stays on the brake, after the need has passed.
+  hesitation: Int = 0,
+}
+
+pub data Vehicle {
+  id: Int,
+  kind: Kind,
+  front: Along,
+  // Where its middle is. While it changes lanes, this is short of the center of `lane`.
+  y: Across,
+  lane: Lane,
+  speed: Speed,
+  // The speed that the driver keeps on an open road.
+  cruise: Speed,
+  mood: Mood = Mood {},
+}
+
+pub fn Vehicle.rear(self) -> Int { @front - @kind.length }
+
+// A vehicle's path is the strip of road that it covers now, or will on the way to its lane.
+pub fn Vehicle.path_start(self) -> Int { min(@y, center_of(@lane)) - @kind.half_width }
+pub fn Vehicle.path_end(self) -> Int { max(@y, center_of(@lane)) + @kind.half_width }
+
+pub fn Vehicle.shares_path(self, other: Vehicle) -> Bool {
+  @path_start() < other.path_end() and other.path_start() < @path_end()
+}
+
+pub fn Vehicle.is_behind(self, other: Vehicle) -> Bool {
+  @shares_path(other) and @front < other.front
+}
+
+pub fn Vehicle.gap_to(self, ahead: Vehicle) -> Int { ahead.rear() - @front }
+
+pub fn are_apart(a: Vehicle, b: Vehicle) -> Bool {
+  not a.shares_path(b) or a.gap_to(b) >= bumper_space or b.gap_to(a) >= bumper_space
+}
