@@ -4,13 +4,18 @@ import ./units { Speed, stride, ticks_per_second }
 import ./vehicle { Mood, Vehicle, best_pickup, bumper_space }
 
 // Each of these is the speed that's lost in a tick.
-const light_braking = 70
+const engine_braking = 40
+const light_braking = 60
 const firm_braking = 200
 pub const hardest_braking = 330
 
 const queue_gap = 2400
-const headway_ms = 400
-const reaction_ticks = 14
+const duck_gap = 1600
+const headway_ms = 150
+const reaction_ticks = 20
+
+// How long a flap keeps a driver on the brake.
+pub const tap_ticks = 54
 
 // A driver would rather stop than go slower than this.
 const creeping_speed = 1500
@@ -22,13 +27,35 @@ pub fn react(driver: Vehicle, outlook: Outlook) -> (Speed, Mood) {
     stride(result.0) <= max(driver.gap_to(ahead) - bumper_space, 0)
   }
 
-  (speed, hesitation) = work_pedals(driver, wanted_speed(driver, outlook))
-  (short_of_bumper(speed, driver, outlook), Mood { hesitation })
+  is_flapped_at = outlook.ducks.any(duck => duck.pose == :flapping_at(driver.id))
+  surprise = if is_flapped_at { tap_ticks } else { max(driver.mood.surprise - 1, 0) }
+  for_traffic = min(speed_behind(driver, outlook.ahead), speed_behind(driver, outlook.also_ahead))
+  for_ducks = if surprise > 0 { 0 } else { speed_for_ducks(driver, outlook) }
+
+  // With a car close behind, nobody dares to brake more than firmly for a duck.
+  wanted = min(for_traffic, max(for_ducks, driver.speed - firm_braking))
+  (speed, hesitation) = work_pedals(driver, wanted)
+
+  is_waiting = speed == 0 and surprise == 0 and for_ducks < creeping_speed
+  waited = if is_waiting { driver.mood.waited + 1 } else { 0 }
+  (short_of_bumper(speed, driver, outlook), Mood { hesitation, surprise, waited })
 }
 
-fn wanted_speed(driver: Vehicle, outlook: Outlook) -> Int {
-  ahead = outlook.ahead else return driver.cruise
+// How much road a driver needs, to stop for a duck that steps out now.
+pub fn stopping_distance(driver: Vehicle) -> Int {
+  driver.speed * driver.speed / (2 * firm_braking * ticks_per_second)
+}
+
+fn speed_behind(driver: Vehicle, vehicle: Vehicle?) -> Int {
+  ahead = vehicle else return driver.cruise
   min(driver.cruise, safe_speed(driver.gap_to(ahead) - queue_gap, ahead.speed))
+}
+
+// A driver tries to stop far enough back to keep the ducks in sight.
+fn speed_for_ducks(driver: Vehicle, outlook: Outlook) -> Int {
+  in_the_way = outlook.ducks.filter(duck => driver.heads_for(duck.y))
+  nearest = in_the_way.min_by(duck => duck.x) else return driver.cruise
+  safe_speed(nearest.x - driver.front - driver.kind.blind_spot() - duck_gap, 0)
 }
 
 // The fastest that a driver can go and still stop within `room`, if what's ahead brakes firmly.
@@ -45,14 +72,18 @@ fn work_pedals(driver: Vehicle, wanted: Int) -> (Speed, Int) {
   claim result.0 <= driver.speed + best_pickup
 
   speed = driver.speed
-  if wanted < speed - light_braking {
-    (max(max(wanted, speed - hardest_braking), 0), reaction_ticks)
-  } else if wanted < creeping_speed {
-    (max(speed - firm_braking, 0), reaction_ticks)
+  if wanted < creeping_speed {
+    (max(wanted.clamp(speed - hardest_braking, speed - firm_braking), 0), reaction_ticks)
+  } else if wanted < speed {
+    is_braking = wanted < speed - engine_braking
+    (
+      max(wanted, speed - hardest_braking),
+      if is_braking { reaction_ticks } else { driver.mood.hesitation },
+    )
   } else if driver.mood.hesitation > 0 {
     (max(speed - light_braking, 0), driver.mood.hesitation - 1)
   } else {
-    (max(min(wanted, speed + driver.kind.pickup), 0), 0)
+    (min(wanted, speed + driver.kind.pickup), 0)
   }
 }
 

@@ -12,5 +12,6 @@ pub fn plan_with(lanes: Int) -> Plan {
     first_lane: 0,
     last_lane: lanes - 1,
     mix: [:car, :car, :taxi, :van, :truck],
+    visibility: 30_000,
   }
 }

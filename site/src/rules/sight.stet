@@ -1,7 +1,43 @@
 // What a driver knows of the world.
+import ./units { Across, Along, meter }
 import ./vehicle { Vehicle }
 
-pub data Outlook { ahead: Vehicle? = none }
+// How far the weather lets a driver see.
+pub type Visibility = Int where 0 <= it <= 100 * meter
+
+// A flap is aimed at one driver, whose id it holds.
+pub type Pose = duckling | mother | flapping_at(Int)
+
+// A duck, as it looks from a road.
+pub data Figure { x: Along, y: Across, pose: Pose }
+
+pub data Outlook {
+  ahead: Vehicle? = none,
+  // A driver who is between two lanes has a vehicle ahead in each, and this is the farther one.
+  also_ahead: Vehicle? = none,
+  ducks: List<Figure> = [],
+}
+
+// How far behind the front bumper the driver sits.
+pub const seat = 1400
+
+pub fn look(
+  viewer: Vehicle,
+  traffic: [Vehicle],
+  ducks: [Figure],
+  visibility: Visibility,
+) -> Outlook {
+  claim result.ahead == vehicle_ahead(viewer, traffic)
+  claim if result.also_ahead is some(other) { not viewer.is_settled() and viewer.is_behind(other) }
+  claim result.ducks == ducks.filter(duck => can_see(viewer, duck, traffic, visibility))
+
+  ahead = vehicle_ahead(viewer, traffic)
+  Outlook {
+    ahead,
+    also_ahead: ahead_in_other_lane(viewer, ahead, traffic),
+    ducks: ducks.filter(duck => can_see(viewer, duck, traffic, visibility)),
+  }
+}
 
 pub fn vehicle_ahead(viewer: Vehicle, traffic: [Vehicle]) -> Vehicle? {
   claim (result is none) == not traffic.any(other => viewer.is_behind(other))
@@ -21,6 +57,43 @@ pub fn vehicle_ahead(viewer: Vehicle, traffic: [Vehicle]) -> Vehicle? {
   nearest
 }
 
-pub fn look(viewer: Vehicle, traffic: [Vehicle]) -> Outlook {
-  Outlook { ahead: vehicle_ahead(viewer, traffic) }
+fn ahead_in_other_lane(viewer: Vehicle, ahead: Vehicle?, traffic: [Vehicle]) -> Vehicle? {
+  if viewer.is_settled() { return none }
+  nearest = try ahead
+  vehicle_ahead(viewer, traffic.filter(other => not other.shares_path(nearest)))
+}
+
+pub fn can_see(viewer: Vehicle, duck: Figure, traffic: [Vehicle], visibility: Visibility) -> Bool {
+  // Nobody sees a duck that's behind them, lost in the weather or hidden by another vehicle.
+  claim if result { viewer.front <= duck.x <= viewer.front + visibility }
+  claim if result {
+    every other in traffic { other.id == viewer.id or not hides(other, viewer, duck) }
+  }
+
+  is_in_view(viewer, duck, visibility)
+    and not traffic.any(other => other.id != viewer.id and hides(other, viewer, duck))
+}
+
+// The view spreads out through the windshield, at 45 degrees to each side.
+fn is_in_view(viewer: Vehicle, duck: Figure, visibility: Visibility) -> Bool {
+  distance = duck.x - viewer.front
+  nearest = if duck.pose == :duckling { viewer.kind.blind_spot() } else { 0 }
+  nearest <= distance <= visibility and (duck.y - viewer.y).abs() <= distance + 2 * seat
+}
+
+// Whether the line from the driver's seat to the duck passes through the other vehicle.
+fn hides(other: Vehicle, viewer: Vehicle, duck: Figure) -> Bool {
+  // A flapping duck leaps high enough to be seen over a car.
+  if duck.pose is :flapping_at(_) and not other.kind.is_tall { return false }
+
+  eye = viewer.front - seat
+  (from, to) = (max(other.rear(), eye), min(other.front, duck.x))
+  if from >= to { return false }
+
+  // How far to the side the line is at each end of the vehicle. To keep these whole, they and the
+  // vehicle's sides are all multiplied by the line's run.
+  run = duck.x - eye
+  (start, end) = ((from - eye) * (duck.y - viewer.y), (to - eye) * (duck.y - viewer.y))
+  min(start, end) < (other.y + other.kind.half_width - viewer.y) * run
+    and max(start, end) > (other.y - other.kind.half_width - viewer.y) * run
 }

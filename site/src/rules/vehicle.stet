@@ -1,23 +1,45 @@
 // A vehicle's size and place. Each one drives toward larger `front`, whichever way its road runs.
-import ./units { Across, Along, Lane, Speed, center_of }
+import ./units { Across, Along, Lane, Speed, center_of, ticks_per_second }
 
 // The most speed that any vehicle gains in a tick.
 pub const best_pickup = 120
 
+// The farthest that any vehicle slides sideways in a tick.
+pub const most_drift = 60
+
 // The least space that there ever is between two bumpers.
 pub const bumper_space = 300
 
-pub table Kind | length: Int | half_width: Int | pickup: Int {
-  car          | 4200        | 900             | 110
-  taxi         | 4400        | 900             | best_pickup
-  van          | 5200        | 1000            | 100
-  truck        | 9000        | 1100            | 80
+// How close to a vehicle's side a duck can be, and not be in its way.
+pub const berth = 670
+
+pub table Kind | length: Int | half_width: Int | pickup: Int | is_tall: Bool {
+  car          | 4200        | 900             | 110         | false
+  taxi         | 4400        | 900             | best_pickup | false
+  van          | 5200        | 1000            | 100         | true
+  truck        | 9000        | 1100            | 80          | true
+}
+
+// The stretch ahead of the bumper where the hood hides a duckling.
+pub fn Kind.blind_spot(self) -> Int {
+  if self == :truck { 3200 } else { 0 }
+}
+
+// How long a driver waits for ducks before sounding the horn.
+pub table patience(kind: Kind) -> Int {
+  :taxi  => 6 * ticks_per_second
+  :truck => 12 * ticks_per_second
+  else   => 9 * ticks_per_second
 }
 
 // What a driver carries over from one tick to the next. Each field counts ticks.
 pub data Mood {
   // How much longer the driver's foot stays on the brake, after the need has passed.
   hesitation: Int = 0,
+  // How much longer the driver brakes for a flap.
+  surprise: Int = 0,
+  // How long the driver has stood waiting for ducks.
+  waited: Int = 0,
 }
 
 pub data Vehicle {
@@ -30,10 +52,18 @@ pub data Vehicle {
   speed: Speed,
   // The speed that the driver keeps on an open road.
   cruise: Speed,
+  // Only a restless driver ever changes lanes.
+  is_restless: Bool = false,
   mood: Mood = Mood {},
 }
 
 pub fn Vehicle.rear(self) -> Int { @front - @kind.length }
+
+pub fn Vehicle.is_settled(self) -> Bool { @y == center_of(@lane) }
+
+pub fn Vehicle.placed_in(self, lane: Lane) -> Vehicle {
+  Vehicle { ..self, lane, y: center_of(lane) }
+}
 
 // A vehicle's path is the strip of road that it covers now, or will on the way to its lane.
 pub fn Vehicle.path_start(self) -> Int { min(@y, center_of(@lane)) - @kind.half_width }
@@ -43,11 +73,17 @@ pub fn Vehicle.shares_path(self, other: Vehicle) -> Bool {
   @path_start() < other.path_end() and other.path_start() < @path_end()
 }
 
+pub fn Vehicle.heads_for(self, y: Across) -> Bool {
+  @path_start() - berth <= y <= @path_end() + berth
+}
+
 pub fn Vehicle.is_behind(self, other: Vehicle) -> Bool {
   @shares_path(other) and @front < other.front
 }
 
 pub fn Vehicle.gap_to(self, ahead: Vehicle) -> Int { ahead.rear() - @front }
+
+pub fn Vehicle.is_honking(self) -> Bool { @mood.waited >= patience(@kind) }
 
 pub fn are_apart(a: Vehicle, b: Vehicle) -> Bool {
   not a.shares_path(b) or a.gap_to(b) >= bumper_space or b.gap_to(a) >= bumper_space

@@ -1,0 +1,47 @@
+import ./helpers { vehicle_at }
+
+const viewer = vehicle_at(0, lane: 1)
+
+fn sees(x: Int, y: Int, pose: Pose, others: List<Vehicle> = []) -> Bool {
+  can_see(viewer, Figure { x, y, pose }, others + [viewer], 30_000)
+}
+
+test "a driver sees ahead, but not behind, far to the side or past the weather" {
+  expect sees(30_000, -500, :mother)
+  expect not sees(30_001, -500, :mother)
+  expect not sees(-100, 5400, :mother)
+  expect not sees(2000, -500, :mother)
+}
+
+test "a car hides a duck until she flaps, and a van hides her even then" {
+  expect not sees(20_000, -500, :mother, others: [vehicle_at(14_000)])
+  expect sees(20_000, -500, :flapping_at(1), others: [vehicle_at(14_000)])
+  expect not sees(20_000, -500, :flapping_at(1), others: [vehicle_at(14_000, kind: :van)])
+  expect sees(20_000, -500, :mother, others: [vehicle_at(5000, kind: :van)])
+}
+
+test "a truck's hood hides a duckling, but not its mother" {
+  truck = vehicle_at(0, kind: :truck)
+  expect can_see(truck, Figure { x: 2000, y: 1800, pose: :mother }, [truck], 30_000)
+  expect not can_see(truck, Figure { x: 2000, y: 1800, pose: :duckling }, [truck], 30_000)
+  expect can_see(truck, Figure { x: 4000, y: 1800, pose: :duckling }, [truck], 30_000)
+}
+
+// A slow model of `hides`, which walks along the line of sight. The vehicle is grown by `slack`.
+fn walk_meets(other: Vehicle, duck: Figure, slack: Int) -> Bool {
+  1001.any_below(step => {
+    x = -seat + (duck.x + seat) * step / 1000
+    y = viewer.y + (duck.y - viewer.y) * step / 1000
+    other.rear() - slack < x < other.front + slack
+      and (y - other.y).abs() < other.kind.half_width + slack
+  })
+}
+
+test "hiding agrees with a walk along the line of sight" (x: u8, y: u8, front: u8) {
+  duck = Figure { x: Int(x) * 120, y: Int(y) * 60 - 2000, pose: :duckling }
+  for lane in 0..3 {
+    other = vehicle_at(Int(front) * 120, lane: lane, kind: :van)
+    if walk_meets(other, duck, -50) { expect hides(other, viewer, duck) }
+    if not walk_meets(other, duck, 50) { expect not hides(other, viewer, duck) }
+  }
+}
