@@ -4,8 +4,11 @@ import random
 import ./driver
 import ./lane_change
 import ./sight { Figure, Outlook, Visibility }
-import ./units { Lane, Speed, center_of, meter, stride, ticks_per_second }
-import ./vehicle { Kind, Vehicle, are_apart }
+import ./units {
+  Along, Lane, Lead, Speed, Spot, center_of, lane_width, meter, stride, takeoff_ticks,
+  ticks_per_second,
+}
+import ./vehicle { Kind, Vehicle, are_apart, is_one_tick_on }
 
 // Most of the road is upstream of the ducks, since that's the way that jams travel.
 pub const entrance = -170 * meter
@@ -15,11 +18,17 @@ pub const exit = 80 * meter
 const arrival_gap = 7200
 const arrival_spread = 2500
 
+const crawling_speed = 2500
 const slow_lane_speed = 12_500
 const extra_speed_per_lane = 500
 
 // The way that a road's traffic runs on the map.
 pub type Heading = east | west
+
+// Turns a place on the map into a place along the road, and also back again.
+pub fn Heading.along(self, x: Along) -> Along {
+  if self == :east { x } else { -x }
+}
 
 pub data Plan {
   heading: Heading,
@@ -29,6 +38,9 @@ pub data Plan {
   mix: List<Kind>,
   visibility: Visibility,
 }
+
+pub fn Plan.start(self) -> Int { @first_lane * lane_width }
+pub fn Plan.end(self) -> Int { (@last_lane + 1) * lane_width }
 
 pub type Road {
   pub readonly plan: Plan,
@@ -53,15 +65,65 @@ pub fn Road.new(take plan: Plan, seed: Int) -> Road {
   road
 }
 
+pub fn Road.is_clear(self, spot: Spot, ticks: Lead) -> Bool {
+  // A duck on the grass has nothing to fear.
+  claim if spot.y <= @plan.start() or spot.y >= @plan.end() { result }
+
+  not @vehicles.any(vehicle => vehicle.could_reach(@plan.heading.along(spot.x), spot.y, ticks))
+}
+
+// Whether a vehicle that's too slow to frighten a duck is in the way.
+pub fn Road.has_obstacle_at(self, spot: Spot) -> Bool {
+  @vehicles.any(vehicle => {
+    vehicle.speed < crawling_speed
+      and vehicle.could_reach(@plan.heading.along(spot.x), spot.y, takeoff_ticks)
+  })
+}
+
 pub fn Road.advance(edit self, ducks: [Figure]) {
-  for index in 0..@vehicles.size { @drive(index, ducks) }
+  // Danger never comes closer by more than one tick at a time.
+  claim @plan == old @plan
+  claim every spot: Spot {
+    every ticks: Lead {
+      if ticks > 0 and (old self).is_clear(spot, ticks) { @is_clear(spot, ticks - 1) }
+    }
+  }
+
+  @drive_all(ducks)
+  spec driven = @vehicles
+  prove every spot: Spot {
+    every ticks: Lead {
+      if ticks > 0 and (old self).is_clear(spot, ticks) { @is_clear(spot, ticks - 1) }
+    }
+  }
+
   @vehicles.retain(vehicle => vehicle.front < exit)
-  for lane in @plan.first_lane..=@plan.last_lane { @admit(lane) }
+  for lane in @plan.first_lane..@plan.last_lane + 1 {
+    invariant @plan == old @plan
+    invariant every vehicle in @vehicles { driven.has(vehicle) or vehicle.front == entrance }
+
+    @admit(lane)
+  }
+}
+
+fn Road.drive_all(edit self, ducks: [Figure]) {
+  claim @plan == old @plan and @vehicles.size == old @vehicles.size
+  claim every i in 0..@vehicles.size { is_one_tick_on(old @vehicles[i], @vehicles[i]) }
+
+  for index in 0..@vehicles.size {
+    invariant @plan == old @plan and @vehicles.size == old @vehicles.size
+    invariant every i in 0..index { is_one_tick_on(old @vehicles[i], @vehicles[i]) }
+    invariant every i in index..@vehicles.size { @vehicles[i] == old @vehicles[i] }
+
+    @drive(index, ducks)
+  }
 }
 
 fn Road.drive(edit self, index: Int, ducks: [Figure]) {
   require 0 <= index < @vehicles.size
-  claim @vehicles.size == old @vehicles.size
+  claim @plan == old @plan and @vehicles.size == old @vehicles.size
+  claim is_one_tick_on(old @vehicles[index], @vehicles[index])
+  claim every i in 0..@vehicles.size { i == index or @vehicles[i] == old @vehicles[i] }
 
   vehicle = @vehicles[index]
   outlook = sight.look(vehicle, @vehicles, ducks, @plan.visibility)
@@ -90,6 +152,8 @@ fn Road.steer(edit self, index: Int, outlook: Outlook) {
 // Lets a new vehicle into the lane, if the last one has gone far enough.
 fn Road.admit(edit self, lane: Lane) {
   require @plan.first_lane <= lane <= @plan.last_lane
+  claim @plan == old @plan
+  claim every vehicle in @vehicles { (old @vehicles).has(vehicle) or vehicle.front == entrance }
 
   kind = @rng.choice(@plan.mix) else return
   gap = arrival_gap + @rng.below(arrival_spread)

@@ -1,5 +1,7 @@
 // A vehicle's size and place. Each one drives toward larger `front`, whichever way its road runs.
-import ./units { Across, Along, Lane, Speed, center_of, ticks_per_second }
+import ./units {
+  Across, Along, Lane, Lead, Speed, center_of, stride, takeoff_ticks, ticks_per_second,
+}
 
 // The most speed that any vehicle gains in a tick.
 pub const best_pickup = 120
@@ -10,8 +12,10 @@ pub const most_drift = 60
 // The least space that there ever is between two bumpers.
 pub const bumper_space = 300
 
+pub const duck_radius = 250
+
 // How close to a vehicle's side a duck can be, and not be in its way.
-pub const berth = 670
+pub const berth = duck_radius + takeoff_ticks * most_drift
 
 pub table Kind | length: Int | half_width: Int | pickup: Int | is_tall: Bool {
   car          | 4200        | 900             | 110         | false
@@ -87,4 +91,27 @@ pub fn Vehicle.is_honking(self) -> Bool { @mood.waited >= patience(@kind) }
 
 pub fn are_apart(a: Vehicle, b: Vehicle) -> Bool {
   not a.shares_path(b) or a.gap_to(b) >= bumper_space or b.gap_to(a) >= bumper_space
+}
+
+// Whether a duck at this place could be touched within that many ticks, if the driver sped up and
+// swerved as hard as any can. With no ticks, it's whether the two are touching now.
+pub fn Vehicle.could_reach(self, x: Along, y: Across, ticks: Lead) -> Bool {
+  longest_stride = stride(@speed) + ticks * (best_pickup / ticks_per_second)
+  @rear() - duck_radius <= x <= @front + duck_radius + ticks * longest_stride
+    and (y - @y).abs() <= @kind.half_width + duck_radius + ticks * most_drift
+}
+
+// The most that can happen to a vehicle in one tick.
+pub spec fn is_one_tick_on(before: Vehicle, after: Vehicle) -> Bool {
+  after.kind == before.kind
+    and after.speed <= before.speed + best_pickup
+    and after.front == before.front + stride(after.speed)
+    and (after.y - before.y).abs() <= most_drift
+}
+
+pub proof fn reach_shrinks(before: Vehicle, after: Vehicle, x: Along, y: Across, ticks: Lead) {
+  about is_one_tick_on(before, after), before.could_reach(x, y, ticks)
+  claim if is_one_tick_on(before, after) and ticks > 0 and after.could_reach(x, y, ticks - 1) {
+    before.could_reach(x, y, ticks)
+  }
 }

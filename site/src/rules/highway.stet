@@ -1,0 +1,35 @@
+// The whole road as the ducks meet it: one carriageway, or two with grass between them.
+import ./road { Plan, Road }
+import ./sight { Figure }
+import ./units { Lead, Spot }
+
+pub type Highway { pub readonly roads: List<Road> }
+
+pub fn Highway.new(plans: [Plan], seed: Int) -> Highway {
+  var roads = List<Road>()
+  for index, plan in plans { roads.push(Road(plan, seed * plans.size + index)) }
+  Highway { roads }
+}
+
+// Where the far bank begins.
+pub fn Highway.far_edge(self) -> Int { @roads.map(road => road.plan.end()).max() else 0 }
+
+// Whether no vehicle could touch a duck at the spot within that many ticks, whatever its driver
+// does.
+pub fn Highway.is_clear(self, spot: Spot, ticks: Lead) -> Bool {
+  @roads.all(road => road.is_clear(spot, ticks))
+}
+
+// The figures are placed as they are on the map, and each road turns them to face its own way.
+pub fn Highway.advance(edit self, ducks: [Figure]) {
+  claim every spot: Spot {
+    every ticks: Lead {
+      if ticks > 0 and (old self).is_clear(spot, ticks) { @is_clear(spot, ticks - 1) }
+    }
+  }
+
+  for edit road in @roads {
+    seen = ducks.map(duck => Figure { ..duck, x: road.plan.heading.along(duck.x) })
+    road.advance(seen)
+  }
+}
