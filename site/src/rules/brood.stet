@@ -27,6 +27,10 @@ pub fn Brood.mother(self) -> Duck { @ducks[0] }
 
 pub fn Brood.is_on_foot(self) -> Bool { @ducks.all(duck => duck.height == 0) }
 
+pub fn Brood.is_beyond(self, y: Int) -> Bool {
+  @is_on_foot() and @ducks.all(duck => duck.spot.y >= y)
+}
+
 // Leads the brood one step. If that would be a close call, nobody moves, and the result is the spot
 // where it would have been.
 pub fn Brood.walk(edit self, way: Offset, highway: Highway) -> Spot? {

@@ -1,5 +1,7 @@
+import ./aim
+import ./crossing { Crossing }
 import ./road { Plan }
-import ./units { Lane, Speed, center_of }
+import ./units { Lane, Offset, Speed, center_of }
 import ./vehicle { Kind, Vehicle }
 
 pub fn vehicle_at(front: Int, lane: Lane = 0, speed: Speed = 0, kind: Kind = :car) -> Vehicle {
@@ -14,4 +16,8 @@ pub fn plan_with(lanes: Int) -> Plan {
     mix: [:car, :car, :taxi, :van, :truck],
     visibility: 30_000,
   }
+}
+
+pub fn wait_for_target(edit crossing: Crossing) {
+  while aim.target(crossing.highway, crossing.mother()) is none { _ = crossing.advance(Offset {}) }
 }

@@ -33,3 +33,11 @@ pub fn Highway.advance(edit self, ducks: [Figure]) {
     road.advance(seen)
   }
 }
+
+pub fn Highway.is_grass(self, y: Int) -> Bool {
+  @roads.all(road => y <= road.plan.start() or y >= road.plan.end())
+}
+
+pub fn Highway.is_honking(self) -> Bool {
+  @roads.any(road => road.vehicles.any(vehicle => vehicle.is_honking()))
+}

@@ -1,0 +1,45 @@
+// Whose eye a flap would catch.
+import ./highway { Highway }
+import ./road { Road }
+import ./sight { Figure, can_see }
+import ./units { Lane, Spot, lane_width, meter }
+import ./vehicle { Vehicle }
+
+// A driver who is closer than this is gone before looking up.
+const nearest_glance = 7 * meter
+
+// The mother picks the nearest lane ahead of her that's still flowing, and the nearest driver in it
+// who can see her. The result has the position of that driver's road too.
+pub fn target(highway: Highway, mother: Spot) -> (Int, Vehicle)? {
+  for index, road in highway.roads {
+    for lane in road.plan.first_lane..=road.plan.last_lane {
+      is_ahead = mother.y < lane * lane_width + meter / 2
+      if is_ahead and is_flowing(road, lane, mother) {
+        return (index, try nearest_watcher(road, lane, mother))
+      }
+    }
+  }
+
+  none
+}
+
+fn is_flowing(road: Road, lane: Lane, mother: Spot) -> Bool {
+  x = road.plan.heading.along(mother.x)
+  not road.vehicles.any(vehicle => {
+    vehicle.lane == lane
+      and x - road.plan.visibility <= vehicle.front <= x
+      and (vehicle.mood.surprise > 0 or vehicle.speed < vehicle.cruise * 2 / 3)
+  })
+}
+
+fn nearest_watcher(road: Road, lane: Lane, mother: Spot) -> Vehicle? {
+  x = road.plan.heading.along(mother.x)
+  watchers = road.vehicles.filter(vehicle => {
+    flap = Figure { x, y: mother.y, pose: :flapping_at(vehicle.id) }
+    vehicle.lane == lane
+      and vehicle.front <= x - nearest_glance
+      and can_see(vehicle, flap, road.vehicles, road.plan.visibility)
+  })
+
+  watchers.max_by(vehicle => vehicle.front)
+}

@@ -1,0 +1,195 @@
+// One attempt to get the brood over a highway.
+import ./aim
+import ./brood { Brood, waddle }
+import ./highway { Highway }
+import ./level { Level }
+import ./sight { Figure, Pose }
+import ./units { Offset, Spot, lane_width, meter, takeoff_ticks, ticks_per_second }
+
+// A flap goes on for this long, unless it catches someone's eye first.
+pub const flap_ticks = 18
+
+// Breath comes back by one in each tick, but only on the grass.
+pub const flap_breath = 2 * ticks_per_second
+pub const full_breath = 3 * flap_breath
+
+// How far the ducks can wander from the road, on the near bank and on the far one.
+const near_bank = 3 * meter
+const far_bank = 6 * meter
+
+const start = Spot { x: 6 * meter, y: -1100 }
+
+pub type Phase = walking | fluttering | arrived
+
+// Something that happened in a tick, for the page to show or sound.
+pub type Event = caught_eye | close_call(Spot) | horn | reached_island | reached_home
+
+pub type Crossing {
+  pub readonly level: Level,
+  pub readonly highway: Highway,
+  pub readonly brood: Brood,
+  pub readonly phase: Phase = :walking,
+  // Where a close call sends the brood: the last grass that they have all reached.
+  pub readonly refuge: Spot = start,
+  pub readonly breath: Int = full_breath,
+  // How much longer the mother is flapping, and whether she has been noticed.
+  pub readonly flapping: Int = 0,
+  was_noticed: Bool = false,
+  // These three stop counting once the brood has arrived.
+  pub readonly ticks: Int = 0,
+  pub readonly flaps: Int = 0,
+  pub readonly close_calls: Int = 0,
+}
+  // Every duck can always get above the traffic before a vehicle could reach it.
+  claim every duck in @brood.ducks { duck.is_safe(@highway) }
+  // So the brood never walks on after a close call, since a duck can only escape one by taking off.
+  claim if @phase == :walking { @brood.is_on_foot() }
+
+pub fn Crossing.new(level: Level, seed: Int) -> Crossing {
+  Crossing { level, highway: Highway(level.plans(), seed), brood: Brood(start) }
+}
+
+// This is the harm that the claim above rules out, in terms that share nothing with it.
+pub proof fn no_duck_is_hurt(crossing: Crossing) {
+  claim every duck in crossing.brood.ducks {
+    every road in crossing.highway.roads {
+      every vehicle in road.vehicles {
+        x = if road.plan.heading == :east { duck.spot.x } else { -duck.spot.x }
+        duck.height == takeoff_ticks
+          or x > vehicle.front + 250
+          or x < vehicle.front - vehicle.kind.length - 250
+          or (duck.spot.y - vehicle.y).abs() > vehicle.kind.half_width + 250
+      }
+    }
+  }
+}
+
+pub fn Crossing.mother(self) -> Spot { @brood.mother().spot }
+
+pub fn Crossing.can_flap(self) -> Bool {
+  @phase == :walking and @breath >= flap_breath and not @is_seeking_eye()
+}
+
+fn Crossing.is_seeking_eye(self) -> Bool { @flapping > 0 and not @was_noticed }
+
+// Returns false if she can't flap just now.
+pub fn Crossing.flap(edit self) -> Bool {
+  claim @phase == old @phase
+
+  if not @can_flap() { return false }
+  @breath -= flap_breath
+  @flapping = flap_ticks
+  @was_noticed = false
+  @flaps += 1
+  true
+}
+
+// How many ducklings are standing on the far bank.
+pub fn Crossing.ducklings_across(self) -> Int {
+  @brood.ducks[1..].count(duck => duck.height == 0 and duck.spot.y >= @highway.far_edge())
+}
+
+spec fn is_whole_brood_across(crossing: Crossing) -> Bool {
+  crossing.brood.ducks.size == 10 and every duck in crossing.brood.ducks {
+    duck.height == 0 and every road in crossing.highway.roads { duck.spot.y >= road.plan.end() }
+  }
+}
+
+// Plays one tick, in which the player leads the mother that way.
+pub fn Crossing.advance(edit self, way: Offset) -> List<Event> {
+  // A crossing counts when the whole brood has arrived, and no sooner.
+  claim if not @highway.roads.is_empty() {
+    (@phase == :arrived) == (old @phase == :arrived or is_whole_brood_across(self))
+  }
+
+  var events = List<Event>()
+  pose = @catch_eye(edit events)
+  @move(pose, @step_for(way), edit events)
+  @take_stock(edit events)
+  events
+}
+
+fn Crossing.catch_eye(edit self, edit events: List<Event>) -> Pose {
+  claim @phase == old @phase
+
+  if not @is_seeking_eye() { return :mother }
+  (_, driver) = aim.target(@highway, @mother()) else return :mother
+  @was_noticed = true
+  events.push(:caught_eye)
+  :flapping_at(driver.id)
+}
+
+// The mother stands still to flap, keeps to the banks, and at the end makes for the water herself.
+fn Crossing.step_for(self, way: Offset) -> Offset {
+  if @is_seeking_eye() { return Offset {} }
+  step = (if @phase == :arrived { Offset { x: -1000, y: 1000 } } else { way }).limited_to(waddle)
+  y = (@mother().y + step.y).clamp(-near_bank, @highway.far_edge() + far_bank)
+  Offset { x: step.x, y: y - @mother().y }
+}
+
+// Moves the traffic, and then the ducks.
+fn Crossing.move(edit self, pose: Pose, step: Offset, edit events: List<Event>) {
+  claim (@phase == :arrived) == (old @phase == :arrived)
+
+  // Whenever a walking duck has a close call, the whole brood takes off.
+  claim if @close_calls != old @close_calls { @phase == :fluttering }
+
+  @highway.advance(figures_of(@brood, pose))
+  if @phase != :fluttering {
+    fright = if @highway.is_honking() {
+      :horn
+    } else {
+      spot = @brood.walk(step, @highway) else return
+      Event.close_call(spot)
+    }
+
+    if @phase == :walking {
+      events.push(fright)
+      @phase = :fluttering
+      @close_calls += 1
+      @flapping = 0
+    }
+  }
+
+  @brood.flutter(@refuge, @highway)
+}
+
+// Drivers take no notice of a duck that's in the air.
+fn figures_of(brood: Brood, mothers_pose: Pose) -> List<Figure> {
+  var figures = List<Figure>()
+  for place, duck in brood.ducks {
+    pose = if place == 0 { mothers_pose } else { :duckling }
+    if duck.height == 0 {
+      figures.push(Figure { x: duck.spot.x, y: duck.spot.y, pose })
+    }
+  }
+
+  figures
+}
+
+fn Crossing.take_stock(edit self, edit events: List<Event>) {
+  @flapping = max(@flapping - 1, 0)
+  if @phase == :arrived { return }
+
+  @ticks += 1
+  if @highway.is_grass(@mother().y) { @breath = min(@breath + 1, full_breath) }
+  if @phase == :fluttering and @brood.has_landed_at(@refuge) { @phase = :walking }
+  if @phase == :walking { @update_refuge(edit events) }
+
+  if @brood.is_beyond(@highway.far_edge()) {
+    @phase = :arrived
+    events.push(:reached_home)
+  }
+}
+
+fn Crossing.update_refuge(edit self, edit events: List<Event>) {
+  island = @level.near_lanes * lane_width
+  if @level.far_lanes > 0 and not @is_past_island() and @brood.is_beyond(island) {
+    @refuge.y = island + lane_width / 2
+    events.push(:reached_island)
+  }
+
+  @refuge.x = @mother().x
+}
+
+pub fn Crossing.is_past_island(self) -> Bool { @refuge.y > 0 }
