@@ -13,14 +13,19 @@ const nearest_glance = 7 * meter
 pub fn target(highway: Highway, mother: Spot) -> (Int, Vehicle)? {
   for index, road in highway.roads {
     for lane in road.plan.first_lane..=road.plan.last_lane {
-      is_ahead = mother.y < lane * lane_width + meter / 2
-      if is_ahead and is_flowing(road, lane, mother) {
+      if is_ahead(lane, mother) and is_flowing(road, lane, mother) {
         return (index, try nearest_watcher(road, lane, mother))
       }
     }
   }
 
   none
+}
+
+pub fn is_ahead(lane: Lane, mother: Spot) -> Bool { mother.y < lane * lane_width + meter / 4 }
+
+pub fn is_flowing_at(highway: Highway, lane: Lane, mother: Spot) -> Bool {
+  highway.roads.all(road => is_flowing(road, lane, mother))
 }
 
 fn is_flowing(road: Road, lane: Lane, mother: Spot) -> Bool {

@@ -66,8 +66,10 @@ pub proof fn no_duck_is_hurt(crossing: Crossing) {
 
 pub fn Crossing.mother(self) -> Spot { @brood.mother().spot }
 
+pub fn Crossing.has_breath(self) -> Bool { @breath >= flap_breath }
+
 pub fn Crossing.can_flap(self) -> Bool {
-  @phase == :walking and @breath >= flap_breath and not @is_seeking_eye()
+  @phase == :walking and @has_breath() and not @is_seeking_eye()
 }
 
 fn Crossing.is_seeking_eye(self) -> Bool { @flapping > 0 and not @was_noticed }

@@ -8,16 +8,16 @@ pub table Level | title: Str | near_lanes: Int | far_lanes: Int | visibility: Vi
     | par: Int {
   mill_lane      | "Mill Lane"      | 2 | 0 | 30_000 | 2
   quarry_road    | "Quarry Road"    | 3 | 0 | 30_000 | 3
-  airport_run    | "Airport Run"    | 4 | 0 | 30_000 | 4
   marsh_causeway | "Marsh Causeway" | 2 | 2 | 16_000 | 4
+  airport_run    | "Airport Run"    | 4 | 0 | 30_000 | 4
   night_freeway  | "Night Freeway"  | 3 | 3 | 24_000 | 6
 }
 
 pub table advice(level: Level) -> Str {
   :mill_lane      => "Two lanes on a bright morning. Stop one, and then the other."
   :quarry_road    => "A truck hides you from the next lane, and its driver can't see a duckling up close."
-  :airport_run    => "Four lanes, and only three flaps in a breath. Taxis cut in, and won't wait long."
   :marsh_causeway => "In fog, drivers see you late. Rest on the middle strip, and look the other way."
+  :airport_run    => "Four lanes, and only three flaps in a breath. Taxis cut in, and won't wait long."
   :night_freeway  => "Six lanes of everything, after dark. Home is on the other side."
 }
 
@@ -25,8 +25,8 @@ fn Level.mix(self) -> List<Kind> {
   match self {
     :mill_lane => [:car, :car, :car, :car, :van]
     :quarry_road => [:car, :car, :car, :van, :truck, :truck]
-    :airport_run => [:car, :car, :taxi, :taxi, :van]
     :marsh_causeway => [:car, :car, :car, :van, :van, :truck]
+    :airport_run => [:car, :car, :taxi, :taxi, :van]
     :night_freeway => [:car, :car, :car, :taxi, :van, :truck]
   }
 }

@@ -31,9 +31,9 @@ pub fn Kind.blind_spot(self) -> Int {
 
 // How long a driver waits for ducks before sounding the horn.
 pub table patience(kind: Kind) -> Int {
-  :taxi  => 6 * ticks_per_second
-  :truck => 12 * ticks_per_second
-  else   => 9 * ticks_per_second
+  :taxi  => 8 * ticks_per_second
+  :truck => 14 * ticks_per_second
+  else   => 11 * ticks_per_second
 }
 
 // What a driver carries over from one tick to the next. Each field counts ticks.

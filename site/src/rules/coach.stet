@@ -1,0 +1,40 @@
+// What the player would do well to do next.
+import ./aim
+import ./crossing { Crossing }
+import ./gaps { Gap, gaps_in }
+import ./units { Lane }
+
+pub type Tip = flap | go | wait_for_eye | wait_for_gap | rest | lead_on | fluttering | home
+
+pub fn tip(crossing: Crossing) -> Tip {
+  if crossing.phase == :fluttering { return :fluttering }
+  if crossing.phase == :arrived { return :home }
+  lane = next_lane(crossing) else return :lead_on
+
+  x = crossing.mother().x
+  open = open_gaps(crossing).filter(gap => gap.lane == lane)
+  if open.any(gap => gap.from <= x <= gap.to) { return :go }
+  if not aim.is_flowing_at(crossing.highway, lane, crossing.mother()) { return :wait_for_gap }
+  if not crossing.has_breath() { return :rest }
+  if aim.target(crossing.highway, crossing.mother()) is none { :wait_for_eye } else { :flap }
+}
+
+// The first lane that the mother hasn't yet set foot in.
+pub fn next_lane(crossing: Crossing) -> Lane? {
+  for road in crossing.highway.roads {
+    for lane in road.plan.first_lane..=road.plan.last_lane {
+      if aim.is_ahead(lane, crossing.mother()) { return lane }
+    }
+  }
+
+  none
+}
+
+pub fn open_gaps(crossing: Crossing) -> List<Gap> {
+  var open = List<Gap>()
+  for road in crossing.highway.roads {
+    for lane in road.plan.first_lane..=road.plan.last_lane { open.append(gaps_in(road, lane)) }
+  }
+
+  open
+}

@@ -1,0 +1,69 @@
+import ./crossing { Event }
+import ./level { Level }
+import ./units { Offset, lane_width, ticks_per_second }
+
+// Does what the coach says, a few ticks late, and waits a little short of each lane.
+fn follow_coach(level: Level, seed: Int, lag: Int, until_y: Int = 50_000) -> Crossing {
+  var crossing = Crossing(level, seed)
+  var heard = List.filled(lag, Tip.wait_for_eye)
+  while crossing.phase != :arrived and crossing.ticks < 120 * ticks_per_second {
+    if crossing.mother().y >= until_y { break }
+    heard.push(tip(crossing))
+    advice = heard.remove(0)
+    if advice == :flap and tip(crossing) == :flap { _ = crossing.flap() }
+    curb = (next_lane(crossing) else 7) * lane_width - 400
+    way = if advice is :go | :lead_on { 1000 } else { max(curb - crossing.mother().y, 0) }
+    _ = crossing.advance(Offset { y: way })
+  }
+
+  crossing
+}
+
+test "someone who follows the coach, a fifth of a second late, gets over every road" {
+  set_time_limit(120s)
+  crossing = follow_coach(each(Level.all), each(1, 2), 6)
+  expect crossing.phase == :arrived and crossing.ducklings_across() == 9
+}
+
+test "on the first road, the coach's way takes two flaps and has no close call" {
+  crossing = follow_coach(:mill_lane, each(0..6), 6)
+  expect crossing.phase == :arrived and crossing.flaps == 2 and crossing.close_calls == 0
+}
+
+test "once they have arrived, the ducks stay across and the score stands still" {
+  var crossing = follow_coach(:mill_lane, 1, 6)
+  ticks = crossing.ticks
+  for _ in 0..10 * ticks_per_second {
+    expect not crossing.flap()
+    expect crossing.advance(Offset { y: -1000 }).is_empty()
+    expect crossing.ducklings_across() == 9
+  }
+
+  expect crossing.ticks == ticks
+}
+
+test "the crossing doesn't count while the mother is across and a duckling isn't" {
+  var crossing = follow_coach(:mill_lane, 1, 6, until_y: 2 * lane_width + 1500)
+  for _ in 0..3 * ticks_per_second { _ = crossing.advance(Offset {}) }
+  expect crossing.phase == :walking and crossing.ducklings_across() == 2
+  expect tip(crossing) == :lead_on
+}
+
+test "a driver who is kept waiting sounds the horn, which sends back even those who were across" {
+  var crossing = follow_coach(:mill_lane, 1, 6, until_y: 2 * lane_width + 1500)
+  var events = List<Event>()
+  for _ in 0..16 * ticks_per_second { events.append(crossing.advance(Offset {})) }
+  expect events == [:horn] and crossing.close_calls == 1
+  expect crossing.brood.ducks.all(duck => duck.spot.y < 0)
+}
+
+test "once the brood has reached the middle strip, a close call sends it back only that far" {
+  var crossing = follow_coach(:marsh_causeway, 3, 6, until_y: 9000)
+  expect not crossing.is_past_island()
+  for _ in 0..4 * ticks_per_second { _ = crossing.advance(Offset { x: -1000 }) }
+  expect crossing.is_past_island()
+
+  while crossing.phase == :walking { _ = crossing.advance(Offset { y: 1000 }) }
+  while crossing.phase == :fluttering { _ = crossing.advance(Offset {}) }
+  expect crossing.brood.ducks.all(duck => duck.spot.y == 9000)
+}
