@@ -34,7 +34,7 @@ pub fn Puppet.turn_to(edit self, angle: F64, seconds: F64) {
 pub fn draw(pen: Pen, puppets: [Puppet], is_flapping: Bool, shore: F64, time: F64) {
   for place, puppet in reverse puppets {
     is_mother = place == 0
-    size = if is_mother { 1.0 } else { 0.5 }
+    size = if is_mother { 1.0 } else { 0.46 }
     is_afloat = puppet.at.y > shore and puppet.lift < 0.1
     lift = max(puppet.lift, if is_mother and is_flapping { 0.45 } else { 0.0 })
     own_time = time + F64(place) * 0.37

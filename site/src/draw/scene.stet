@@ -43,7 +43,7 @@ pub fn Scene.animate(edit self, crossing: Crossing, seconds: F64) {
 
 pub fn Scene.draw(self, pen: Pen, crossing: Crossing, camera: Camera, lag: F64) {
   sprites = traffic.sprites(crossing.highway, camera, lag)
-  shore = meters(crossing.highway.far_edge()) + scenery.bank_depth
+  shore = scenery.shore_of(crossing.highway)
   on_map(pen, camera, () => {
     scenery.draw(pen, camera, theme_of(crossing.level), crossing.highway, @props, @time)
     for sprite in sprites { traffic.draw(pen, sprite) }

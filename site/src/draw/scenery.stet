@@ -3,6 +3,7 @@ import browser
 import math { tau }
 import random
 
+import ../rules/crossing { far_bank }
 import ../rules/highway { Highway }
 import ../rules/road { Plan }
 import ../rules/units { lane_width }
@@ -11,16 +12,15 @@ import ./point { Point, meters }
 import ./shapes { Pen, bar, disc, line, oval, shadow }
 import ./theme { Theme }
 
-// The river begins this far beyond the road.
-pub const bank_depth = 3.4
-
 type Growth = tuft | flower | bush | reeds | lily | ripple
 
 pub type Prop { growth: Growth, at: Point, size: F64 }
 
+pub fn shore_of(highway: Highway) -> F64 { meters(highway.far_edge() + far_bank) }
+
 // Scatters the plants. They're the same on every visit to a road.
 pub fn plant(highway: Highway) -> List<Prop> {
-  shore = meters(highway.far_edge()) + bank_depth
+  shore = shore_of(highway)
   var rng = random.new(highway.far_edge())
   var props = List<Prop>()
   for (growth, count, from, to) in [
@@ -42,7 +42,7 @@ pub fn plant(highway: Highway) -> List<Prop> {
 
 pub fn draw(pen: Pen, camera: Camera, theme: Theme, highway: Highway, props: [Prop], time: F64) {
   bar(pen, -200.0, 200.0, 200.0, 0.0, theme.grass)
-  shore = meters(highway.far_edge()) + bank_depth
+  shore = shore_of(highway)
   fill_beyond(pen, shore - 0.6, 0.0, theme.sand)
   fill_beyond(pen, shore - 0.12 + 0.08 * time.sin(), 0.3, "rgb(255 255 255 / 0.6)")
   fill_beyond(pen, shore, 0.3, theme.water)

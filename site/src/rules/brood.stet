@@ -10,8 +10,9 @@ pub const waddle = 115
 const scurry = 150
 const flight = 260
 
-// How far apart the ducks stand when they're at rest.
-const huddle = 620
+// How far apart the ducks stand when they're at rest. The mother's tail takes some more room.
+const huddle = 820
+const tail = 500
 
 pub type Brood {
   // The mother comes first, and each duckling follows the duck before it.
@@ -54,8 +55,9 @@ pub fn Brood.walk(edit self, way: Offset, highway: Highway) -> Spot? {
 // The farther a duckling falls behind, the faster it runs, so the line stretches like a spring.
 fn Brood.pull_on(self, place: Int) -> Offset {
   to_leader = @ducks[place].spot.offset_to(@ducks[place - 1].spot)
-  eagerness = if place == duckling_count { 15 } else { 26 }  // There's always one who dawdles.
-  to_leader.limited_to(((to_leader.length() - huddle) * eagerness / 100).clamp(0, scurry))
+  eagerness = if place == duckling_count { 16 } else { 30 }  // There's always one who dawdles.
+  slack = to_leader.length() - huddle - (if place == 1 { tail } else { 0 })
+  to_leader.limited_to((slack * eagerness / 100).clamp(0, scurry))
 }
 
 // A duck sidles along a vehicle that's standing or crawling, and doesn't take fright at it.
@@ -91,6 +93,7 @@ fn flown(duck: Duck, to: Spot) -> Duck {
 
 // The ducklings line up on the mother's right, unless the field ends there.
 fn perch(mother: Spot, place: Int) -> Spot {
-  side = if mother.x + duckling_count * huddle <= field_edge { 1 } else { -1 }
-  mother.moved(Offset { x: side * place * huddle })
+  if place == 0 { return mother }
+  side = if mother.x + tail + duckling_count * huddle <= field_edge { 1 } else { -1 }
+  mother.moved(Offset { x: side * (tail + place * huddle) })
 }

@@ -12,13 +12,13 @@ fn line_length(brood: Brood) -> Int {
 test "the line stretches while the mother walks, and bunches up when she stops" {
   highway = empty_highway()
   var brood = Brood(start)
-  expect line_length(brood) == 9 * 620
+  expect line_length(brood) == 500 + 9 * 820
   for _ in 0..150 { expect brood.walk(Offset { x: -1000 }, highway) is none }
   expect brood.mother().spot == Spot { x: -150 * 115, y: -1000 }
-  expect line_length(brood) > 9000
+  expect line_length(brood) > 11_000
 
   for _ in 0..150 { expect brood.walk(Offset {}, highway) is none }
-  expect line_length(brood) < 5700
+  expect line_length(brood) < 8000
 }
 
 test "a step into fast traffic is a close call, and isn't taken" {
@@ -36,5 +36,5 @@ test "the brood flutters to any refuge, and lands in a line" (x: i8) {
   var brood = Brood(Spot { x: 0, y: 5000 })
   for _ in 0..200 { brood.flutter(refuge, highway) }
   expect brood.has_landed_at(refuge) and brood.is_on_foot()
-  expect brood.mother().spot == refuge and line_length(brood) == 9 * 620
+  expect brood.mother().spot == refuge and line_length(brood) == 500 + 9 * 820
 }

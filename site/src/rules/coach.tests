@@ -43,14 +43,14 @@ test "once they have arrived, the ducks stay across and the score stands still" 
 }
 
 test "the crossing doesn't count while the mother is across and a duckling isn't" {
-  var crossing = follow_coach(:mill_lane, 1, 6, until_y: 2 * lane_width + 1500)
+  var crossing = follow_coach(:mill_lane, 1, 6, until_y: 2 * lane_width + 2500)
   for _ in 0..3 * ticks_per_second { _ = crossing.advance(Offset {}) }
   expect crossing.phase == :walking and crossing.ducklings_across() == 2
   expect tip(crossing) == :lead_on
 }
 
 test "a driver who is kept waiting sounds the horn, which sends back even those who were across" {
-  var crossing = follow_coach(:mill_lane, 1, 6, until_y: 2 * lane_width + 1500)
+  var crossing = follow_coach(:mill_lane, 1, 6, until_y: 2 * lane_width + 2500)
   var events = List<Event>()
   for _ in 0..16 * ticks_per_second { events.append(crossing.advance(Offset {})) }
   expect events == [:horn] and crossing.close_calls == 1
@@ -66,4 +66,10 @@ test "once the brood has reached the middle strip, a close call sends it back on
   while crossing.phase == :walking { _ = crossing.advance(Offset { y: 1000 }) }
   while crossing.phase == :fluttering { _ = crossing.advance(Offset {}) }
   expect crossing.brood.ducks.all(duck => duck.spot.y == 9000)
+}
+
+test "walking straight into the river is enough to bring the last duckling off the road" {
+  var crossing = follow_coach(:mill_lane, 1, 6, until_y: 2 * lane_width + 4000)
+  for _ in 0..4 * ticks_per_second { _ = crossing.advance(Offset {}) }
+  expect crossing.phase == :arrived
 }

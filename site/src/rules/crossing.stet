@@ -13,9 +13,13 @@ pub const flap_ticks = 18
 pub const flap_breath = 2 * ticks_per_second
 pub const full_breath = 3 * flap_breath
 
-// How far the ducks can wander from the road, on the near bank and on the far one.
+// How far the ducks can wander from the road on the near side, and how far the river is on the
+// other.
 const near_bank = 3 * meter
-const far_bank = 6 * meter
+pub const far_bank = 3400
+const river_width = 7 * meter
+
+const swimming_way = Offset { x: -1000, y: 400 }
 
 const start = Spot { x: 6 * meter, y: -1100 }
 
@@ -121,11 +125,22 @@ fn Crossing.catch_eye(edit self, edit events: List<Event>) -> Pose {
   :flapping_at(driver.id)
 }
 
-// The mother stands still to flap, keeps to the banks, and at the end makes for the water herself.
+// The mother stands still to flap. Once she's in the river she swims on by herself, which draws the
+// last ducklings off the road.
 fn Crossing.step_for(self, way: Offset) -> Offset {
   if @is_seeking_eye() { return Offset {} }
-  step = (if @phase == :arrived { Offset { x: -1000, y: 1000 } } else { way }).limited_to(waddle)
-  y = (@mother().y + step.y).clamp(-near_bank, @highway.far_edge() + far_bank)
+  shore = @highway.far_edge() + far_bank
+  is_swimming = @mother().y > shore + meter / 2
+  wanted = if is_swimming {
+    swimming_way
+  } else if @phase == :arrived {
+    Offset { y: 1000 }
+  } else {
+    way
+  }
+
+  step = wanted.limited_to(waddle)
+  y = (@mother().y + step.y).clamp(-near_bank, shore + river_width)
   Offset { x: step.x, y: y - @mother().y }
 }
 
