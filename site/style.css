@@ -2,7 +2,19 @@
 
 @palette { color: #1f6f8b; gray: warm }
 
+:root {
+  --paper: #fffaf0;
+  --ink: #26303a;
+  --duckling: #ffd23d;
+  --lifted: 0 3px 14px rgb(15 25 35 / 0.25);
+  --font-sans: ui-rounded, "Nunito", "Trebuchet MS", system-ui, sans-serif;
+  --font-heading: "Cooper Black", Georgia, "Liberation Serif", serif;
+  --radius: 12px;
+}
+
 main {
+  color: var(--ink);
+  user-select: none;
   position: fixed;
   inset: 0;
   overflow: hidden;

@@ -1,11 +1,12 @@
 // The crossing that's being played, and the clock that runs it.
 import browser
 
+import ./controls
 import ./draw/camera { Camera }
 import ./draw/scene { Scene }
 import ./draw/shapes { Pen }
 import ./rules/crossing { Crossing }
-import ./rules/units { Offset, ticks_per_second }
+import ./rules/units { ticks_per_second }
 
 const tick_seconds = 1.0 / F64(ticks_per_second)
 
@@ -24,11 +25,20 @@ pub fn pass_time(seconds: F64) {
   @spare_seconds += seconds
   while @spare_seconds >= tick_seconds {
     @spare_seconds -= tick_seconds
-    _ = @crossing.advance(Offset {})
+    tick()
   }
 
   @scene.animate(@crossing, seconds)
 }
+
+fn tick() {
+  way = controls.steer(@crossing.mother(), camera())
+  for event in @crossing.advance(way) {
+    if event is :close_call(_) | :horn { controls.let_go() }
+  }
+}
+
+pub fn flap() { _ = @crossing.flap() }
 
 pub fn draw(pen: Pen) {
   @scene.draw(pen, @crossing, camera(), 1.0 - @spare_seconds / tick_seconds)

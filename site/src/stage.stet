@@ -1,6 +1,7 @@
 // The canvas that fills the window.
 import browser
 
+import ./controls
 import ./game
 
 // A hidden tab gets no frames, so a gap longer than this counts as this long.
@@ -29,5 +30,14 @@ fn fit_to_window(canvas: HTMLCanvasElement, pen: CanvasRenderingContext2D) {
 }
 
 pub view Stage() {
-  <canvas id="stage" role="img" aria-label="The highway" on.mount={await run(element)}></canvas>
+  <canvas
+    id="stage"
+    role="img"
+    aria-label="The highway"
+    on.mount={await run(element)}
+    on.pointerdown={controls.press_pointer(event, game.camera())}
+    on.pointermove={controls.move_pointer(event)}
+    on.pointerup={controls.lift_pointer(event)}
+    on.pointercancel={controls.lift_pointer(event)}
+  ></canvas>
 }

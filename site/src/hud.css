@@ -1,0 +1,97 @@
+.top-bar {
+  position: absolute;
+  inset: 10px 12px auto;
+  display: grid;
+  grid-template-columns: 1fr auto 1fr;
+  gap: 8px;
+  pointer-events: none;
+}
+
+.pill {
+  display: flex;
+  align-items: center;
+  gap: 4px;
+  height: 44px;
+  margin: 0;
+  padding: 0 16px;
+  border-radius: 22px;
+  background: var(--paper);
+  box-shadow: var(--lifted);
+  white-space: nowrap;
+  pointer-events: auto;
+}
+
+.road { justify-self: start }
+.road h1 { margin: 0; font-size: 1.1rem }
+
+.brood span { display: flex; font-size: 20px; color: #b5ad99 }
+.brood .across { color: #8a6400 }
+.brood .across :global(svg) { fill: var(--duckling) }
+
+.score { justify-self: end; gap: 18px }
+.score div { display: flex; align-items: baseline; gap: 6px }
+.score dt { font-size: 0.8rem; color: var(--muted-foreground) }
+.score dd { margin: 0; font-weight: 700; font-variant-numeric: tabular-nums }
+
+.dock {
+  position: absolute;
+  inset: auto 12px 12px;
+  display: flex;
+  gap: 12px;
+  max-width: 900px;
+  height: 96px;
+  margin: auto;
+  padding: 10px 10px 10px 16px;
+  border-radius: 20px;
+  background: var(--paper);
+  box-shadow: var(--lifted);
+}
+
+.briefing {
+  display: flex;
+  flex: 1;
+  flex-direction: column;
+  justify-content: space-between;
+  gap: 4px;
+  min-width: 0;
+}
+
+.tip { margin: 0; font-size: 1.05rem; font-weight: 700; line-height: 1.2 }
+.tip[data-tip="go"], .tip[data-tip="home"], .tip[data-tip="lead_on"] { color: #17743c }
+.tip[data-tip="fluttering"] { color: #b8321f }
+
+.flap {
+  display: grid;
+  place-content: center;
+  gap: 6px;
+  flex: none;
+  width: 120px;
+  border-radius: 14px;
+  background: var(--duckling);
+  box-shadow: inset 0 -4px 0 rgb(0 0 0 / 0.14);
+  color: var(--ink);
+  font-size: 1.3rem;
+  text-align: center;
+  touch-action: none;
+}
+
+.flap:active { box-shadow: inset 0 3px 0 rgb(0 0 0 / 0.14) }
+.flap.spent { background: #e4ddc9 }
+
+.breath { display: flex; gap: 4px }
+.breath > span { width: 20px; height: 8px; overflow: hidden; border-radius: 4px; background: rgb(0 0 0 / 0.14) }
+.breath > span > span { display: block; height: 100%; background: rgb(0 0 0 / 0.25) }
+.breath > .full { background: var(--ink) }
+
+@media (max-width: 940px) {
+  .top-bar { grid-template-columns: auto 1fr }
+  .brood { display: none }
+}
+
+@media (max-width: 560px) {
+  .road h1 { display: none }
+  .score { gap: 10px; padding: 0 12px }
+  .score dt { font-size: 0.7rem }
+  .tip { font-size: 0.85rem }
+  .flap { width: 92px }
+}

@@ -1,0 +1,61 @@
+// The score and the controls, which lie over the picture.
+import icons { Icon }
+
+import ./game
+import ./rules/brood { duckling_count }
+import ./rules/coach
+import ./rules/crossing { flap_breath, full_breath }
+import ./words { clock, tip_text }
+
+pub view TopBar() {
+  live across = game.crossing.ducklings_across()
+
+  <header class="top-bar">
+    <div class="pill road">
+      <h1>{game.crossing.level.title}</h1>
+    </div>
+    <div class="pill brood" role="img" aria-label="{@across} of {duckling_count} ducklings across">
+      for place in 0..duckling_count {
+        <span class.across={place < @across}><Icon name={icons.bird}/></span>
+      }
+    </div>
+    <dl class="pill score">
+      <div><dt>"Time"</dt><dd>{clock(game.crossing.ticks)}</dd></div>
+      <div><dt>"Flaps"</dt><dd>{game.crossing.flaps}</dd></div>
+      <div><dt>"Close calls"</dt><dd>{game.crossing.close_calls}</dd></div>
+    </dl>
+  </header>
+}
+
+pub view Dock() {
+  live tip = coach.tip(game.crossing)
+
+  <footer class="dock">
+    <div class="briefing">
+      <p class="tip" data-tip={@tip.name}>{tip_text(@tip)}</p>
+    </div>
+    <FlapButton/>
+  </footer>
+}
+
+// A second finger never makes a click, so this listens for the press. A click with a count of zero
+// comes from the keyboard.
+view FlapButton() {
+  <button
+    class="flap plain"
+    class.spent={not game.crossing.has_breath()}
+    aria-label="Flap"
+    on.pointerdown={game.flap()}
+    on.click={if event.click_count == 0 { game.flap() }}
+  >
+    <strong>"Flap"</strong>
+    <span class="breath">
+      for place in 0..full_breath / flap_breath {
+        filled = (game.crossing.breath - place * flap_breath).clamp(0, flap_breath)
+        <span class.full={filled == flap_breath}>
+          <span style.width="{filled * 100 / flap_breath}%"></span>
+        </span>
+      }
+    </span>
+  </button>
+}

@@ -1,0 +1,20 @@
+// What the page says.
+import ./rules/coach { Tip }
+import ./rules/units { ticks_per_second }
+
+pub table tip_text(tip: Tip) -> Str {
+  :flap         => "A driver can see you. Flap!"
+  :go           => "The next lane is green here. Go!"
+  :wait_for_eye => "Nobody in the next lane can see you yet."
+  :wait_for_gap => "That lane is braking. Find a green gap."
+  :rest         => "Out of breath. It comes back on the grass."
+  :lead_on      => "On to the river, until all nine are over!"
+  :fluttering   => "Too close! Everyone is safe, and flying back."
+  :home         => "All nine are across!"
+}
+
+// As minutes and seconds, such as 1:05.
+pub fn clock(ticks: Int) -> Text {
+  seconds = ticks / ticks_per_second
+  "{seconds / 60}:{(seconds % 60).zero_pad(2)}"
+}
