@@ -1,13 +1,33 @@
-import test_tabs { css, open_tab, wait }
+import test_tabs { BrowserTab, css, wait }
+
+import ./helpers { open_game, tip }
 
 with test_tabs
 
 test "the picture has a meadow at the bottom and a river at the top" {
-  tab = open_tab("/")
-  tab.resize(1280, 720)
-  wait(200ms)
-  meadow = tab.color_at(css("#stage"), 640.0, 520.0)
+  tab = open_game()
+  meadow = tab.color_at(css("#stage"), 500.0, 420.0)
   expect meadow.g > meadow.r and meadow.g > meadow.b
-  river = tab.color_at(css("#stage"), 640.0, 60.0)
+  river = tab.color_at(css("#stage"), 500.0, 70.0)
   expect river.b > river.g > river.r
+}
+
+// On the first road, a meter is 1000 / 48 pixels. The mother starts 8 m right of the middle, at
+// x = 667, and this is the near lane's edge of the strip that's painted when it's safe.
+fn is_green_ahead(tab: BrowserTab) -> Bool {
+  color = tab.color_at(css("#stage"), 667.0, 361.0)
+  color.g > color.r + 60 and color.g > color.b + 40
+}
+
+test "the lane ahead is painted green when the tip says to go, and not before" {
+  set_time_limit(120s)
+  tab = open_game()
+  expect not is_green_ahead(tab)
+  tab.press("space")
+  for _ in 0..100 {
+    if tip(tab).ends_with("Go!") { break }
+    wait(100ms)
+  }
+
+  expect tip(tab) == "The next lane is green here. Go!" and is_green_ahead(tab)
 }

@@ -34,12 +34,15 @@ pub fn pass_time(seconds: F64) {
 fn tick() {
   way = controls.steer(@crossing.mother(), camera())
   for event in @crossing.advance(way) {
+    @scene.show(event)
     if event is :close_call(_) | :horn { controls.let_go() }
   }
 }
 
-pub fn flap() { _ = @crossing.flap() }
+pub fn flap() {
+  if @crossing.flap() { @scene.show_flap() }
+}
 
 pub fn draw(pen: Pen) {
-  @scene.draw(pen, @crossing, camera(), 1.0 - @spare_seconds / tick_seconds)
+  @scene.draw(pen, @crossing, camera(), 1.0 - @spare_seconds / tick_seconds, controls.destination)
 }

@@ -1,18 +1,21 @@
 // The picture of a crossing, and the state that only the picture needs.
 import browser
 
-import ../rules/crossing { Crossing }
+import ../rules/crossing { Crossing, Event }
 import ./camera { Camera }
 import ./ducks { Puppet }
-import ./point { easing, meters, point_of }
+import ./effects { Effect }
+import ./hints
+import ./point { Point, easing, meters, point_of }
 import ./scenery { Prop }
 import ./shapes { Pen, on_map }
 import ./theme { theme_of }
-import ./traffic
+import ./traffic { Sprite }
 
 pub type Scene {
   props: List<Prop>,
   puppets: List<Puppet>,
+  effects: List<Effect> = [],
   // Where the camera looks, along the road.
   focus: F64,
   time: F64 = 0.0,
@@ -39,15 +42,48 @@ pub fn Scene.animate(edit self, crossing: Crossing, seconds: F64) {
   @time += seconds
   @focus += (wanted_focus(crossing) - @focus) * easing(1.5, seconds)
   for place, duck in crossing.brood.ducks { @puppets[place].follow(duck, seconds) }
+  effects.age(edit @effects, seconds)
 }
 
-pub fn Scene.draw(self, pen: Pen, crossing: Crossing, camera: Camera, lag: F64) {
+pub fn Scene.show_flap(edit self) {
+  mother = @puppets[0].at
+  @effects.push(effects.quack(mother))
+  @effects.append(effects.feathers(mother, 4, "#fffdf6"))
+}
+
+pub fn Scene.show(edit self, event: Event) {
+  mother = @puppets[0].at
+  match event {
+    :caught_eye => {}
+    :close_call(spot) => @scatter("Too close!", point_of(spot))
+    :horn => @scatter("HONK!", mother)
+    :reached_island => @effects.push(effects.word("Halfway!", mother))
+    :reached_home => @effects.push(effects.word("All nine!", mother))
+  }
+}
+
+fn Scene.scatter(edit self, text: Str, at: Point) {
+  for puppet in @puppets { @effects.append(effects.feathers(puppet.at, 3, "#ffe066")) }
+  @effects.push(effects.word(text, at))
+}
+
+// `destination` is where the player has sent the mother, if anywhere.
+pub fn Scene.draw(self, pen: Pen, crossing: Crossing, camera: Camera, lag: F64, destination: Point?) {
   sprites = traffic.sprites(crossing.highway, camera, lag)
-  shore = scenery.shore_of(crossing.highway)
-  on_map(pen, camera, () => {
-    scenery.draw(pen, camera, theme_of(crossing.level), crossing.highway, @props, @time)
-    for sprite in sprites { traffic.draw(pen, sprite) }
-    for sprite in sprites { traffic.draw_lamps(pen, sprite, @time) }
-    ducks.draw(pen, @puppets, crossing.flapping > 0, shore, @time)
-  })
+  on_map(pen, camera, () => @draw_world(pen, crossing, camera, sprites))
+
+  hints.draw_eye_contact(pen, camera, crossing, sprites, @time)
+  for sprite in sprites { hints.draw_mood(pen, camera, sprite) }
+  if destination is some(place) { hints.draw_destination(pen, camera, place, @time) }
+  for effect in @effects { effects.draw(pen, camera, effect) }
+}
+
+fn Scene.draw_world(self, pen: Pen, crossing: Crossing, camera: Camera, sprites: [Sprite]) {
+  theme = theme_of(crossing.level)
+  scenery.draw(pen, camera, theme, crossing.highway, @props, @time)
+  if crossing.phase != :arrived { hints.draw_gaps(pen, camera, crossing) }
+  for sprite in sprites { hints.draw_blind_spot(pen, sprite) }
+  for sprite in sprites { traffic.draw(pen, sprite) }
+  for sprite in sprites { traffic.draw_lamps(pen, sprite, @time) }
+  ducks.draw(pen, @puppets, crossing.flapping > 0, scenery.shore_of(crossing.highway), @time)
 }

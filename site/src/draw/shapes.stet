@@ -7,6 +7,7 @@ import ./point { Point }
 
 pub type Pen = CanvasRenderingContext2D
 
+pub const ink = "#26303a"
 pub const shadow = "rgb(15 25 35 / 0.25)"
 
 pub fn disc(pen: Pen, x: F64, y: F64, radius: F64, color: Str) {
@@ -63,4 +64,20 @@ pub fn on_map(pen: Pen, camera: Camera, draw: fn()) {
   pen.transform(along.x, along.y, across.x, across.y, origin.x, origin.y)
   draw()
   pen.restore()
+}
+
+// Bold text that's centered on a pixel.
+pub fn label(pen: Pen, text: Str, at: Point, size: F64, color: Str, outline: F64 = 0.0) {
+  pen.font = "bold {size}px ui-rounded, 'Trebuchet MS', system-ui, sans-serif"
+  pen.text_align = :center
+  pen.text_baseline = :middle
+  if outline > 0.0 {
+    pen.line_join = :round
+    pen.line_width = outline
+    pen.stroke_style = ink
+    pen.stroke_text(text, at.x, at.y)
+  }
+
+  pen.fill_style = color
+  pen.fill_text(text, at.x, at.y)
 }

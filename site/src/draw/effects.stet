@@ -1,0 +1,49 @@
+// Things that appear for a moment and fade: feathers, rings and exclamations.
+import browser
+import math { tau }
+
+import ./camera { Camera }
+import ./point { Point }
+import ./shapes { Pen, label, oval, ring }
+
+type Look = feather(color: Text) | ring | word(Text)
+
+pub type Effect { look: Look, at: Point, drift: Point = Point {}, age: F64 = 0.0, life: F64 }
+
+pub fn feathers(at: Point, count: Int, color: Str) -> List<Effect> {
+  List.filled_by(count, index => {
+    // The golden angle spreads them evenly, without looking regular.
+    angle = at.x * 7.0 + F64(index) * 0.382 * tau
+    drift = Point { x: angle.cos(), y: angle.sin() } * (2.0 + F64(index % 3))
+    Effect { look: :feather(color), at, drift, life: 1.3 }
+  })
+}
+
+pub fn quack(at: Point) -> Effect { Effect { look: :ring, at, life: 0.5 } }
+
+pub fn word(text: Str, at: Point) -> Effect { Effect { look: :word(text), at, life: 1.6 } }
+
+pub fn age(edit effects: List<Effect>, seconds: F64) {
+  for edit effect in effects {
+    effect.age += seconds
+    effect.at += effect.drift * (seconds * (-2.5 * effect.age).exp())
+  }
+
+  effects.retain(effect => effect.age < effect.life)
+}
+
+pub fn draw(pen: Pen, camera: Camera, effect: Effect) {
+  at = camera.to_screen(effect.at)
+  spent = effect.age / effect.life
+  pen.global_alpha = min(2.5 * (1.0 - spent), 1.0)
+  match effect.look {
+    :feather(color) => {
+      turn = effect.drift.x + 1.2 * (effect.age * 6.0).sin()
+      oval(pen, at.x, at.y, 0.24 * camera.scale, 0.08 * camera.scale, color, turn: turn)
+    }
+    :ring => ring(pen, at.x, at.y, (1.0 + 4.0 * spent.sqrt()) * camera.scale, 4.0 * (1.0 - spent), "white")
+    :word(text) => label(pen, text, at - Point { y: 34.0 + 22.0 * spent }, 26.0, "white", outline: 6.0)
+  }
+
+  pen.global_alpha = 1
+}
