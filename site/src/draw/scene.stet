@@ -54,7 +54,7 @@ pub fn Scene.show_flap(edit self) {
 pub fn Scene.show(edit self, event: Event) {
   mother = @puppets[0].at
   match event {
-    :caught_eye => {}
+    :caught_eye(_) => {}
     :close_call(spot) => @scatter("Too close!", point_of(spot))
     :horn => @scatter("HONK!", mother)
     :reached_island => @effects.push(effects.word("Halfway!", mother))

@@ -4,7 +4,7 @@ import ./brood { Brood, waddle }
 import ./highway { Highway }
 import ./level { Level }
 import ./sight { Figure, Pose }
-import ./units { Offset, Spot, lane_width, meter, takeoff_ticks, ticks_per_second }
+import ./units { Lane, Offset, Spot, lane_width, meter, takeoff_ticks, ticks_per_second }
 
 // A flap goes on for this long, unless it catches someone's eye first.
 pub const flap_ticks = 18
@@ -26,7 +26,7 @@ const start = Spot { x: 6 * meter, y: -1100 }
 pub type Phase = walking | fluttering | arrived
 
 // Something that happened in a tick, for the page to show or sound.
-pub type Event = caught_eye | close_call(Spot) | horn | reached_island | reached_home
+pub type Event = caught_eye(Lane) | close_call(Spot) | horn | reached_island | reached_home
 
 pub type Crossing {
   pub readonly level: Level,
@@ -121,7 +121,7 @@ fn Crossing.catch_eye(edit self, edit events: List<Event>) -> Pose {
   if not @is_seeking_eye() { return :mother }
   (_, driver) = aim.target(@highway, @mother()) else return :mother
   @was_noticed = true
-  events.push(:caught_eye)
+  events.push(:caught_eye(driver.lane))
   :flapping_at(driver.id)
 }
 

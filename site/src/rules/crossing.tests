@@ -28,7 +28,7 @@ test "a flap catches one driver's eye, and the next flap goes to the next lane" 
   var crossing = Crossing(:mill_lane, 1)
   wait_for_target(edit crossing)
   expect crossing.flap()
-  expect crossing.advance(Offset {}) == [:caught_eye]
+  expect crossing.advance(Offset {}) == [:caught_eye(0)]
   expect surprised_lanes(crossing) == [0]
 
   wait_for_target(edit crossing)
