@@ -1,10 +1,16 @@
 import test_tabs { BrowserTab, css, open_tab, wait }
 
 // A slow frame rate keeps the tests quick, and changes nothing in the rules.
-pub fn open_game() -> BrowserTab {
+pub fn open_menu() -> BrowserTab {
   tab = open_tab("/")
   tab.set_frame_rate(10)
   tab.resize(1000, 600)
+  tab
+}
+
+pub fn open_game() -> BrowserTab {
+  tab = open_menu()
+  tab.click("Start")
   wait(200ms)
   tab
 }

@@ -21,12 +21,12 @@
   pointer-events: auto;
 }
 
-.road { justify-self: start }
-.road h1 { margin: 0; font-size: 1.1rem }
+.road { justify-self: start; gap: 0; padding: 0 4px }
+.road button { border-radius: 50% }
+.road h1 { margin: 0 14px 0 4px; font-size: 1.1rem }
 
-.brood span { display: flex; font-size: 20px; color: #b5ad99 }
-.brood .across { color: #8a6400 }
-.brood .across :global(svg) { fill: var(--duckling) }
+.brood span { display: flex; font-size: 22px; color: #ddd5c0; --beak: #ddd5c0; transition: color 0.2s }
+.brood .across { color: #f5c21b; --beak: #f08a24 }
 
 .score { justify-self: end; gap: 18px }
 .score div { display: flex; align-items: baseline; gap: 6px }

@@ -1,6 +1,7 @@
 // The score and the controls, which lie over the picture.
 import icons { Icon }
 
+import ./duckling { Duckling }
 import ./game
 import ./rules/brood { duckling_count }
 import ./rules/coach
@@ -12,11 +13,14 @@ pub view TopBar() {
 
   <header class="top-bar">
     <div class="pill road">
+      <button class="ghost icon" aria-label="Pause" on.click={game.pause()}>
+        <Icon name={icons.pause}/>
+      </button>
       <h1>{game.crossing.level.title}</h1>
     </div>
     <div class="pill brood" role="img" aria-label="{@across} of {duckling_count} ducklings across">
       for place in 0..duckling_count {
-        <span class.across={place < @across}><Icon name={icons.bird}/></span>
+        <span class.across={place < @across}><Duckling/></span>
       }
     </div>
     <dl class="pill score">

@@ -35,7 +35,7 @@ pub view Stage() {
     role="img"
     aria-label="The highway"
     on.mount={await run(element)}
-    on.pointerdown={controls.press_pointer(event, game.camera())}
+    on.pointerdown={if game.screen == :playing { controls.press_pointer(event, game.camera()) }}
     on.pointermove={controls.move_pointer(event)}
     on.pointerup={controls.lift_pointer(event)}
     on.pointercancel={controls.lift_pointer(event)}

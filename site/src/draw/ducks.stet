@@ -41,7 +41,10 @@ pub fn draw(pen: Pen, puppets: [Puppet], is_flapping: Bool, shore: F64, time: F6
     draw_footing(pen, puppet.at, size, lift, is_afloat, own_time)
 
     sway = if is_afloat { 0.0 } else { (puppet.walked * 4.5 / size).sin() }
-    placed(pen, puppet.at, puppet.facing + 0.2 * sway, () => {
+
+    // Each duckling looks about in its own time.
+    fidget = if is_mother { 0.0 } else { 0.5 * (time * 0.8 + F64(place) * 2.4).sin() }
+    placed(pen, puppet.at, puppet.facing + fidget + 0.2 * sway, () => {
       pen.scale(size * (1.0 + 0.55 * lift), size * (1.0 + 0.55 * lift))
       if not is_afloat { draw_feet(pen, sway) }
       if lift > 0.1 { draw_wings(pen, is_mother, (own_time * 42.0).sin()) }

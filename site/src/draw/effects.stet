@@ -41,8 +41,10 @@ pub fn draw(pen: Pen, camera: Camera, effect: Effect) {
       turn = effect.drift.x + 1.2 * (effect.age * 6.0).sin()
       oval(pen, at.x, at.y, 0.24 * camera.scale, 0.08 * camera.scale, color, turn: turn)
     }
-    :ring => ring(pen, at.x, at.y, (1.0 + 4.0 * spent.sqrt()) * camera.scale, 4.0 * (1.0 - spent), "white")
-    :word(text) => label(pen, text, at - Point { y: 34.0 + 22.0 * spent }, 26.0, "white", outline: 6.0)
+    :ring =>
+      ring(pen, at.x, at.y, (1.0 + 4.0 * spent.sqrt()) * camera.scale, 4.0 * (1.0 - spent), "white")
+    :word(text) =>
+      label(pen, text, at - Point { y: 34.0 + 22.0 * spent }, 26.0, "white", outline: 6.0)
   }
 
   pen.global_alpha = 1

@@ -30,17 +30,30 @@ pub fn draw_blind_spot(pen: Pen, sprite: Sprite) {
   sprite.draw_in_place(pen, () => {
     for stripe in 0..4 {
       x = length * F64(stripe) / 4.0
-      line(pen, Point { x: x + 0.1, y: -1.0 }, Point { x: x + 0.7, y: 1.0 }, 0.22, "rgb(255 110 80 / 0.6)")
+      line(
+        pen,
+        Point { x: x + 0.1, y: -1.0 },
+        Point { x: x + 0.7, y: 1.0 },
+        0.22,
+        "rgb(255 110 80 / 0.6)",
+      )
     }
   })
 }
 
 // The rest are drawn in pixels, so that they stay upright and readable at any scale.
-pub fn draw_eye_contact(pen: Pen, camera: Camera, crossing: Crossing, sprites: [Sprite], time: F64) {
+pub fn draw_eye_contact(
+  pen: Pen,
+  camera: Camera,
+  crossing: Crossing,
+  sprites: [Sprite],
+  time: F64,
+) {
   if not crossing.can_flap() { return }
   (road, driver) = aim.target(crossing.highway, crossing.mother()) else return
   heading = crossing.highway.roads[road].plan.heading
-  sprite = sprites.first_where(it => it.heading == heading and it.vehicle.id == driver.id) else return
+  sprite =
+    sprites.first_where(it => it.heading == heading and it.vehicle.id == driver.id) else return
 
   eye = camera.to_screen(sprite.behind_bumper(2.2))
   pen.set_line_dash([3.0, 8.0])
@@ -77,7 +90,14 @@ pub fn draw_mood(pen: Pen, camera: Camera, sprite: Sprite) {
 
 // A pie that empties as the driver's patience does.
 fn draw_timer(pen: Pen, spent: F64) {
-  pen.fill_style = if spent < 0.5 { "#2fa35c" } else if spent < 0.75 { "#f0a020" } else { "#e5412d" }
+  pen.fill_style = if spent < 0.5 {
+    "#2fa35c"
+  } else if spent < 0.75 {
+    "#f0a020"
+  } else {
+    "#e5412d"
+  }
+
   pen.begin_path()
   pen.move_to(0, 0)
   pen.arc(0, 0, 11.5, tau * spent - pi / 2.0, tau - pi / 2.0)

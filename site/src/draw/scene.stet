@@ -68,7 +68,14 @@ fn Scene.scatter(edit self, text: Str, at: Point) {
 }
 
 // `destination` is where the player has sent the mother, if anywhere.
-pub fn Scene.draw(self, pen: Pen, crossing: Crossing, camera: Camera, lag: F64, destination: Point?) {
+pub fn Scene.draw(
+  self,
+  pen: Pen,
+  crossing: Crossing,
+  camera: Camera,
+  lag: F64,
+  destination: Point?,
+) {
   sprites = traffic.sprites(crossing.highway, camera, lag)
   on_map(pen, camera, () => @draw_world(pen, crossing, camera, sprites))
 

@@ -2,7 +2,7 @@
 import ./aim
 import ./crossing { Crossing }
 import ./gaps { Gap, gaps_in }
-import ./units { Lane }
+import ./units { Lane, Offset, lane_width, meter }
 
 pub type Tip = flap | go | wait_for_eye | wait_for_gap | rest | lead_on | fluttering | home
 
@@ -17,6 +17,13 @@ pub fn tip(crossing: Crossing) -> Tip {
   if not aim.is_flowing_at(crossing.highway, lane, crossing.mother()) { return :wait_for_gap }
   if not crossing.has_breath() { return :rest }
   if aim.target(crossing.highway, crossing.mother()) is none { :wait_for_eye } else { :flap }
+}
+
+// The way that someone who takes every tip would go. Until there's a gap, they wait near the lane.
+pub fn way(crossing: Crossing) -> Offset {
+  if tip(crossing) is :go | :lead_on { return Offset { y: meter } }
+  lane = next_lane(crossing) else return Offset {}
+  Offset { y: max(lane * lane_width - meter / 2 - crossing.mother().y, 0) }
 }
 
 // The first lane that the mother hasn't yet set foot in.

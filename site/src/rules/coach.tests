@@ -1,6 +1,6 @@
 import ./crossing { Event }
 import ./level { Level }
-import ./units { Offset, lane_width, ticks_per_second }
+import ./units { ticks_per_second }
 
 // Does what the coach says, a few ticks late, and waits a little short of each lane.
 fn follow_coach(level: Level, seed: Int, lag: Int, until_y: Int = 50_000) -> Crossing {
@@ -12,8 +12,8 @@ fn follow_coach(level: Level, seed: Int, lag: Int, until_y: Int = 50_000) -> Cro
     advice = heard.remove(0)
     if advice == :flap and tip(crossing) == :flap { _ = crossing.flap() }
     curb = (next_lane(crossing) else 7) * lane_width - 400
-    way = if advice is :go | :lead_on { 1000 } else { max(curb - crossing.mother().y, 0) }
-    _ = crossing.advance(Offset { y: way })
+    forward = if advice is :go | :lead_on { 1000 } else { max(curb - crossing.mother().y, 0) }
+    _ = crossing.advance(Offset { y: forward })
   }
 
   crossing
@@ -71,5 +71,16 @@ test "once the brood has reached the middle strip, a close call sends it back on
 test "walking straight into the river is enough to bring the last duckling off the road" {
   var crossing = follow_coach(:mill_lane, 1, 6, until_y: 2 * lane_width + 4000)
   for _ in 0..4 * ticks_per_second { _ = crossing.advance(Offset {}) }
+  expect crossing.phase == :arrived
+}
+
+test "the way that the menu's demonstration takes gets across" {
+  var crossing = Crossing(:mill_lane, each(0..4))
+  for _ in 0..25 * ticks_per_second {
+    if tip(crossing) == :flap { _ = crossing.flap() }
+    step = way(crossing)
+    _ = crossing.advance(step)
+  }
+
   expect crossing.phase == :arrived
 }

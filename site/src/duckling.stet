@@ -1,0 +1,9 @@
+// A duckling in profile. Its body takes the color of the text around it.
+pub view Duckling() {
+  <svg viewBox="0 0 24 24" width="1em" height="1em" aria-hidden="true">
+    <path d="M19 6.5 24 8.3 19 10Z" fill="var(--beak, #f08a24)"/>
+    <path d="M1 11c3 2 6 2.5 10 1.5h7c3 3 2 9.5-7 9.5C4 22 1 17 1 11Z" fill="currentColor"/>
+    <circle cx="14.5" cy="7.5" r="5.5" fill="currentColor"/>
+    <circle cx="16.2" cy="6.5" r="1" fill="var(--ink)"/>
+  </svg>
+}

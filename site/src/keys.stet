@@ -1,0 +1,27 @@
+// The keys that do something once. Those that are held down to walk are in controls.stet.
+import widgets/shortcuts { Command }
+
+import ./controls
+import ./game
+
+pub type Action = flap | pause | restart
+
+pub const commands: List<Command<Action>> = [
+  Command { id: Action.flap, label: "Flap", keys: "space" },
+  Command { id: Action.pause, label: "Pause", keys: "escape" },
+  Command { id: Action.restart, label: "Start over", keys: "r" },
+]
+
+var listener = shortcuts.Listener()
+
+pub fn press(event: KeyEvent) {
+  if game.screen != :playing { return }
+  controls.press_key(event)
+  action = @listener.press(event, commands) else return
+  if event.repeat { return }
+  match action {
+    :flap => game.flap()
+    :pause => game.pause()
+    :restart => game.start(game.crossing.level)
+  }
+}

@@ -1,0 +1,82 @@
+// The first screen, and the one that shows while the game is paused.
+import icons { Icon }
+import widgets/dialog { Dialog }
+import widgets/shortcuts
+
+import ./duckling { Duckling }
+import ./game
+import ./keys
+import ./rules/brood { duckling_count }
+import ./rules/level { Level, advice }
+
+pub view Menu() {
+  live chosen = game.crossing.level
+
+  <section class="menu">
+    <header>
+      <h1>"Mother Duck Stops Traffic"</h1>
+      <div class="parade">
+        for _ in 0..duckling_count { <Duckling/> }
+      </div>
+      <p>"There's never a gap for nine ducklings. So make one."</p>
+    </header>
+    <HowToPlay/>
+    <div class="roads" role="group" aria-label="Roads">
+      for level in Level.all {
+        <button
+          class="plain"
+          aria-label={level.title}
+          aria-pressed={level == @chosen}
+          on.click={game.show_menu(level)}
+        >
+          <strong>{level.title}</strong>
+          <small>"{level.lane_count()} lanes"</small>
+        </button>
+      }
+    </div>
+    <footer>
+      <p class="advice">{advice(@chosen)}</p>
+      <button class="primary" autofocus on.click={game.start(@chosen)}>"Start"</button>
+    </footer>
+  </section>
+}
+
+view HowToPlay() {
+  <ol class="how">
+    <li>
+      <span class="sign eye"><Icon name={icons.eye}/></span>
+      <span>
+        <b>"Flap"</b>
+        " to catch a driver's eye. One tap of the brakes starts a jam."
+        <small>"Space, or the Flap button"</small>
+      </span>
+    </li>
+    <li>
+      <span class="sign gap"><Icon name={icons.footprints}/></span>
+      <span>
+        <b>"Waddle"</b>
+        " through the green gaps that ripple back along each lane."
+        <small>"Arrow keys, WASD, or tap where to go"</small>
+      </span>
+    </li>
+    <li>
+      <span class="sign horn"><Icon name={icons.timer}/></span>
+      <span><b>"Don't dawdle."</b>" A close call or a horn sends everyone fluttering back."</span>
+    </li>
+  </ol>
+}
+
+pub view PauseDialog() {
+  <Dialog aria-label="Paused" on.close={game.resume()}>
+    <div class="stack">
+      <h2>"Paused"</h2>
+      <HowToPlay/>
+      <shortcuts.Sheet commands={keys.commands}/>
+      <div class="row">
+        <button class="primary" autofocus on.click={game.resume()}>"Resume"</button>
+        <button on.click={game.start(game.crossing.level)}>"Start over"</button>
+        <button on.click={game.show_menu(game.crossing.level)}>"All roads"</button>
+      </div>
+    </div>
+  </Dialog>
+}

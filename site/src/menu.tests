@@ -1,0 +1,70 @@
+import test_tabs { css, role, wait }
+
+import ./helpers { open_game, open_menu, score }
+
+with test_tabs
+
+test "choosing a road shows its advice, and Start plays it from the beginning" {
+  tab = open_menu()
+  expect tab.texts(css(".roads small")) == ["2 lanes", "3 lanes", "4 lanes", "4 lanes", "6 lanes"]
+  tab.click("Quarry Road")
+  expect tab.has_text(css(".advice"), "truck")
+
+  // By now, the game behind the menu has flapped.
+  wait(4s)
+  tab.click("Start")
+  expect tab.texts(css("h1")) == ["Quarry Road"] and score(tab) == ["0:00", "0", "0"]
+}
+
+test "the Space that starts the game isn't a flap too" {
+  tab = open_menu()
+  tab.press("space")
+  expect score(tab) == ["0:00", "0", "0"]
+  tab.press("space")
+  expect score(tab)[1] == "1"
+}
+
+test "pausing stops the clock, and lets go of the keys" {
+  tab = open_game()
+  wait(1s)
+  tab.key_down("up")
+  tab.press("escape")
+  tab.key_up("up")
+  wait(3s)
+  expect tab.is_visible(role(:dialog, "Paused")) and score(tab) == ["0:01", "0", "0"]
+
+  tab.press("escape")
+  wait(2s)
+  expect not tab.is_visible(role(:dialog, "Paused")) and score(tab) == ["0:03", "0", "0"]
+}
+
+test "leaving the tab pauses the game" {
+  tab = open_game()
+  tab.hide()
+  tab.show()
+  expect tab.is_visible(role(:dialog, "Paused"))
+}
+
+test "starting over clears the score, and Space flaps after the dialog has gone" {
+  tab = open_game()
+  tab.press("space")
+  wait(1s)
+  tab.click("Pause")
+  tab.click("Start over")
+  expect score(tab) == ["0:00", "0", "0"]
+
+  tab.press("space")
+  expect score(tab)[1] == "1" and not tab.is_visible(role(:dialog, "Paused"))
+  tab.press("r")
+  expect score(tab)[1] == "0"
+}
+
+test "the menu and the game fit a phone" {
+  tab = open_menu()
+  tab.resize(360, 640)
+  start = tab.bounding_box("Start")
+  expect start.y + start.height < 640.0 and not tab.overflows_horizontally(css(".menu"))
+  tab.click("Start")
+  expect not tab.overflows_horizontally(css(".top-bar"))
+    and not tab.overflows_horizontally(css(".dock"))
+}
