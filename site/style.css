@@ -27,3 +27,5 @@ main {
   height: 100%;
   touch-action: none;
 }
+
+dialog { border: 0; border-radius: 24px; background: var(--paper); color: var(--ink) }

@@ -4,6 +4,7 @@ import ./game
 import ./hud { Dock, TopBar }
 import ./keys
 import ./menu { Menu, PauseDialog }
+import ./report { Report }
 import ./stage { Stage }
 
 // A key that's let go in another window is never reported, and the drivers would lose patience.
@@ -17,12 +18,12 @@ task pause_when_away {
 view Page() {
   <main class="light" on.keydown={keys.press(event)} on.keyup={controls.lift_key(event)}>
     <Stage/>
-    if game.screen == :menu {
-      <Menu/>
-    } else {
+    if game.screen == :menu { <Menu/> }
+    if game.screen is :playing | :paused {
       <TopBar/>
       <Dock/>
     }
     if game.screen == :paused { <PauseDialog/> }
+    if game.screen == :report { <Report/> }
   </main>
 }

@@ -4,13 +4,13 @@ import ./helpers { follow_tips, open_game, score, tip }
 
 with test_tabs
 
-const too_close = "Too close! Everyone is safe, and flying back."
+const too_close = "A close call! Everyone is safe, and flying back."
 
 test "doing what the tips say gets all nine across" {
   set_time_limit(120s)
   tab = open_game()
   expect tab.name_of(css(".brood")) == "0 of 9 ducklings across"
-  follow_tips(tab)
+  _ = follow_tips(tab)
   expect tab.name_of(css(".brood")) == "9 of 9 ducklings across"
   expect tab.count(css(".brood .across")) == 9
 }

@@ -7,38 +7,41 @@ import ./draw/scene { Scene }
 import ./draw/shapes { Pen }
 import ./rules/coach
 import ./rules/crossing { Crossing, Event }
+import ./rules/journal { Journal }
 import ./rules/level { Level }
 import ./rules/units { Offset, ticks_per_second }
 
-const tick_seconds = 1.0 / F64(ticks_per_second)
+// Every game on a road begins with the same traffic, so that its times can be compared.
+pub const traffic_seed = 1
 
 // How long the ducks are left to swim after they have arrived.
 const celebration_ticks = 3 * ticks_per_second
 
-pub type Screen = menu | playing | paused
+pub type Screen = menu | playing | paused | report
 
 pub var screen = Screen.menu
-pub var crossing = new_crossing(:mill_lane)
+pub var crossing = Crossing(:mill_lane, traffic_seed)
+pub var journal = Journal()
 var scene = Scene(@crossing)
 var ticks_since_arrival = 0
 
-// Time that has passed, but isn't yet enough for a tick.
-var spare_seconds = 0.0
+// The part of a tick that has passed since the last whole one.
+var spare_ticks = 0.0
 
-fn new_crossing(level: Level) -> Crossing { Crossing(level, Random.below(1_000_000)) }
-
-fn set_up(level: Level, next_screen: Screen) {
-  @crossing = new_crossing(level)
+fn set_up(level: Level, seed: Int, next_screen: Screen) {
+  @crossing = Crossing(level, seed)
+  @journal = Journal()
   @scene = Scene(@crossing)
   @ticks_since_arrival = 0
+  @spare_ticks = 0.0
   @screen = next_screen
   controls.let_go()
 }
 
-pub fn start(level: Level) { set_up(level, :playing) }
+pub fn start(level: Level) { set_up(level, traffic_seed, :playing) }
 
 // Behind the menu, the game plays itself on that road.
-pub fn show_menu(level: Level) { set_up(level, :menu) }
+pub fn show_menu(level: Level) { set_up(level, Random.below(1000), :menu) }
 
 pub fn pause() {
   controls.let_go()
@@ -53,21 +56,29 @@ pub fn flap() {
   if @crossing.flap() { @scene.show_flap() }
 }
 
-pub fn pass_time(seconds: F64) {
+pub fn pass_time(milliseconds: F64) {
   if @screen == :paused { return }
-  @spare_seconds += seconds
-  while @spare_seconds >= tick_seconds {
-    @spare_seconds -= tick_seconds
-    if @screen == :menu { demonstrate() } else { play() }
+  @spare_ticks += milliseconds * F64(ticks_per_second) / 1000.0
+  while @spare_ticks >= 1.0 {
+    @spare_ticks -= 1.0
+    match @screen {
+      :menu => demonstrate()
+      :playing => play()
+      :paused | :report => _ = advance(Offset {})
+    }
   }
 
-  @scene.animate(@crossing, seconds)
+  @scene.animate(@crossing, milliseconds / 1000.0)
 }
 
 fn play() {
   way = controls.steer(@crossing.mother(), camera())
-  for event in advance(way) {
-    if event is :close_call(_) | :horn { controls.let_go() }
+  events = advance(way)
+  @journal.record(@crossing, events)
+  if events.any(event => event is :close_call(_) | :horn | :reached_home) { controls.let_go() }
+  if @ticks_since_arrival > celebration_ticks {
+    @journal.record_aftermath(@crossing)
+    @screen = :report
   }
 }
 
@@ -90,6 +101,5 @@ pub fn camera() -> Camera {
 }
 
 pub fn draw(pen: Pen) {
-  lag = 1.0 - @spare_seconds / tick_seconds
-  @scene.draw(pen, @crossing, camera(), lag, controls.destination)
+  @scene.draw(pen, @crossing, camera(), 1.0 - @spare_ticks, controls.destination)
 }

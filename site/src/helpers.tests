@@ -20,17 +20,24 @@ pub fn tip(tab: BrowserTab) -> Text { tab.texts(css(".tip")).join("") }
 // The time, the flaps and the close calls.
 pub fn score(tab: BrowserTab) -> List<Text> { tab.texts(css(".score dd")) }
 
+// What the player did in a tenth of a second.
+pub type Move = wait | flap | walk
+
 // Plays by doing just what the page says.
-pub fn follow_tips(tab: BrowserTab) {
-  for _ in 0..600 {
+pub fn follow_tips(tab: BrowserTab) -> List<Move> {
+  var moves = List<Move>()
+  while tip(tab) != "All nine are across!" {
+    expect moves.size < 600
     said = tip(tab)
-    if said == "All nine are across!" { return }
-    if said.ends_with("Flap!") { tab.press("space") }
     is_walking = said.ends_with("Go!") or said.starts_with("On to the river")
-    if is_walking { tab.key_down("up") }
+    move: Move = if said.ends_with("Flap!") { :flap } else if is_walking { :walk } else { :wait }
+    if move == :flap { tab.press("space") }
+    if move == :walk and moves.last() != :walk { tab.key_down("up") }
+    if move != :walk and moves.last() == :walk { tab.key_up("up") }
+    moves.push(move)
     wait(100ms)
-    if is_walking { tab.key_up("up") }
   }
 
-  panic("a minute of following the tips didn't get the ducks across")
+  tab.key_up("up")
+  moves
 }

@@ -12,7 +12,7 @@ fn run(canvas: HTMLCanvasElement) {
   var last_frame = await Window.next_frame()
   loop {
     now = await Window.next_frame()
-    game.pass_time(min(now - last_frame, longest_frame_ms) / 1000.0)
+    game.pass_time(min(now - last_frame, longest_frame_ms))
     last_frame = now
     fit_to_window(canvas, pen)
     game.draw(pen)

@@ -9,7 +9,7 @@ pub table tip_text(tip: Tip) -> Str {
   :wait_for_gap => "That lane is braking. Find a green gap."
   :rest         => "Out of breath. It comes back on the grass."
   :lead_on      => "On to the river, until all nine are over!"
-  :fluttering   => "Too close! Everyone is safe, and flying back."
+  :fluttering   => "A close call! Everyone is safe, and flying back."
   :home         => "All nine are across!"
 }
 

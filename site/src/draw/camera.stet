@@ -21,8 +21,9 @@ pub data Camera {
   focus: Point,
 }
 
-// A camera that shows the whole depth of the road, around that place along it.
-pub fn Camera.new(width: F64, height: F64, road_depth: F64, x: F64) -> Camera {
+// A camera that shows the whole depth of the road, around `x` along it. `pan` moves it toward the
+// river.
+pub fn Camera.new(width: F64, height: F64, road_depth: F64, x: F64, pan: F64 = 0.0) -> Camera {
   free_height = max(height - top_bar - bottom_bar, 100.0)
   (along, across) = if height > width { (height, width) } else { (width, free_height) }
   least_shown = if height > width { 50.0 } else { 48.0 }
@@ -30,7 +31,11 @@ pub fn Camera.new(width: F64, height: F64, road_depth: F64, x: F64) -> Camera {
   scale = max(fitting, along / (2.0 * map_edge))
 
   slack = max(map_edge - along / scale / 2.0, 0.0)
-  focus = Point { x: x.clamp(-slack, slack), y: (road_depth + far_margin - near_margin) / 2.0 }
+  focus = Point {
+    x: x.clamp(-slack, slack),
+    y: (road_depth + far_margin - near_margin) / 2.0 + pan,
+  }
+
   Camera { width, height, scale, focus }
 }
 

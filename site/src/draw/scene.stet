@@ -18,6 +18,8 @@ pub type Scene {
   effects: List<Effect> = [],
   // Where the camera looks, along the road.
   focus: F64,
+  // How far it has followed the ducks into the river.
+  pan: F64 = 0.0,
   time: F64 = 0.0,
 }
 
@@ -31,16 +33,24 @@ pub fn Scene.new(crossing: Crossing) -> Scene {
 
 // The camera looks toward the traffic that the mother has to deal with next.
 fn wanted_focus(crossing: Crossing) -> F64 {
-  meters(crossing.mother().x) + (if crossing.is_past_island() { 8.0 } else { -8.0 })
+  meters(crossing.mother().x)
+    + (if crossing.phase == :arrived {
+      0.0
+    } else if crossing.is_past_island() {
+      8.0
+    } else {
+      -8.0
+    })
 }
 
 pub fn Scene.camera(self, crossing: Crossing, width: F64, height: F64) -> Camera {
-  Camera(width, height, meters(crossing.highway.far_edge()), @focus)
+  Camera(width, height, meters(crossing.highway.far_edge()), @focus, pan: @pan)
 }
 
 pub fn Scene.animate(edit self, crossing: Crossing, seconds: F64) {
   @time += seconds
   @focus += (wanted_focus(crossing) - @focus) * easing(1.5, seconds)
+  if crossing.phase == :arrived { @pan += (6.0 - @pan) * easing(1.2, seconds) }
   for place, duck in crossing.brood.ducks { @puppets[place].follow(duck, seconds) }
   effects.age(edit @effects, seconds)
 }

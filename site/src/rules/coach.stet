@@ -28,13 +28,7 @@ pub fn way(crossing: Crossing) -> Offset {
 
 // The first lane that the mother hasn't yet set foot in.
 pub fn next_lane(crossing: Crossing) -> Lane? {
-  for road in crossing.highway.roads {
-    for lane in road.plan.first_lane..=road.plan.last_lane {
-      if aim.is_ahead(lane, crossing.mother()) { return lane }
-    }
-  }
-
-  none
+  crossing.highway.lanes().first_where(lane => aim.is_ahead(lane, crossing.mother()))
 }
 
 pub fn open_gaps(crossing: Crossing) -> List<Gap> {

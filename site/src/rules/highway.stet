@@ -1,7 +1,7 @@
 // The whole road as the ducks meet it: one carriageway, or two with grass between them.
-import ./road { Plan, Road }
+import ./road { Heading, Plan, Road }
 import ./sight { Figure }
-import ./units { Lead, Spot }
+import ./units { Lane, Lead, Spot }
 
 pub type Highway { pub readonly roads: List<Road> }
 
@@ -40,4 +40,19 @@ pub fn Highway.is_grass(self, y: Int) -> Bool {
 
 pub fn Highway.is_honking(self) -> Bool {
   @roads.any(road => road.vehicles.any(vehicle => vehicle.is_honking()))
+}
+
+// The lanes that have traffic, from the near bank to the far one.
+pub fn Highway.lanes(self) -> List<Lane> {
+  var lanes = List<Lane>()
+  for road in @roads {
+    for lane in road.plan.first_lane..=road.plan.last_lane { lanes.push(lane) }
+  }
+
+  lanes
+}
+
+pub fn Highway.heading_of(self, lane: Lane) -> Heading {
+  road = @roads.first_where(road => road.plan.first_lane <= lane <= road.plan.last_lane)
+  (road else panic("the highway has no such lane")).plan.heading
 }

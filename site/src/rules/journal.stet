@@ -59,6 +59,13 @@ pub fn Journal.drivers_slowed(self) -> Int { @slowed.size }
 // The time that all the drivers lost between them.
 pub fn Journal.ticks_lost(self) -> Int { @lost / 1000 }
 
+// A measure of how badly that lane jammed.
+pub fn Journal.standing_marks(self, lane: Lane) -> Int {
+  @snapshots.sum(
+    snapshot => snapshot.marks.count(mark => mark.lane == lane and mark.pace == :stopped)
+  )
+}
+
 fn Journal.count_delays(edit self, highway: Highway) {
   for road in highway.roads {
     for vehicle in road.vehicles {

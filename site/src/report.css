@@ -1,0 +1,21 @@
+.report { width: min(900px, 100% - 16px); max-width: none; max-height: calc(100dvh - 16px); padding: 18px 24px }
+.sheet { display: grid; grid-template-columns: minmax(0, 1fr); gap: 12px }
+p, h2, h3, dl, dd { margin: 0 }
+
+h2 { font-family: var(--font-heading); font-size: 1.9rem; line-height: 1.1 }
+h3 { font-size: 1rem }
+p { color: var(--muted-foreground); font-size: 0.85rem }
+
+.delays { display: grid; grid-template-columns: repeat(4, 1fr); gap: 8px }
+.delays div { display: flex; flex-direction: column-reverse; padding: 6px 12px; border-radius: 12px; background: #f4edda }
+.delays dt { font-size: 0.78rem; color: var(--muted-foreground) }
+.delays dd { font-size: 1.3rem; font-weight: 700; line-height: 1.2 }
+
+section :global([role="tabpanel"]) { padding: 10px 0 0 }
+footer { margin: 0 }
+
+@media (max-width: 560px) {
+  .report { padding: 14px }
+  h2 { font-size: 1.6rem }
+  .delays { grid-template-columns: 1fr 1fr }
+}

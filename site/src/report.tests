@@ -1,0 +1,77 @@
+import test_tabs { BrowserTab, css, role, wait }
+
+import ./helpers { Move, follow_tips, open_game, score }
+import ./rules/crossing { Crossing }
+import ./rules/journal { Journal }
+import ./rules/units { Offset }
+
+with test_tabs
+
+// Plays the same moves straight on the rules, to know what the page ought to show.
+fn replay(moves: [Move]) -> (Crossing, Journal) {
+  var crossing = Crossing(:mill_lane, 1), journal = Journal(), ticks_home = 0
+  all_moves = [Move.wait, Move.wait] + moves
+  for tick in 0..10_000 {
+    move = all_moves.get(tick / 3) else :wait
+    if move == :flap and tick % 3 == 0 { _ = crossing.flap() }
+    events = crossing.advance(Offset { y: if move == :walk { 1000 } else { 0 } })
+    journal.record(crossing, events)
+    if crossing.phase == :arrived { ticks_home += 1 }
+
+    // The page records three seconds of swimming, and then twelve more of traffic.
+    if ticks_home > 15 * 30 { break }
+  }
+
+  (crossing, journal)
+}
+
+fn minutes(ticks: Int) -> Text { "{ticks / 1800}:{(ticks / 30 % 60).zero_pad(2)}" }
+
+// The chart spans 250 m, of which 170 come before the middle of the map.
+fn is_red_at(tab: BrowserTab, journal: Journal, x: Int, tick: Int) -> Bool {
+  box = tab.bounding_box(css("#waves"))
+  (first, last) = (journal.snapshots[0].tick, journal.snapshots[journal.snapshots.size - 1].tick)
+  across = box.width * F64(x + 170_000) / 250_000.0
+  color = tab.color_at(css("#waves"), across, box.height * F64(tick - first) / F64(last - first))
+  color.r > 220 and color.g < 90
+}
+
+fn check_chart(tab: BrowserTab, journal: Journal, lane: Int) {
+  tab.click("Lane {lane + 1}")
+  wait(2s)
+  strokes = journal.strokes(lane)
+  standing = strokes.filter(stroke => stroke.pace == :stopped and stroke.from_x > -160_000)
+  expect standing.size > 100
+  for index in 0..standing.size * 3 / 4 by standing.size / 8 {
+    expect is_red_at(tab, journal, standing[index].to_x, standing[index].to_tick)
+  }
+
+  // Past the ducks, nobody was held up.
+  expect not is_red_at(tab, journal, 50_000, 400)
+
+  flaps = journal.flaps.filter(flap => flap.lane == lane)
+  expect flaps.size == 1 and tab.count(css(".plot .flap-mark")) == 1
+  expect tab.name_of(css(".plot .flap-mark")) == "Flap at {minutes(flaps[0].tick)}"
+}
+
+test "the report's figures and chart are those of the crossing that was played" {
+  set_time_limit(4m)
+  tab = open_game()
+  (crossing, journal) = replay(follow_tips(tab))
+  expect not tab.is_visible(role(:heading, "All nine are home"))
+  wait(3200ms)
+  expect tab.is_visible(role(:heading, "All nine are home"))
+  expect tab.is_visible("Mill Lane, in {minutes(crossing.ticks)}")
+  expect tab.texts(css(".delays dt"))
+    == ["Drivers slowed", "Longest queue", "Time they lost", "Ducklings hurt"]
+  expect tab.texts(css(".delays dd"))
+    == ["{journal.drivers_slowed()}", "{journal.longest_queue}", minutes(journal.ticks_lost()), "0"]
+
+  expect tab.texts(role(:tab)) == ["Lane 1", "Lane 2"]
+  expect tab.texts(css(".milestone")) == ["150 m", "100 m", "50 m", "Ducks", "50 m"]
+  check_chart(tab, journal, 0)
+  check_chart(tab, journal, 1)
+
+  tab.click("Next: Quarry Road")
+  expect tab.texts(css("h1")) == ["Quarry Road"] and score(tab) == ["0:00", "0", "0"]
+}
