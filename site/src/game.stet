@@ -1,5 +1,6 @@
 // The crossing that's being played, and the clock that runs it.
 import browser
+import storage
 
 import ./controls
 import ./draw/camera { Camera }
@@ -9,6 +10,7 @@ import ./rules/coach
 import ./rules/crossing { Crossing, Event }
 import ./rules/journal { Journal }
 import ./rules/level { Level }
+import ./rules/records { Records, outcome }
 import ./rules/units { Offset, ticks_per_second }
 
 // Every game on a road begins with the same traffic, so that its times can be compared.
@@ -24,6 +26,9 @@ pub var crossing = Crossing(:mill_lane, traffic_seed)
 pub var journal = Journal()
 var scene = Scene(@crossing)
 var ticks_since_arrival = 0
+
+live saved = storage.slot("records", Records {})
+pub live records = @saved.value
 
 // The part of a tick that has passed since the last whole one.
 var spare_ticks = 0.0
@@ -76,10 +81,17 @@ fn play() {
   events = advance(way)
   @journal.record(@crossing, events)
   if events.any(event => event is :close_call(_) | :horn | :reached_home) { controls.let_go() }
+  if events.has(:reached_home) { save_result() }
   if @ticks_since_arrival > celebration_ticks {
     @journal.record_aftermath(@crossing)
     @screen = :report
   }
+}
+
+fn save_result() {
+  level = @crossing.level
+  latest = outcome(@crossing) else return
+  @saved.change(it => it.add(level, latest))
 }
 
 fn demonstrate() {

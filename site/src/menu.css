@@ -43,6 +43,7 @@ header p { font-size: 0.85rem; font-weight: 700 }
 
 .roads button:hover { background: #f3ecd9 }
 .roads button[aria-pressed="true"] { background: #ffeaa0 }
+.roads time { font-size: 0.8rem; font-variant-numeric: tabular-nums }
 .roads small { flex: 1; color: var(--muted-foreground) }
 
 /* Start stays in reach when the card has to scroll. */

@@ -8,6 +8,8 @@ import ./game
 import ./keys
 import ./rules/brood { duckling_count }
 import ./rules/level { Level, advice }
+import ./stars { StarRow }
+import ./words { clock }
 
 pub view Menu() {
   live chosen = game.crossing.level
@@ -18,7 +20,9 @@ pub view Menu() {
       <div class="parade">
         for _ in 0..duckling_count { <Duckling/> }
       </div>
-      <p>"There's never a gap for nine ducklings. So make one."</p>
+      <p>
+        "The traffic never leaves a gap wide enough for nine ducklings, so she has to make one."
+      </p>
     </header>
     <HowToPlay/>
     <div class="roads" role="group" aria-label="Roads">
@@ -31,6 +35,9 @@ pub view Menu() {
         >
           <strong>{level.title}</strong>
           <small>"{level.lane_count()} lanes"</small>
+          best = game.records.on(level)
+          if best is some(found) { <time>{clock(found.ticks)}</time> }
+          <StarRow stars={best?.stars else 0}/>
         </button>
       }
     </div>

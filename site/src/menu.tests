@@ -68,3 +68,18 @@ test "the menu and the game fit a phone" {
   expect not tab.overflows_horizontally(css(".top-bar"))
     and not tab.overflows_horizontally(css(".dock"))
 }
+
+test "the game that plays itself behind the menu earns no stars" {
+  set_time_limit(2m)
+  tab = open_menu()
+  wait(20s)
+  expect tab.count(css(".roads .star")) == 15 and tab.count(css(".roads .earned")) == 0
+}
+
+test "the menu shows what's saved for each road" {
+  tab = open_menu()
+  tab.store(:local, "records", `{"best":{"airport_run":{"stars":2,"ticks":1950}}}`)
+  tab.reload()
+  expect tab.texts(css(".roads time")) == ["1:05"]
+  expect tab.name_of(css("[aria-label='Airport Run'] .stars")) == "2 of 3 stars"
+}

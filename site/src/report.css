@@ -6,6 +6,12 @@ h2 { font-family: var(--font-heading); font-size: 1.9rem; line-height: 1.1 }
 h3 { font-size: 1rem }
 p { color: var(--muted-foreground); font-size: 0.85rem }
 
+header { display: flex; flex-wrap: wrap; align-items: center; justify-content: space-between; gap: 8px 24px }
+
+.awards { display: flex; gap: 20px; margin: 0; padding: 0; font-size: 0.78rem; list-style: none }
+.awards li { display: grid; justify-items: center; align-content: start; margin: 0; text-align: center }
+.awards span { font-size: 30px }
+
 .delays { display: grid; grid-template-columns: repeat(4, 1fr); gap: 8px }
 .delays div { display: flex; flex-direction: column-reverse; padding: 6px 12px; border-radius: 12px; background: #f4edda }
 .delays dt { font-size: 0.78rem; color: var(--muted-foreground) }
@@ -17,5 +23,6 @@ footer { margin: 0 }
 @media (max-width: 560px) {
   .report { padding: 14px }
   h2 { font-size: 1.6rem }
+  .awards { flex: 1; justify-content: space-around; gap: 8px; font-size: 0.72rem }
   .delays { grid-template-columns: 1fr 1fr }
 }

@@ -3,6 +3,8 @@ import widgets/dialog { AlertDialog }
 
 import ./chart { Chart }
 import ./game
+import ./rules/records { is_unruffled, is_within_par }
+import ./stars { Star }
 import ./words { clock }
 
 pub view Report() {
@@ -11,8 +13,11 @@ pub view Report() {
   <AlertDialog class="report" aria-label="All nine are home" on.close={game.show_menu(@level)}>
     <div class="sheet">
       <header>
-        <h2>"All nine are home"</h2>
-        <p>"{@level.title}, in {clock(game.crossing.ticks)}"</p>
+        <div>
+          <h2>"All nine are home"</h2>
+          <p>"{@level.title}, in {clock(game.crossing.ticks)}"</p>
+        </div>
+        <Awards/>
       </header>
       <Delays/>
       <section>
@@ -35,6 +40,29 @@ pub view Report() {
       </footer>
     </div>
   </AlertDialog>
+}
+
+view Awards() {
+  live close_calls = game.crossing.close_calls.with_noun("close call")
+
+  <ul class="awards">
+    <Award is_earned={true}>"Everyone across"</Award>
+    <Award is_earned={is_unruffled(game.crossing)}>
+      if is_unruffled(game.crossing) { "No close calls" } else { {@close_calls} }
+    </Award>
+    <Award is_earned={is_within_par(game.crossing)}>
+      "{game.crossing.flaps.with_noun("flap")}, par {game.crossing.level.par}"
+    </Award>
+  </ul>
+}
+
+view Award(is_earned: Bool, children: view()) {
+  <li>
+    <span role="img" aria-label={if is_earned { "Star" } else { "No star" }}>
+      <Star is_earned={is_earned}/>
+    </span>
+    children()
+  </li>
 }
 
 view Delays() {

@@ -67,6 +67,8 @@ test "the report's figures and chart are those of the crossing that was played" 
   expect tab.texts(css(".delays dd"))
     == ["{journal.drivers_slowed()}", "{journal.longest_queue}", minutes(journal.ticks_lost()), "0"]
 
+  expect tab.texts(css(".awards li")) == ["Everyone across", "No close calls", "2 flaps, par 2"]
+  expect tab.count(css(".awards .earned")) == 3
   expect tab.texts(role(:tab)) == ["Lane 1", "Lane 2"]
   expect tab.texts(css(".milestone")) == ["150 m", "100 m", "50 m", "Ducks", "50 m"]
   check_chart(tab, journal, 0)
@@ -74,4 +76,25 @@ test "the report's figures and chart are those of the crossing that was played" 
 
   tab.click("Next: Quarry Road")
   expect tab.texts(css("h1")) == ["Quarry Road"] and score(tab) == ["0:00", "0", "0"]
+
+  tab.reload()
+  expect tab.texts(css(".roads time")) == [minutes(crossing.ticks)]
+  expect tab.count(css("[aria-label='Mill Lane'] .earned")) == 3
+}
+
+test "a close call costs a star, and Escape goes from the report to the menu" {
+  set_time_limit(4m)
+  tab = open_game()
+  tab.key_down("up")
+  wait(1s)
+  tab.key_up("up")
+  _ = follow_tips(tab)
+  close_calls = score(tab)[2]
+  wait(3200ms)
+  expect tab.texts(css(".awards li"))[1].starts_with("{close_calls} close call")
+  expect tab.count(css(".awards li:nth-child(2) .earned")) == 0
+
+  stars = tab.count(css(".awards .earned"))
+  tab.press("escape")
+  expect tab.is_visible("Start") and tab.count(css(".roads .earned")) == stars
 }

@@ -31,9 +31,11 @@ pub fn is_flowing_at(highway: Highway, lane: Lane, mother: Spot) -> Bool {
 fn is_flowing(road: Road, lane: Lane, mother: Spot) -> Bool {
   x = road.plan.heading.along(mother.x)
   not road.vehicles.any(vehicle => {
-    vehicle.lane == lane
-      and x - road.plan.visibility <= vehicle.front <= x
-      and (vehicle.mood.surprise > 0 or vehicle.speed < vehicle.cruise * 2 / 3)
+    is_slow = vehicle.front <= x and vehicle.speed < vehicle.cruise * 2 / 3
+
+    // A driver who has braked for her counts even after sliding past, since the wave is on its way.
+    is_tapping = vehicle.front <= x + 15 * meter and vehicle.mood.surprise > 0
+    vehicle.lane == lane and vehicle.front >= x - road.plan.visibility and (is_slow or is_tapping)
   })
 }
 

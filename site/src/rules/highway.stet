@@ -53,6 +53,9 @@ pub fn Highway.lanes(self) -> List<Lane> {
 }
 
 pub fn Highway.heading_of(self, lane: Lane) -> Heading {
-  road = @roads.first_where(road => road.plan.first_lane <= lane <= road.plan.last_lane)
-  (road else panic("the highway has no such lane")).plan.heading
+  for road in @roads {
+    if road.plan.first_lane <= lane <= road.plan.last_lane { return road.plan.heading }
+  }
+
+  panic("the highway has no such lane")
 }

@@ -1,0 +1,44 @@
+// The stars that a crossing earns, and the best that the player has done on each road.
+import json { Json }
+
+import ./crossing { Crossing }
+import ./level { Level }
+
+pub type Stars = Int where 1 <= it <= 3
+
+pub data Best { stars: Stars, ticks: Int where it >= 0 }
+Best is Json
+
+// The key is a level's name.
+pub data Records { best: Map<Text, Best> = Map() }
+Records is Json
+
+pub fn is_unruffled(crossing: Crossing) -> Bool { crossing.close_calls == 0 }
+
+pub fn is_within_par(crossing: Crossing) -> Bool { crossing.flaps <= crossing.level.par }
+
+pub fn outcome(crossing: Crossing) -> Best? {
+  claim (result is not none) == (crossing.phase == :arrived)
+
+  if crossing.phase != :arrived { return none }
+  extra = [is_unruffled(crossing), is_within_par(crossing)].count(is_earned => is_earned)
+  Best { stars: 1 + extra, ticks: crossing.ticks }
+}
+
+pub fn Records.on(self, level: Level) -> Best? { @best.get(level.name) }
+
+// The most stars and the quickest time are each kept, even if they came from different crossings.
+pub fn Records.add(edit self, level: Level, latest: Best) {
+  claim @on(level) is some(best) and best.stars >= latest.stars and best.ticks <= latest.ticks
+
+  // No record is ever lost or made worse.
+  claim every name, before in old @best {
+    @best.get(name) is some(after) and after.stars >= before.stars and after.ticks <= before.ticks
+  }
+
+  before = @on(level) else latest
+  @best[level.name] = Best {
+    stars: max(before.stars, latest.stars),
+    ticks: min(before.ticks, latest.ticks),
+  }
+}

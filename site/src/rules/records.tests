@@ -1,0 +1,35 @@
+import ./coach
+import ./units { Offset }
+
+// Takes every tip, after making that many pointless flaps, and perhaps one rash step.
+fn cross(extra_flaps: Int, is_rash: Bool) -> Crossing {
+  var crossing = Crossing(:mill_lane, 1)
+  while is_rash and crossing.close_calls == 0 { _ = crossing.advance(Offset { y: 1000 }) }
+  while crossing.flaps < extra_flaps {
+    _ = crossing.flap()
+    _ = crossing.advance(Offset {})
+  }
+
+  while crossing.phase != :arrived {
+    expect outcome(crossing) is none and crossing.ticks < 3000
+    if coach.tip(crossing) == :flap { _ = crossing.flap() }
+    way = coach.way(crossing)
+    _ = crossing.advance(way)
+  }
+
+  crossing
+}
+
+test "arriving earns a star, and so do keeping to par and having no close call" {
+  expect outcome(cross(0, false))?.stars == 3
+  expect outcome(cross(3, false))?.stars == 2
+  expect outcome(cross(3, true))?.stars == 1
+}
+
+test "a road keeps its most stars and its quickest time" {
+  var records = Records {}
+  records.add(:quarry_road, Best { stars: 3, ticks: 900 })
+  records.add(:quarry_road, Best { stars: 1, ticks: 600 })
+  expect records.on(:quarry_road) == Best { stars: 3, ticks: 600 }
+  expect records.on(:mill_lane) is none
+}
