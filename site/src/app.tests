@@ -31,3 +31,24 @@ test "the lane ahead is painted green when the tip says to go, and not before" {
 
   expect tip(tab) == "The next lane is green here. Go!" and is_green_ahead(tab)
 }
+
+// How many of some points along a lane of the strip are red. The near lane's middle is 4.2 m
+// up a strip that's 12 m deep, and the mother is 70% of the way along it.
+fn reds_in_long_view(tab: BrowserTab, meters_up: F64, from: F64) -> Int {
+  box = tab.bounding_box(css("#long-view"))
+  List.filled_by(16, index => from + 0.01 * F64(index)).count(along => {
+    color =
+      tab.color_at(css("#long-view"), along * box.width, box.height * (1.0 - meters_up / 12.0))
+    color.r > 220 and color.g < 90
+  })
+}
+
+test "the strip shows a jam in the lane that was flapped at, behind the ducks and not past them" {
+  set_time_limit(120s)
+  tab = open_game()
+  expect reds_in_long_view(tab, 4.2, 0.42) == 0
+  tab.press("space")
+  wait(8s)
+  expect reds_in_long_view(tab, 4.2, 0.42) >= 4
+  expect reds_in_long_view(tab, 4.2, 0.8) == 0
+}

@@ -60,6 +60,8 @@
 .tip[data-tip="go"], .tip[data-tip="home"], .tip[data-tip="lead_on"] { color: #17743c }
 .tip[data-tip="fluttering"] { color: #b8321f }
 
+canvas { width: 100%; height: 48px; min-height: 0; border-radius: 8px }
+
 .flap {
   display: grid;
   place-content: center;
@@ -93,5 +95,6 @@
   .score { gap: 10px; padding: 0 12px }
   .score dt { font-size: 0.7rem }
   .tip { font-size: 0.85rem }
+  canvas { height: 36px }
   .flap { width: 92px }
 }

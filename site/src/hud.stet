@@ -1,6 +1,8 @@
 // The score and the controls, which lie over the picture.
+import browser
 import icons { Icon }
 
+import ./draw/long_view
 import ./duckling { Duckling }
 import ./game
 import ./rules/brood { duckling_count }
@@ -37,9 +39,22 @@ pub view Dock() {
   <footer class="dock">
     <div class="briefing">
       <p class="tip" data-tip={@tip.name}>{tip_text(@tip)}</p>
+      <LongView/>
     </div>
     <FlapButton/>
   </footer>
+}
+
+view LongView() {
+  fn keep_drawn(canvas: HTMLCanvasElement) {
+    pen = canvas.get_context("2d") else return
+    loop {
+      long_view.draw(pen, game.crossing, game.camera())
+      _ = await Window.next_frame()
+    }
+  }
+
+  <canvas id="long-view" width={long_view.width} height={long_view.height} role="img" aria-label="The whole road, with its jams in red" on.mount={await keep_drawn(element)}></canvas>
 }
 
 // A second finger never makes a click, so this listens for the press. A click with a count of zero
