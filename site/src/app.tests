@@ -1,6 +1,6 @@
 import test_tabs { BrowserTab, css, wait }
 
-import ./helpers { open_game, tip }
+import ./helpers { open_game, open_menu, tip }
 
 with test_tabs
 
@@ -51,4 +51,17 @@ test "the strip shows a jam in the lane that was flapped at, behind the ducks an
   wait(8s)
   expect reds_in_long_view(tab, 4.2, 0.42) >= 4
   expect reds_in_long_view(tab, 4.2, 0.8) == 0
+}
+
+test "the night is dark, and the fog is pale" {
+  tab = open_menu()
+  tab.click("Night Freeway")
+  wait(200ms)
+  night = tab.color_at(css("#stage"), 990.0, 590.0)
+  expect night.r + night.g + night.b < 250
+
+  tab.click("Marsh Causeway")
+  wait(200ms)
+  fog = tab.color_at(css("#stage"), 990.0, 590.0)
+  expect fog.r + fog.g + fog.b > 450
 }

@@ -11,6 +11,7 @@ import ./scenery { Prop }
 import ./shapes { Pen, on_map }
 import ./theme { theme_of }
 import ./traffic { Sprite }
+import ./weather
 
 pub type Scene {
   props: List<Prop>,
@@ -101,6 +102,7 @@ fn Scene.draw_world(self, pen: Pen, crossing: Crossing, camera: Camera, sprites:
   if crossing.phase != :arrived { hints.draw_gaps(pen, camera, crossing) }
   for sprite in sprites { hints.draw_blind_spot(pen, sprite) }
   for sprite in sprites { traffic.draw(pen, sprite) }
+  weather.draw(pen, theme, @puppets[0].at, meters(crossing.level.visibility), sprites, @time)
   for sprite in sprites { traffic.draw_lamps(pen, sprite, @time) }
   ducks.draw(pen, @puppets, crossing.flapping > 0, scenery.shore_of(crossing.highway), @time)
 }
