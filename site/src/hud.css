@@ -98,3 +98,11 @@ canvas { width: 100%; height: 48px; min-height: 0; border-radius: 8px }
   canvas { height: 36px }
   .flap { width: 92px }
 }
+
+/* In a low window the road needs the room, so the dock keeps only its words and its button. */
+@media (max-height: 480px) {
+  .dock { bottom: 6px; align-items: end; height: auto; padding: 0; background: none; box-shadow: none; pointer-events: none }
+  .tip { align-self: start; padding: 6px 14px; border-radius: 16px; background: var(--paper); font-size: 0.85rem }
+  canvas { display: none }
+  .flap { width: 96px; height: 64px; pointer-events: auto }
+}

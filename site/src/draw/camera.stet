@@ -8,9 +8,12 @@ const far_margin = 7.0
 // The scenery and the traffic reach this far from the middle of the map.
 pub const map_edge = 76.0
 
-// The height of the controls along the top of the window, and along the bottom.
+// The height of the controls along the top of the window, and along the bottom, as in hud.css.
 const top_bar = 56.0
-const bottom_bar = 112.0
+
+fn bottom_bar(height: F64) -> F64 {
+  if height <= 480.0 { 40.0 } else { 112.0 }
+}
 
 pub data Camera {
   width: F64,
@@ -24,7 +27,7 @@ pub data Camera {
 // A camera that shows the whole depth of the road, around `x` along it. `pan` moves it toward the
 // river.
 pub fn Camera.new(width: F64, height: F64, road_depth: F64, x: F64, pan: F64 = 0.0) -> Camera {
-  free_height = max(height - top_bar - bottom_bar, 100.0)
+  free_height = max(height - top_bar - bottom_bar(height), 100.0)
   (along, across) = if height > width { (height, width) } else { (width, free_height) }
   least_shown = if height > width { 50.0 } else { 48.0 }
   fitting = min(along / least_shown, across / (near_margin + road_depth + far_margin))
@@ -42,7 +45,7 @@ pub fn Camera.new(width: F64, height: F64, road_depth: F64, x: F64, pan: F64 = 0
 pub fn Camera.is_upright(self) -> Bool { @height > @width }
 
 fn Camera.center(self) -> Point {
-  Point { x: @width / 2.0, y: (@height + top_bar - bottom_bar) / 2.0 }
+  Point { x: @width / 2.0, y: (@height + top_bar - bottom_bar(@height)) / 2.0 }
 }
 
 // Turns a direction on the screen into one on the map, and also back again.
@@ -58,5 +61,5 @@ pub fn Camera.to_map(self, pixel: Point) -> Point { @focus + @turned(pixel - @ce
 
 // Whether any of the road within `reach` of that place along it could be on the screen.
 pub fn Camera.shows(self, x: F64, reach: F64) -> Bool {
-  (x - @focus.x).abs() < (max(@width, @height) / 2.0 + bottom_bar) / @scale + reach
+  (x - @focus.x).abs() < (max(@width, @height) / 2.0 + bottom_bar(@height)) / @scale + reach
 }

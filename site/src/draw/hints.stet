@@ -12,7 +12,7 @@ import ./point { Point, meters, point_of }
 import ./shapes { Pen, bar, disc, ink, label, line, placed, ring }
 import ./traffic { Sprite }
 
-// This is drawn on the map, under the vehicles. The lane that she's to cross next is the brightest.
+// This is drawn on the map. The lane that she's to cross next is the brightest.
 pub fn draw_gaps(pen: Pen, camera: Camera, crossing: Crossing) {
   next_lane = coach.next_lane(crossing)
   for gap in coach.open_gaps(crossing) {

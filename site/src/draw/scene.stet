@@ -99,10 +99,10 @@ pub fn Scene.draw(
 fn Scene.draw_world(self, pen: Pen, crossing: Crossing, camera: Camera, sprites: [Sprite]) {
   theme = theme_of(crossing.level)
   scenery.draw(pen, camera, theme, crossing.highway, @props, @time)
-  if crossing.phase != :arrived { hints.draw_gaps(pen, camera, crossing) }
   for sprite in sprites { hints.draw_blind_spot(pen, sprite) }
   for sprite in sprites { traffic.draw(pen, sprite) }
   weather.draw(pen, theme, @puppets[0].at, meters(crossing.level.visibility), sprites, @time)
+  if crossing.phase != :arrived { hints.draw_gaps(pen, camera, crossing) }
   for sprite in sprites { traffic.draw_lamps(pen, sprite, @time) }
   ducks.draw(pen, @puppets, crossing.flapping > 0, scenery.shore_of(crossing.highway), @time)
 }

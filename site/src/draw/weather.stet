@@ -16,7 +16,7 @@ pub fn draw(pen: Pen, theme: Theme, mother: Point, visibility: F64, sprites: [Sp
       for sprite in sprites { draw_beams(pen, sprite, 0.14) }
     }
     :night => {
-      tint(pen, "#4d5a9c")
+      tint(pen, "#6270b0")
       for sprite in sprites { draw_beams(pen, sprite, 0.4) }
     }
   }
@@ -34,15 +34,15 @@ fn tint(pen: Pen, color: Str) {
 fn draw_fog(pen: Pen, mother: Point, visibility: F64, time: F64) {
   fog = pen.create_radial_gradient(mother.x, mother.y, visibility / 3.0, mother.x, mother.y, visibility * 2.0)
   fog.add_color_stop(0, "rgb(226 234 234 / 0.08)")
-  fog.add_color_stop(0.45, "rgb(226 234 234 / 0.55)")
-  fog.add_color_stop(1, "rgb(226 234 234 / 0.86)")
+  fog.add_color_stop(0.45, "rgb(226 234 234 / 0.38)")
+  fog.add_color_stop(1, "rgb(226 234 234 / 0.76)")
   pen.fill_style = fog
   cover(pen)
 
   for wisp in 0..16 {
     x = (F64(wisp) * 47.0 + time * (0.5 + 0.2 * F64(wisp % 3))).floor_mod(180.0) - 90.0
     y = F64(wisp * 13 % 34) - 7.0
-    for size in [1.0, 0.7] { oval(pen, x, y, 11.0 * size, 1.7 * size, "rgb(240 245 245 / 0.07)") }
+    for size in [1.0, 0.85, 0.7, 0.55] { oval(pen, x, y, 11.0 * size, 1.7 * size, "rgb(240 245 245 / 0.035)") }
   }
 }
 
