@@ -4,11 +4,12 @@ import ./crossing { Crossing }
 import ./gaps { Gap, gaps_in }
 import ./units { Lane, Offset, lane_width, meter }
 
-pub type Tip = flap | go | wait_for_eye | wait_for_gap | rest | lead_on | fluttering | home
+pub type Tip = flap | go | wait_for_eye | wait_for_gap | rest | gather | lead_on | fluttering | home
 
 pub fn tip(crossing: Crossing) -> Tip {
   if crossing.phase == :fluttering { return :fluttering }
   if crossing.phase == :arrived { return :home }
+  if is_gathering(crossing) { return :gather }
   lane = next_lane(crossing) else return :lead_on
 
   x = crossing.mother().x
@@ -19,11 +20,23 @@ pub fn tip(crossing: Crossing) -> Tip {
   if aim.target(crossing.highway, crossing.mother()) is none { :wait_for_eye } else { :flap }
 }
 
+// Whether the mother is on the middle strip, with ducklings still on the road behind her.
+fn is_gathering(crossing: Crossing) -> Bool {
+  y = crossing.mother().y
+  0 < y < crossing.highway.far_edge()
+    and crossing.highway.is_grass(y)
+    and not crossing.is_past_island()
+}
+
 // The way that someone who takes every tip would go. Until there's a gap, they wait near the lane.
 pub fn way(crossing: Crossing) -> Offset {
-  if tip(crossing) is :go | :lead_on { return Offset { y: meter } }
+  advice = tip(crossing)
+  if advice is :go | :lead_on { return Offset { y: meter } }
   lane = next_lane(crossing) else return Offset {}
-  Offset { y: max(lane * lane_width - meter / 2 - crossing.mother().y, 0) }
+  Offset {
+    x: if advice == :gather { meter } else { 0 },
+    y: max(lane * lane_width - meter / 2 - crossing.mother().y, 0),
+  }
 }
 
 // The first lane that the mother hasn't yet set foot in.

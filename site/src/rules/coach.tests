@@ -13,7 +13,7 @@ fn follow_coach(level: Level, seed: Int, lag: Int, until_y: Int = 50_000) -> Cro
     if advice == :flap and tip(crossing) == :flap { _ = crossing.flap() }
     curb = (next_lane(crossing) else 7) * lane_width - 400
     forward = if advice is :go | :lead_on { 1000 } else { max(curb - crossing.mother().y, 0) }
-    _ = crossing.advance(Offset { y: forward })
+    _ = crossing.advance(Offset { x: if advice == :gather { 1000 } else { 0 }, y: forward })
   }
 
   crossing
@@ -59,9 +59,9 @@ test "a driver who is kept waiting sounds the horn, which sends back even those 
 
 test "once the brood has reached the middle strip, a close call sends it back only that far" {
   var crossing = follow_coach(:marsh_causeway, 3, 6, until_y: 9000)
-  expect not crossing.is_past_island()
+  expect not crossing.is_past_island() and tip(crossing) == :gather
   for _ in 0..4 * ticks_per_second { _ = crossing.advance(Offset { x: -1000 }) }
-  expect crossing.is_past_island()
+  expect crossing.is_past_island() and tip(crossing) != :gather
 
   while crossing.phase == :walking { _ = crossing.advance(Offset { y: 1000 }) }
   while crossing.phase == :fluttering { _ = crossing.advance(Offset {}) }
