@@ -9,12 +9,9 @@ import ./draw/shapes { Pen }
 import ./rules/coach
 import ./rules/crossing { Crossing, Event }
 import ./rules/journal { Journal }
-import ./rules/level { Level }
+import ./rules/level { Level, traffic_seed }
 import ./rules/records { Records, outcome }
 import ./rules/units { Offset, ticks_per_second }
-
-// Every game on a road begins with the same traffic, so that its times can be compared.
-pub const traffic_seed = 1
 
 // How long the ducks are left to swim after they have arrived.
 const celebration_ticks = 3 * ticks_per_second

@@ -3,6 +3,9 @@ import ./road { Plan }
 import ./sight { Visibility }
 import ./vehicle { Kind }
 
+// Every game on a road begins with the same traffic, so that its times can be compared.
+pub const traffic_seed = 1
+
 // `far_lanes` run the other way, beyond a strip of grass. `par` is the most flaps that earn a star.
 pub table Level | title: Str | near_lanes: Int | far_lanes: Int | visibility: Visibility
     | par: Int {

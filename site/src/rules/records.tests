@@ -1,5 +1,6 @@
 import ./coach
-import ./units { Offset }
+import ./level { traffic_seed }
+import ./units { Offset, ticks_per_second }
 
 // Takes every tip, after making that many pointless flaps, and perhaps one rash step.
 fn cross(extra_flaps: Int, is_rash: Bool) -> Crossing {
@@ -32,4 +33,18 @@ test "a road keeps its most stars and its quickest time" {
   records.add(:quarry_road, Best { stars: 1, ticks: 600 })
   expect records.on(:quarry_road) == Best { stars: 3, ticks: 600 }
   expect records.on(:mill_lane) is none
+}
+
+test "every road's three stars can be earned, by someone who picks their moment" {
+  set_time_limit(120s)
+  level = each(Level.all)
+  patience = [2, 4, 7, 12, 3][Int(level)] * ticks_per_second
+  var crossing = Crossing(level, traffic_seed)
+  while crossing.phase != :arrived and crossing.ticks < 60 * ticks_per_second {
+    if crossing.ticks >= patience and coach.tip(crossing) == :flap { _ = crossing.flap() }
+    way = coach.way(crossing)
+    _ = crossing.advance(way)
+  }
+
+  expect outcome(crossing)?.stars == 3
 }
