@@ -4,6 +4,7 @@
   <meta charset="utf-8">
   <meta name="viewport" content="width=device-width, initial-scale=1">
   <title>Mother Duck Stops Traffic</title>
+  <link rel="icon" href="/duckling.svg">
   %SCRIPTS%
   %STYLES%
 </head>

@@ -52,3 +52,16 @@ test "each press is one flap, from the keys or the button, and takes one breath"
   tab.press("space")
   expect score(tab)[1] == "3"
 }
+
+test "the sound stays off after a reload, and Space doesn't press its button again" {
+  tab = open_game()
+  tab.click("Turn sound off")
+  tab.press("space")
+  expect score(tab)[1] == "1" and tab.is_visible("Turn sound on")
+
+  tab.reload()
+  tab.click("Start")
+  expect tab.is_visible("Turn sound on")
+  tab.press("m")
+  expect tab.is_visible("Turn sound off")
+}

@@ -12,6 +12,7 @@ import ./rules/journal { Journal }
 import ./rules/level { Level, traffic_seed }
 import ./rules/records { Records, outcome }
 import ./rules/units { Offset, ticks_per_second }
+import ./sound
 
 // How long the ducks are left to swim after they have arrived.
 const celebration_ticks = 3 * ticks_per_second
@@ -40,7 +41,10 @@ fn set_up(level: Level, seed: Int, next_screen: Screen) {
   controls.let_go()
 }
 
-pub fn start(level: Level) { set_up(level, traffic_seed, :playing) }
+pub fn start(level: Level) {
+  sound.wake()
+  set_up(level, traffic_seed, :playing)
+}
 
 // Behind the menu, the game plays itself on that road.
 pub fn show_menu(level: Level) { set_up(level, Random.below(1000), :menu) }
@@ -55,7 +59,9 @@ pub fn resume() {
 }
 
 pub fn flap() {
-  if @crossing.flap() { @scene.show_flap() }
+  if not @crossing.flap() { return }
+  @scene.show_flap()
+  if @screen == :playing { sound.quack() }
 }
 
 pub fn pass_time(milliseconds: F64) {
@@ -77,6 +83,7 @@ fn play() {
   way = controls.steer(@crossing.mother(), camera())
   events = advance(way)
   @journal.record(@crossing, events)
+  for event in events { sound.play(event) }
   if events.any(event => event is :close_call(_) | :horn | :reached_home) { controls.let_go() }
   if events.has(:reached_home) { save_result() }
   if @ticks_since_arrival > celebration_ticks {

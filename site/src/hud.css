@@ -92,7 +92,8 @@ canvas { width: 100%; height: 48px; min-height: 0; border-radius: 8px }
 
 @media (max-width: 560px) {
   .road h1 { display: none }
-  .score { gap: 10px; padding: 0 12px }
+  .score { gap: 14px }
+  .score div { flex-direction: column; align-items: center; gap: 0; line-height: 1.15 }
   .score dt { font-size: 0.7rem }
   .tip { font-size: 0.85rem }
   canvas { height: 36px }

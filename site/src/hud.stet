@@ -8,6 +8,7 @@ import ./game
 import ./rules/brood { duckling_count }
 import ./rules/coach
 import ./rules/crossing { flap_breath, full_breath }
+import ./sound
 import ./words { clock, tip_text }
 
 pub view TopBar() {
@@ -17,6 +18,13 @@ pub view TopBar() {
     <div class="pill road">
       <button class="ghost icon" aria-label="Pause" on.click={game.pause()}>
         <Icon name={icons.pause}/>
+      </button>
+      <button
+        class="ghost icon"
+        aria-label={if sound.is_muted { "Turn sound on" } else { "Turn sound off" }}
+        on.click={sound.toggle()}
+      >
+        <Icon name={if sound.is_muted { icons.volume_x } else { icons.volume_2 }}/>
       </button>
       <h1>{game.crossing.level.title}</h1>
     </div>
@@ -54,7 +62,14 @@ view LongView() {
     }
   }
 
-  <canvas id="long-view" width={long_view.width} height={long_view.height} role="img" aria-label="The whole road, with its jams in red" on.mount={await keep_drawn(element)}></canvas>
+  <canvas
+    id="long-view"
+    width={long_view.width}
+    height={long_view.height}
+    role="img"
+    aria-label="The whole road, with its jams in red"
+    on.mount={await keep_drawn(element)}
+  ></canvas>
 }
 
 // A second finger never makes a click, so this listens for the press. A click with a count of zero

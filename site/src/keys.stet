@@ -3,13 +3,15 @@ import widgets/shortcuts { Command }
 
 import ./controls
 import ./game
+import ./sound
 
-pub type Action = flap | pause | restart
+pub type Action = flap | pause | restart | mute
 
 pub const commands: List<Command<Action>> = [
   Command { id: Action.flap, label: "Flap", keys: "space" },
   Command { id: Action.pause, label: "Pause", keys: "escape" },
   Command { id: Action.restart, label: "Start over", keys: "r" },
+  Command { id: Action.mute, label: "Sound on or off", keys: "m" },
 ]
 
 var listener = shortcuts.Listener()
@@ -23,5 +25,6 @@ pub fn press(event: KeyEvent) {
     :flap => game.flap()
     :pause => game.pause()
     :restart => game.start(game.crossing.level)
+    :mute => sound.toggle()
   }
 }

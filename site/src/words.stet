@@ -8,7 +8,7 @@ pub table tip_text(tip: Tip) -> Str {
   :wait_for_eye => "Nobody in the next lane can see you yet."
   :wait_for_gap => "That lane is braking. Find a green gap."
   :rest         => "Out of breath. It comes back on the grass."
-  :gather => "Walk along the grass, until all nine are on it."
+  :gather       => "Walk along the grass, until all nine are on it."
   :lead_on      => "On to the river, until all nine are over!"
   :fluttering   => "A close call! Everyone is safe, and flying back."
   :home         => "All nine are across!"

@@ -40,6 +40,11 @@ pub fn draw(pen: Pen, crossing: Crossing, camera: Camera) {
 
   pen.fill_style = duck_color
   for duck in crossing.brood.ducks {
-    pen.fill_rect(meters(duck.spot.x) - 0.5, min(meters(duck.spot.y), depth - 1.5 * bank) - 0.5, 1, 1)
+    pen.fill_rect(
+      meters(duck.spot.x) - 0.5,
+      min(meters(duck.spot.y), depth - 1.5 * bank) - 0.5,
+      1,
+      1,
+    )
   }
 }

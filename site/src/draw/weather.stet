@@ -32,7 +32,14 @@ fn tint(pen: Pen, color: Str) {
 }
 
 fn draw_fog(pen: Pen, mother: Point, visibility: F64, time: F64) {
-  fog = pen.create_radial_gradient(mother.x, mother.y, visibility / 3.0, mother.x, mother.y, visibility * 2.0)
+  fog = pen.create_radial_gradient(
+    mother.x,
+    mother.y,
+    visibility / 3.0,
+    mother.x,
+    mother.y,
+    visibility * 2.0,
+  )
   fog.add_color_stop(0, "rgb(226 234 234 / 0.08)")
   fog.add_color_stop(0.45, "rgb(226 234 234 / 0.38)")
   fog.add_color_stop(1, "rgb(226 234 234 / 0.76)")
@@ -42,7 +49,9 @@ fn draw_fog(pen: Pen, mother: Point, visibility: F64, time: F64) {
   for wisp in 0..16 {
     x = (F64(wisp) * 47.0 + time * (0.5 + 0.2 * F64(wisp % 3))).floor_mod(180.0) - 90.0
     y = F64(wisp * 13 % 34) - 7.0
-    for size in [1.0, 0.85, 0.7, 0.55] { oval(pen, x, y, 11.0 * size, 1.7 * size, "rgb(240 245 245 / 0.035)") }
+    for size in [1.0, 0.85, 0.7, 0.55] {
+      oval(pen, x, y, 11.0 * size, 1.7 * size, "rgb(240 245 245 / 0.035)")
+    }
   }
 }
 
