@@ -44,16 +44,19 @@ pub type Crossing {
   pub readonly flaps: Int = 0,
   pub readonly close_calls: Int = 0,
 }
+  claim not @highway.roads.is_empty()
   // Every duck can always get above the traffic before a vehicle could reach it.
   claim every duck in @brood.ducks { duck.is_safe(@highway) }
   // So the brood never walks on after a close call, since a duck can only escape one by taking off.
   claim if @phase == :walking { @brood.is_on_foot() }
 
 pub fn Crossing.new(level: Level, seed: Int) -> Crossing {
+  claim result.phase == :walking
+
   Crossing { level, highway: Highway(level.plans(), seed), brood: Brood(start) }
 }
 
-// This is the harm that the claim above rules out, in terms that share nothing with it.
+// This is the harm that the claims above rule out, in terms that share nothing with it.
 pub proof fn no_duck_is_hurt(crossing: Crossing) {
   claim every duck in crossing.brood.ducks {
     every road in crossing.highway.roads {
@@ -104,9 +107,7 @@ spec fn is_whole_brood_across(crossing: Crossing) -> Bool {
 // Plays one tick, in which the player leads the mother that way.
 pub fn Crossing.advance(edit self, way: Offset) -> List<Event> {
   // A crossing counts when the whole brood has arrived, and no sooner.
-  claim if not @highway.roads.is_empty() {
-    (@phase == :arrived) == (old @phase == :arrived or is_whole_brood_across(self))
-  }
+  claim (@phase == :arrived) == (old @phase == :arrived or is_whole_brood_across(self))
 
   var events = List<Event>()
   pose = @catch_eye(edit events)
@@ -148,7 +149,7 @@ fn Crossing.step_for(self, way: Offset) -> Offset {
 fn Crossing.move(edit self, pose: Pose, step: Offset, edit events: List<Event>) {
   claim (@phase == :arrived) == (old @phase == :arrived)
 
-  // Whenever a walking duck has a close call, the whole brood takes off.
+  // Whenever a close call is counted, the brood is sent back.
   claim if @close_calls != old @close_calls { @phase == :fluttering }
 
   @highway.advance(figures_of(@brood, pose))

@@ -1,3 +1,6 @@
+import random
+
+import ./driver { hardest_braking }
 import ./helpers { wait_for_target }
 
 const north = Offset { y: 1000 }
@@ -53,4 +56,39 @@ test "the mother can't wander off the map" {
   var crossing = Crossing(:mill_lane, 1)
   _ = play(edit crossing, 15, way: Offset { x: 1000, y: -1000 })
   expect crossing.mother() == Spot { x: 28_000, y: -3000 }
+}
+
+// Wanders about, mostly toward the river, and checks the traffic after every tick.
+fn play_at_random(level: Level, seed: Int) {
+  var rng = random.new(seed), crossing = Crossing(level, seed), way = Offset {}
+  for _ in 0..40 * ticks_per_second {
+    if rng.chance(0.1) {
+      way = Offset { x: rng.between(-1000, 1000), y: rng.between(-500, 1000) }
+    }
+
+    if rng.chance(0.03) { _ = crossing.flap() }
+    speeds = crossing.highway.roads.map(road => Map.of(road.vehicles, it => (it.id, it.speed)))
+    _ = crossing.advance(way)
+    for index, road in crossing.highway.roads {
+      for vehicle in road.vehicles {
+        expect (speeds[index].get(vehicle.id) else 0) - vehicle.speed <= hardest_braking
+      }
+    }
+  }
+}
+
+test "whatever the ducks do, nobody has to stop harder than brakes can" {
+  set_time_limit(120s)
+  play_at_random(each(Level.all), each(0..3))
+}
+
+test "without a flap, there's no moment at which the brood can just walk over" {
+  set_time_limit(120s)
+  var waiting = Crossing(each(Level.all), 1)
+  for _ in 0..100 {
+    for _ in 0..4 { _ = waiting.advance(Offset {}) }
+    var rash = copy waiting
+    while rash.phase == :walking { _ = rash.advance(north) }
+    expect rash.phase == :fluttering and rash.mother().y < lane_width
+  }
 }

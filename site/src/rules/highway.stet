@@ -6,6 +6,8 @@ import ./units { Lane, Lead, Spot }
 pub type Highway { pub readonly roads: List<Road> }
 
 pub fn Highway.new(plans: [Plan], seed: Int) -> Highway {
+  claim result.roads.size == plans.size
+
   var roads = List<Road>()
   for index, plan in plans { roads.push(Road(plan, seed * plans.size + index)) }
   Highway { roads }
@@ -22,6 +24,7 @@ pub fn Highway.is_clear(self, spot: Spot, ticks: Lead) -> Bool {
 
 // The figures are placed as they are on the map, and each road turns them to face its own way.
 pub fn Highway.advance(edit self, ducks: [Figure]) {
+  claim @roads.size == old @roads.size
   claim every spot: Spot {
     every ticks: Lead {
       if ticks > 0 and (old self).is_clear(spot, ticks) { @is_clear(spot, ticks - 1) }

@@ -58,6 +58,18 @@ pub type Road {
       and center_of(@plan.first_lane) <= vehicle.y <= center_of(@plan.last_lane)
   }
 
+// This is the harm that the first claim above rules out, in terms that share nothing with it.
+pub proof fn nobody_crashes(road: Road) {
+  claim every i, a in road.vehicles {
+    every j, b in road.vehicles {
+      i == j
+        or a.front < b.front - b.kind.length
+        or b.front < a.front - a.kind.length
+        or (a.y - b.y).abs() >= a.kind.half_width + b.kind.half_width
+    }
+  }
+}
+
 // A road that's already full of flowing traffic.
 pub fn Road.new(take plan: Plan, seed: Int) -> Road {
   var road = Road { plan, rng: random.new(seed) }
@@ -124,6 +136,20 @@ fn Road.drive(edit self, index: Int, ducks: [Figure]) {
   claim @plan == old @plan and @vehicles.size == old @vehicles.size
   claim is_one_tick_on(old @vehicles[index], @vehicles[index])
   claim every i in 0..@vehicles.size { i == index or @vehicles[i] == old @vehicles[i] }
+
+  // The driver's speed comes from the vehicle ahead and the ducks in sight, and from nothing else.
+  spec seen = sight.look(old @vehicles[index], old @vehicles, ducks, (old @plan).visibility)
+  claim @vehicles[index].speed == driver.react(old @vehicles[index], seen).0
+
+  // A vehicle never turns into a lane beside another, or within 1.2 m of its bumper.
+  claim if @vehicles[index].lane != old @vehicles[index].lane {
+    every i, other in @vehicles {
+      i == index
+        or other.lane != @vehicles[index].lane
+        or @vehicles[index].front + 1200 <= other.front - other.kind.length
+        or other.front + 1200 <= @vehicles[index].front - @vehicles[index].kind.length
+    }
+  }
 
   vehicle = @vehicles[index]
   outlook = sight.look(vehicle, @vehicles, ducks, @plan.visibility)
