@@ -1,4 +1,4 @@
-import test_tabs { css, wait }
+import test_tabs { BrowserTab, css, wait }
 
 import ./helpers { follow_tips, open_game, score, tip }
 
@@ -64,4 +64,47 @@ test "the sound stays off after a reload, and Space doesn't press its button aga
   expect tab.is_visible("Turn sound on")
   tab.press("m")
   expect tab.is_visible("Turn sound off")
+}
+
+// Whether the strip at the bottom shows a duck on the near bank, that far from the middle of the
+// map.
+fn is_duck_at(tab: BrowserTab, meters: F64) -> Bool {
+  box = tab.bounding_box(css("#long-view"))
+  color =
+    tab.color_at(css("#long-view"), box.width * (170.0 + meters) / 250.0, box.height * 10.7 / 12.0)
+  color.r > 200 and color.g > 200
+}
+
+// She starts 6 m from the middle, and waddles 3.45 m in a second.
+test "she waddles along the edge while a key is held, and stops when it's let go" {
+  tab = open_game()
+  expect is_duck_at(tab, 6.0) and not is_duck_at(tab, -0.9)
+  tab.key_down("left")
+  wait(2s)
+  tab.key_up("left")
+  wait(1s)
+  expect is_duck_at(tab, -0.9) and not is_duck_at(tab, -2.5)
+}
+
+test "in a tall window, the road is to her right" {
+  tab = open_game()
+  tab.resize(390, 800)
+  tab.key_down("up")
+  wait(1s)
+  tab.key_up("up")
+  expect score(tab)[2] == "0"
+  tab.key_down("right")
+  wait(1s)
+  expect score(tab)[2] == "1"
+}
+
+// She's drawn at (667, 396), and a meter is 1000 / 48 pixels.
+test "one finger leads her while another flaps, and a canceled touch stops leading" {
+  tab = open_game()
+  tab.finger_down(css("#stage"), 563.0, 396.0)
+  tab.finger_down("Flap", 20.0, 20.0, finger: 2)
+  tab.cancel_touch()
+  expect score(tab)[1] == "1"
+  wait(4s)
+  expect is_duck_at(tab, 1.0) and not is_duck_at(tab, -0.5)
 }
