@@ -65,3 +65,20 @@ test "the night is dark, and the fog is pale" {
   fog = tab.color_at(css("#stage"), 990.0, 590.0)
   expect fog.r + fog.g + fog.b > 450
 }
+
+// The eye's badge is yellow, and this row of pixels runs through its top in the near lane.
+fn is_eye_in_near_lane(tab: BrowserTab) -> Bool {
+  46.any_below(step => {
+    color = tab.color_at(css("#stage"), 160.0 + 8.0 * F64(step), 326.0)
+    (color.r, color.g, color.b) == (255, 210, 61)
+  })
+}
+
+test "an eye marks the driver whom a flap would catch, until she has" {
+  set_time_limit(120s)
+  tab = open_game()
+  expect tip(tab) == "A driver can see you. Flap!" and is_eye_in_near_lane(tab)
+  tab.press("space")
+  wait(200ms)
+  expect not is_eye_in_near_lane(tab)
+}

@@ -27,12 +27,22 @@ fn replay(moves: [Move]) -> (Crossing, Journal) {
 
 fn minutes(ticks: Int) -> Text { "{ticks / 1800}:{(ticks / 30 % 60).zero_pad(2)}" }
 
-// The chart spans 250 m, of which 170 come before the middle of the map.
-fn is_red_at(tab: BrowserTab, journal: Journal, x: Int, tick: Int) -> Bool {
+// Where that place and time belong, in pixels from the chart's corner. It spans 250 m, of which 170
+// come before the middle of the map.
+fn pixel_of(tab: BrowserTab, journal: Journal, x: Int, tick: Int) -> (F64, F64) {
   box = tab.bounding_box(css("#waves"))
   (first, last) = (journal.snapshots[0].tick, journal.snapshots[journal.snapshots.size - 1].tick)
-  across = box.width * F64(x + 170_000) / 250_000.0
-  color = tab.color_at(css("#waves"), across, box.height * F64(tick - first) / F64(last - first))
+  (box.width * F64(x + 170_000) / 250_000.0, box.height * F64(tick - first) / F64(last - first))
+}
+
+fn middle_of(tab: BrowserTab, label: Str) -> (F64, F64) {
+  (chart, box) = (tab.bounding_box(css("#waves")), tab.bounding_box(label))
+  (box.x + box.width / 2.0 - chart.x, box.y + box.height / 2.0 - chart.y)
+}
+
+fn is_red_at(tab: BrowserTab, journal: Journal, x: Int, tick: Int) -> Bool {
+  (across, down) = pixel_of(tab, journal, x, tick)
+  color = tab.color_at(css("#waves"), across, down)
   color.r > 220 and color.g < 90
 }
 
@@ -52,11 +62,21 @@ fn check_chart(tab: BrowserTab, journal: Journal, lane: Int) {
   flaps = journal.flaps.filter(flap => flap.lane == lane)
   expect flaps.size == 1 and tab.count(css(".plot .flap-mark")) == 1
   expect tab.name_of(css(".plot .flap-mark")) == "Flap at {minutes(flaps[0].tick)}"
+  drawn = middle_of(tab, css(".plot .flap-mark"))
+  wanted = pixel_of(tab, journal, flaps[0].x, flaps[0].tick)
+  expect drawn.0.is_near(wanted.0, 1.5) and drawn.1.is_near(wanted.1, 1.5)
 }
 
 test "the report's figures and chart are those of the crossing that was played" {
   set_time_limit(4m)
   tab = open_game()
+
+  // Nothing from an abandoned try may show in the report.
+  tab.press("space")
+  wait(2s)
+  tab.press("r")
+  wait(200ms)
+
   (crossing, journal) = replay(follow_tips(tab))
   expect not tab.is_visible(role(:heading, "All nine are home"))
   wait(3200ms)
@@ -71,6 +91,9 @@ test "the report's figures and chart are those of the crossing that was played" 
   expect tab.count(css(".awards .earned")) == 3
   expect tab.texts(role(:tab)) == ["Lane 1", "Lane 2"]
   expect tab.texts(css(".milestone")) == ["150 m", "100 m", "50 m", "Ducks", "50 m"]
+  five_seconds = pixel_of(tab, journal, 6000, 150)
+  expect middle_of(tab, css(".time", text: "0:05")).1.is_near(five_seconds.1, 1.5)
+  expect middle_of(tab, css(".milestone", text: "Ducks")).0.is_near(five_seconds.0, 1.5)
   check_chart(tab, journal, 0)
   check_chart(tab, journal, 1)
 

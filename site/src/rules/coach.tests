@@ -1,4 +1,4 @@
-import ./crossing { Event }
+import ./crossing { Event, full_breath }
 import ./level { Level }
 import ./units { ticks_per_second }
 
@@ -83,4 +83,11 @@ test "the way that the menu's demonstration takes gets across" {
   }
 
   expect crossing.phase == :arrived
+}
+
+test "breath doesn't come back on the road" {
+  var crossing = follow_coach(:mill_lane, 1, 6, until_y: lane_width + 1000)
+  breath = crossing.breath
+  for _ in 0..ticks_per_second { _ = crossing.advance(Offset {}) }
+  expect crossing.breath == breath and breath < full_breath
 }
