@@ -61,3 +61,7 @@ canvas { display: block; width: 100%; height: 100%; border-radius: inherit }
 .legend li { display: flex; align-items: center; gap: 6px; margin: 0 }
 .legend i { width: 18px; height: 8px; border-radius: 4px }
 .legend .mother { border: 1.5px solid var(--ink); background: #fff6d6 }
+
+@media (max-width: 560px) {
+  .plot { height: 230px }
+}

@@ -64,6 +64,10 @@ header p { font-size: 0.85rem; font-weight: 700 }
   h1 { font-size: 2rem }
 }
 
-@media (max-height: 480px) {
-  .advice { display: none }
+@media (max-height: 480px) and (min-width: 561px) {
+  .menu { grid-template-columns: 1fr 1fr; gap: 6px 20px; width: min(780px, 100% - 48px); padding-top: 14px }
+  h1 { font-size: 1.5rem }
+  .roads { grid-area: 1 / 2 / 3 }
+  .menu footer { grid-column: 1 / 3; padding-bottom: 12px }
+  .parade, .advice { display: none }
 }

@@ -1,4 +1,4 @@
-.report { width: min(900px, 100% - 16px); max-width: none; max-height: calc(100dvh - 16px); padding: 18px 24px }
+.report { width: min(900px, 100% - 16px); max-width: none; max-height: calc(100dvh - 16px); padding: 18px 24px 0 }
 .sheet { display: grid; grid-template-columns: minmax(0, 1fr); gap: 12px }
 p, h2, h3, dl, dd { margin: 0 }
 
@@ -15,13 +15,17 @@ header { display: flex; flex-wrap: wrap; align-items: center; justify-content: s
 .delays { display: grid; grid-template-columns: repeat(4, 1fr); gap: 8px }
 .delays div { display: flex; flex-direction: column-reverse; padding: 6px 12px; border-radius: 12px; background: #f4edda }
 .delays dt { font-size: 0.78rem; color: var(--muted-foreground) }
-.delays dd { font-size: 1.3rem; font-weight: 700; line-height: 1.2 }
+.delays dd { font-size: 1.2rem; font-weight: 700; line-height: 1.2 }
 
 section :global([role="tabpanel"]) { padding: 10px 0 0 }
-footer { margin: 0 }
+
+/* The buttons stay in reach when the report has to scroll. */
+footer { position: sticky; bottom: 0; margin: 0; padding: 6px 0 16px; background: var(--paper) }
 
 @media (max-width: 560px) {
-  .report { padding: 14px }
+  .report { padding: 14px 14px 0 }
+  section :global([role="tablist"]) { gap: 9px }
+  section :global([role="tab"]) { padding-inline: 0; font-size: 0.78rem }
   h2 { font-size: 1.6rem }
   .awards { flex: 1; justify-content: space-around; gap: 8px; font-size: 0.72rem }
   .delays { grid-template-columns: 1fr 1fr }

@@ -5,7 +5,7 @@ import ./chart { Chart }
 import ./game
 import ./rules/records { is_unruffled, is_within_par }
 import ./stars { Star }
-import ./words { clock }
+import ./words { clock, long_time }
 
 pub view Report() {
   live level = game.crossing.level
@@ -69,7 +69,7 @@ view Delays() {
   <dl class="delays">
     <div><dt>"Drivers slowed"</dt><dd>{game.journal.drivers_slowed()}</dd></div>
     <div><dt>"Longest queue"</dt><dd>{game.journal.longest_queue}</dd></div>
-    <div><dt>"Time they lost"</dt><dd>{clock(game.journal.ticks_lost())}</dd></div>
+    <div><dt>"Time they lost"</dt><dd>{long_time(game.journal.ticks_lost())}</dd></div>
     <div><dt>"Ducklings hurt"</dt><dd>"0"</dd></div>
   </dl>
 }

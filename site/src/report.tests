@@ -84,8 +84,12 @@ test "the report's figures and chart are those of the crossing that was played" 
   expect tab.is_visible("Mill Lane, in {minutes(crossing.ticks)}")
   expect tab.texts(css(".delays dt"))
     == ["Drivers slowed", "Longest queue", "Time they lost", "Ducklings hurt"]
-  expect tab.texts(css(".delays dd"))
-    == ["{journal.drivers_slowed()}", "{journal.longest_queue}", minutes(journal.ticks_lost()), "0"]
+  expect tab.texts(css(".delays dd")) == [
+    "{journal.drivers_slowed()}",
+    "{journal.longest_queue}",
+    "{journal.ticks_lost() / 1800} min {journal.ticks_lost() / 30 % 60} s",
+    "0",
+  ]
 
   expect tab.texts(css(".awards li")) == ["Everyone across", "No close calls", "2 flaps, par 2"]
   expect tab.count(css(".awards .earned")) == 3
@@ -116,6 +120,10 @@ test "a close call costs a star, and Escape goes from the report to the menu" {
   wait(3200ms)
   expect tab.texts(css(".awards li"))[1].starts_with("{close_calls} close call")
   expect tab.count(css(".awards li:nth-child(2) .earned")) == 0
+
+  tab.resize(360, 640)
+  next = tab.bounding_box("Next: Quarry Road")
+  expect next.y + next.height < 640.0 and not tab.overflows_horizontally(css(".report"))
 
   stars = tab.count(css(".awards .earned"))
   tab.press("escape")

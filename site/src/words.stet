@@ -19,3 +19,14 @@ pub fn clock(ticks: Int) -> Text {
   seconds = ticks / ticks_per_second
   "{seconds / 60}:{(seconds % 60).zero_pad(2)}"
 }
+
+// To the second, or to the minute once it's over an hour.
+pub fn long_time(ticks: Int) -> Text {
+  seconds = ticks / ticks_per_second
+  if seconds < 3600 { return "{seconds / 60} min {seconds % 60} s" }
+  "{seconds / 3600} h {seconds / 60 % 60} min"
+}
+
+expect clock(65 * 30 + 29) == "1:05"
+expect long_time(801 * 30) == "13 min 21 s"
+expect long_time(6719 * 30) == "1 h 51 min"

@@ -37,7 +37,7 @@ pub fn draw(pen: Pen, journal: Journal, lane: Lane, plot: Plot, far_edge: Int) {
   pen.fill_rect(0, 0, width, height)
 
   // The longer the crossing, the closer the lines of moving traffic lie.
-  thinning = (1000.0 / F64(plot.last_tick - plot.first_tick)).clamp(0.2, 1.0)
+  thinning = (1000.0 / F64(plot.last_tick - plot.first_tick)).clamp(0.4, 1.0)
   pen.line_cap = :round
   strokes = journal.strokes(lane)
   for pace in Pace.all {

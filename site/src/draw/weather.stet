@@ -12,8 +12,8 @@ pub fn draw(pen: Pen, theme: Theme, mother: Point, visibility: F64, sprites: [Sp
     :morning | :dusty => {}
     :foggy => draw_fog(pen, mother, visibility, time)
     :sunset => {
-      tint(pen, "#ffc9a8")
-      for sprite in sprites { draw_beams(pen, sprite, 0.14) }
+      tint(pen, "#ffe0cc")
+      for sprite in sprites { draw_beams(pen, sprite, 0.1) }
     }
     :night => {
       tint(pen, "#6270b0")

@@ -20,7 +20,7 @@ pub table advice(level: Level) -> Str {
   :mill_lane      => "Two lanes on a bright morning. Stop one, and then the other."
   :quarry_road    => "A truck hides you from the next lane, and its driver can't see a duckling up close."
   :marsh_causeway => "In fog, drivers see you late. Rest on the middle strip, and look the other way."
-  :airport_run    => "Four lanes, and only three flaps in a breath. Taxis cut in, and won't wait long."
+  :airport_run    => "Taxis cut in, and won't wait long. Slow a few lanes before you set out."
   :night_freeway  => "Six lanes of everything, after dark. Home is on the other side."
 }
 
