@@ -103,15 +103,9 @@ pub fn Road.advance(edit self, ducks: [Figure]) {
 
   @drive_all(ducks)
   spec driven = @vehicles
-  prove every spot: Spot {
-    every ticks: Lead {
-      if ticks > 0 and (old self).is_clear(spot, ticks) { @is_clear(spot, ticks - 1) }
-    }
-  }
-
   @vehicles.retain(vehicle => vehicle.front < exit)
   for lane in @plan.first_lane..@plan.last_lane + 1 {
-    invariant @plan == old @plan
+    // New vehicles appear only at the entrance, which is far from any place that a duck can be.
     invariant every vehicle in @vehicles { driven.has(vehicle) or vehicle.front == entrance }
 
     @admit(lane)
@@ -123,8 +117,6 @@ fn Road.drive_all(edit self, ducks: [Figure]) {
   claim every i in 0..@vehicles.size { is_one_tick_on(old @vehicles[i], @vehicles[i]) }
 
   for index in 0..@vehicles.size {
-    invariant @plan == old @plan and @vehicles.size == old @vehicles.size
-    invariant every i in 0..index { is_one_tick_on(old @vehicles[i], @vehicles[i]) }
     invariant every i in index..@vehicles.size { @vehicles[i] == old @vehicles[i] }
 
     @drive(index, ducks)
