@@ -47,8 +47,8 @@ These are **proved**, for any road and any moves.
 - **A car changes lanes only when there's room.** When it starts to, it's at least 1.2 m clear of
   every vehicle in the new lane, and no duck that the driver can see is in its way there. That the
   room is also enough for the speeds involved, and that cars do change lanes, are only tested.
-- No two vehicles on a carriageway overlap, and none leaves it. The proof rests on an instant stop as
-  a last resort. Tests of random play check that nobody ever needs it.
+- No two vehicles on a carriageway overlap, and none strays off its side. The proof rests on an
+  instant stop as a last resort. Tests of random play check that nobody ever needs it.
 - Adding a result to the records never loses a road's record, or makes it worse.
 
 These are **only tested**.

@@ -83,3 +83,10 @@ test "the menu shows what's saved for each road" {
   expect tab.texts(css(".roads time")) == ["1:05"]
   expect tab.name_of(css("[aria-label='Airport Run'] .stars")) == "2 of 3 stars"
 }
+
+test "clicking about at random breaks nothing" {
+  set_time_limit(4m)
+  tab = open_menu()
+  tab.run_random_steps(40)
+  expect tab.is_visible(css("#stage"))
+}

@@ -133,6 +133,11 @@ fn Road.drive(edit self, index: Int, ducks: [Figure]) {
   spec seen = sight.look(old @vehicles[index], old @vehicles, ducks, (old @plan).visibility)
   claim @vehicles[index].speed == driver.react(old @vehicles[index], seen).0
 
+  // Nobody turns into a lane where they can see a duck.
+  claim if @vehicles[index].lane != old @vehicles[index].lane {
+    every duck in seen.ducks { (duck.y - center_of(@vehicles[index].lane)).abs() > 1500 }
+  }
+
   // A vehicle never turns into a lane beside another, or within 1.2 m of its bumper.
   claim if @vehicles[index].lane != old @vehicles[index].lane {
     every i, other in @vehicles {
