@@ -42,7 +42,7 @@ fn is_flowing(road: Road, lane: Lane, mother: Spot) -> Bool {
 fn nearest_watcher(road: Road, lane: Lane, mother: Spot) -> Vehicle? {
   x = road.plan.heading.along(mother.x)
   watchers = road.vehicles.filter(vehicle => {
-    flap = Figure { x, y: mother.y, pose: :flapping_at(vehicle.id) }
+    flap = Figure { x, y: mother.y, pose: :flapping_at(vehicle.id, vehicle.lane) }
     vehicle.lane == lane
       and vehicle.front <= x - nearest_glance
       and can_see(vehicle, flap, road.vehicles, road.plan.visibility)

@@ -123,7 +123,7 @@ fn Crossing.catch_eye(edit self, edit events: List<Event>) -> Pose {
   (_, driver) = aim.target(@highway, @mother()) else return :mother
   @was_noticed = true
   events.push(:caught_eye(driver.lane))
-  :flapping_at(driver.id)
+  :flapping_at(driver.id, driver.lane)
 }
 
 // The mother stands still to flap. Once she's in the river she swims on by herself, which draws the

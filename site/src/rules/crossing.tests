@@ -1,6 +1,7 @@
 import random
 
-import ./driver { hardest_braking }
+import ./coach
+import ./driver { hardest_braking, tap_ticks }
 import ./helpers { wait_for_target }
 
 const north = Offset { y: 1000 }
@@ -38,6 +39,25 @@ test "a flap catches one driver's eye, and the next flap goes to the next lane" 
   expect crossing.flap()
   _ = crossing.advance(Offset {})
   expect surprised_lanes(crossing) == [0, 1] and crossing.flaps == 2
+}
+
+// How many drivers saw a flap in the last tick.
+fn just_startled(crossing: Crossing) -> Int {
+  crossing.highway.roads.sum(road => road.vehicles.count(it => it.mood.surprise == tap_ticks))
+}
+
+// Each carriageway numbers its own vehicles, and in these games two with the same id can see her.
+test "a flap doesn't startle a second driver on the other carriageway" {
+  first_flap = each(60, 135)
+  var crossing = Crossing(:night_freeway, 1)
+  for tick in 0..500 {
+    if tick >= first_flap and coach.tip(crossing) == :flap { _ = crossing.flap() }
+    way = coach.way(crossing)
+    _ = crossing.advance(way)
+    expect just_startled(crossing) <= 1
+  }
+
+  expect crossing.flaps >= 2
 }
 
 test "she has breath for three flaps, and gets one back every two seconds on the grass" {

@@ -43,9 +43,10 @@ test "a driver stops short of a duck in the lane, and drives past one on the gra
 
 test "only the driver who is flapped at taps the brakes" {
   driver = vehicle_at(0, speed: 12_500)
-  flap = Figure { x: 20_000, y: -500, pose: :flapping_at(driver.id) }
+  flap = Figure { x: 20_000, y: -500, pose: :flapping_at(driver.id, driver.lane) }
   expect react(driver, Outlook { ducks: [flap] }).0 == 12_300
   expect react(Vehicle { ..driver, id: 7 }, Outlook { ducks: [flap] }).0 == 12_500
+  expect react(driver.placed_in(3), Outlook { ducks: [flap] }).0 == 12_500
 }
 
 test "a taxi runs out of patience with ducks before a truck does, and nobody honks at a queue" {

@@ -52,6 +52,10 @@ pub type Road {
   claim every i, a in @vehicles {
     every j, b in @vehicles { i == j or are_apart(a, b) }
   }
+  // A flap, a line of sight and the chart all tell vehicles apart by their ids.
+  claim every i, a in @vehicles {
+    a.id < @arrivals and every j, b in @vehicles { i == j or a.id != b.id }
+  }
   // Nobody leaves the road.
   claim every vehicle in @vehicles {
     @plan.first_lane <= vehicle.lane <= @plan.last_lane

@@ -1,12 +1,13 @@
 // What a driver knows of the world.
-import ./units { Across, Along, meter }
+import ./units { Across, Along, Lane, meter }
 import ./vehicle { Vehicle }
 
 // How far the weather lets a driver see.
 pub type Visibility = Int where 0 <= it <= 100 * meter
 
-// A flap is aimed at one driver, whose id it holds.
-pub type Pose = duckling | mother | flapping_at(Int)
+// A flap is aimed at one driver. Each carriageway numbers its own vehicles, so an id alone could be
+// someone's on the other side too.
+pub type Pose = duckling | mother | flapping_at(id: Int, lane: Lane)
 
 // A duck, as it looks from a road.
 pub data Figure { x: Along, y: Across, pose: Pose }
@@ -84,7 +85,7 @@ fn is_in_view(viewer: Vehicle, duck: Figure, visibility: Visibility) -> Bool {
 // Whether the line from the driver's seat to the duck passes through the other vehicle.
 fn hides(other: Vehicle, viewer: Vehicle, duck: Figure) -> Bool {
   // A flapping duck leaps high enough to be seen over a car.
-  if duck.pose is :flapping_at(_) and not other.kind.is_tall { return false }
+  if duck.pose is :flapping_at(_, _) and not other.kind.is_tall { return false }
 
   eye = viewer.front - seat
   (from, to) = (max(other.rear(), eye), min(other.front, duck.x))

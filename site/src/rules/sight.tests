@@ -15,8 +15,8 @@ test "a driver sees ahead, but not behind, far to the side or past the weather" 
 
 test "a car hides a duck until she flaps, and a van hides her even then" {
   expect not sees(20_000, -500, :mother, others: [vehicle_at(14_000)])
-  expect sees(20_000, -500, :flapping_at(1), others: [vehicle_at(14_000)])
-  expect not sees(20_000, -500, :flapping_at(1), others: [vehicle_at(14_000, kind: :van)])
+  expect sees(20_000, -500, :flapping_at(1, 1), others: [vehicle_at(14_000)])
+  expect not sees(20_000, -500, :flapping_at(1, 1), others: [vehicle_at(14_000, kind: :van)])
   expect sees(20_000, -500, :mother, others: [vehicle_at(5000, kind: :van)])
 }
 
