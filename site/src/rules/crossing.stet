@@ -110,26 +110,35 @@ pub fn Crossing.advance(edit self, way: Offset) -> List<Event> {
   claim (@phase == :arrived) == (old @phase == :arrived or is_whole_brood_across(self))
 
   var events = List<Event>()
-  pose = @catch_eye(edit events)
-  @move(pose, @step_for(way), edit events)
+  pose = @mothers_pose()
+
+  // She stands still to flap, until there's a driver to flap at.
+  step = if @is_seeking_eye() and pose == :mother { Offset {} } else { @step_for(way) }
+  @move(pose, step, edit events)
+  @catch_eye(pose, edit events)
   @take_stock(edit events)
   events
 }
 
-fn Crossing.catch_eye(edit self, edit events: List<Event>) -> Pose {
-  claim @phase == old @phase
-
+fn Crossing.mothers_pose(self) -> Pose {
   if not @is_seeking_eye() { return :mother }
   (_, driver) = aim.target(@highway, @mother()) else return :mother
-  @was_noticed = true
-  events.push(:caught_eye(driver.lane))
   :flapping_at(driver.id, driver.lane)
 }
 
-// The mother stands still to flap. Once she's in the river she swims on by herself, which draws the
-// last ducklings off the road.
+// A van may have come between them before the driver looked, and then the flap has to go on.
+fn Crossing.catch_eye(edit self, pose: Pose, edit events: List<Event>) {
+  claim @phase == old @phase
+
+  if pose is :flapping_at(_, lane) and @highway.has_startled_driver() {
+    @was_noticed = true
+    events.push(:caught_eye(lane))
+  }
+}
+
+// Once the mother is in the river she swims on by herself, which draws the last ducklings off the
+// road.
 fn Crossing.step_for(self, way: Offset) -> Offset {
-  if @is_seeking_eye() { return Offset {} }
   shore = @highway.far_edge() + far_bank
   is_swimming = @mother().y > shore + meter / 2
   wanted = if is_swimming {

@@ -60,6 +60,21 @@ test "a flap doesn't startle a second driver on the other carriageway" {
   expect crossing.flaps >= 2
 }
 
+// In these games, a van comes between the mother and the driver in the very tick that she flaps.
+test "a flap goes on until a driver has really seen it" {
+  first_flap = each(105, 150)
+  var crossing = Crossing(:mill_lane, 1), caught = 0
+  for tick in 0..300 {
+    if tick >= first_flap and coach.tip(crossing) == :flap { _ = crossing.flap() }
+    way = coach.way(crossing)
+    eyes = crossing.advance(way).count(event => event is :caught_eye(_))
+    expect eyes == just_startled(crossing)
+    caught += eyes
+  }
+
+  expect caught == 2 and crossing.flaps == 2
+}
+
 test "she has breath for three flaps, and gets one back every two seconds on the grass" {
   var crossing = Crossing(:airport_run, 1)
   for _ in 0..3 {

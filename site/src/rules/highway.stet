@@ -1,4 +1,5 @@
 // The whole road as the ducks meet it: one carriageway, or two with grass between them.
+import ./driver { tap_ticks }
 import ./road { Heading, Plan, Road }
 import ./sight { Figure }
 import ./units { Lane, Lead, Spot }
@@ -43,6 +44,11 @@ pub fn Highway.is_grass(self, y: Int) -> Bool {
 
 pub fn Highway.is_honking(self) -> Bool {
   @roads.any(road => road.vehicles.any(vehicle => vehicle.is_honking()))
+}
+
+// Whether a driver saw a flap in the last tick.
+pub fn Highway.has_startled_driver(self) -> Bool {
+  @roads.any(road => road.vehicles.any(vehicle => vehicle.mood.surprise == tap_ticks))
 }
 
 // The lanes that have traffic, from the near bank to the far one.
