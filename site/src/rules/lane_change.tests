@@ -32,3 +32,11 @@ test "a driver between lanes minds the vehicle ahead in each" {
   expect outlook.ahead == quick and outlook.also_ahead == dawdler
   expect look(hurried, [hurried, dawdler, vehicle_at(30_000)], [], 30_000).also_ahead is none
 }
+
+test "a driver between lanes doesn't mind a vehicle that's beyond another in its lane" {
+  between = Vehicle { ..hurried, lane: 1 }
+  quick = vehicle_at(7000, lane: 1, speed: 12_000)
+  merging = Vehicle { ..vehicle_at(14_000, speed: 12_000), lane: 1 }
+  outlook = look(between, [between, quick, merging, vehicle_at(21_000)], [], 30_000)
+  expect outlook.ahead == quick and outlook.also_ahead is none
+}

@@ -29,8 +29,19 @@ pub fn look(
   visibility: Visibility,
 ) -> Outlook {
   claim result.ahead == vehicle_ahead(viewer, traffic)
-  claim if result.also_ahead is some(other) { not viewer.is_settled() and viewer.is_behind(other) }
   claim result.ducks == ducks.filter(duck => can_see(viewer, duck, traffic, visibility))
+
+  // Only a driver who is changing lanes minds a second vehicle. It's a real one, and the nearest
+  // ahead in its lane, even counting those that are halfway into that lane or out of it.
+  claim if result.also_ahead is some(second) {
+    not viewer.is_settled()
+      and traffic.has(second)
+      and viewer.is_behind(second)
+      and every other in traffic {
+        is_in_its_lane = other.lane == second.lane or other.shares_path(second)
+        if viewer.is_behind(other) and is_in_its_lane { second.rear() <= other.rear() }
+      }
+  }
 
   ahead = vehicle_ahead(viewer, traffic)
   Outlook {
@@ -61,7 +72,14 @@ pub fn vehicle_ahead(viewer: Vehicle, traffic: [Vehicle]) -> Vehicle? {
 fn ahead_in_other_lane(viewer: Vehicle, ahead: Vehicle?, traffic: [Vehicle]) -> Vehicle? {
   if viewer.is_settled() { return none }
   nearest = try ahead
-  vehicle_ahead(viewer, traffic.filter(other => not other.shares_path(nearest)))
+  second = try vehicle_ahead(viewer, traffic.filter(other => not other.shares_path(nearest)))
+
+  // That left out anyone who straddles both lanes, and they may be in between.
+  is_beyond_another = traffic.any(other => {
+    viewer.is_behind(other) and other.shares_path(second) and other.rear() < second.rear()
+  })
+
+  if is_beyond_another { none } else { second }
 }
 
 pub fn can_see(viewer: Vehicle, duck: Figure, traffic: [Vehicle], visibility: Visibility) -> Bool {
