@@ -2,6 +2,7 @@
 import ./aim
 import ./brood { Brood, waddle }
 import ./highway { Highway }
+import ./highway_code { is_fair_on_each_road }
 import ./level { Level }
 import ./sight { Figure, Pose }
 import ./units { Lane, Offset, Spot, lane_width, meter, takeoff_ticks, ticks_per_second }
@@ -104,10 +105,22 @@ spec fn is_whole_brood_across(crossing: Crossing) -> Bool {
   }
 }
 
+// What there is for a driver to see: each duck that's on its feet, where it really is.
+spec fn standing_ducks(brood: Brood, mothers_pose: Pose) -> [Figure] {
+  range_list(0, brood.ducks.size).filter(place => brood.ducks[place].height == 0).map(place => {
+    spot = brood.ducks[place].spot
+    Figure { x: spot.x, y: spot.y, pose: if place == 0 { mothers_pose } else { :duckling } }
+  })
+}
+
 // Plays one tick, in which the player leads the mother that way.
 pub fn Crossing.advance(edit self, way: Offset) -> List<Event> {
   // A crossing counts when the whole brood has arrived, and no sooner.
   claim (@phase == :arrived) == (old @phase == :arrived or is_whole_brood_across(self))
+
+  // The traffic keeps its rules, and all that it's shown is the real ducks.
+  spec ducks = standing_ducks(old @brood, (old self).mothers_pose())
+  claim is_fair_on_each_road(old @highway.roads, @highway.roads, ducks)
 
   var events = List<Event>()
   pose = @mothers_pose()
@@ -121,6 +134,8 @@ pub fn Crossing.advance(edit self, way: Offset) -> List<Event> {
 }
 
 fn Crossing.mothers_pose(self) -> Pose {
+  claim result == :mother or (result is :flapping_at(_, _) and @flapping > 0)
+
   if not @is_seeking_eye() { return :mother }
   (_, driver) = aim.target(@highway, @mother()) else return :mother
   :flapping_at(driver.id, driver.lane)
@@ -157,6 +172,7 @@ fn Crossing.step_for(self, way: Offset) -> Offset {
 // Moves the traffic, and then the ducks.
 fn Crossing.move(edit self, pose: Pose, step: Offset, edit events: List<Event>) {
   claim (@phase == :arrived) == (old @phase == :arrived)
+  claim is_fair_on_each_road(old @highway.roads, @highway.roads, standing_ducks(old @brood, pose))
 
   // Whenever a close call is counted, the brood is sent back.
   claim if @close_calls != old @close_calls { @phase == :fluttering }
@@ -183,6 +199,8 @@ fn Crossing.move(edit self, pose: Pose, step: Offset, edit events: List<Event>) 
 
 // Drivers take no notice of a duck that's in the air.
 fn figures_of(brood: Brood, mothers_pose: Pose) -> List<Figure> {
+  claim result == standing_ducks(brood, mothers_pose)
+
   var figures = List<Figure>()
   for place, duck in brood.ducks {
     pose = if place == 0 { mothers_pose } else { :duckling }

@@ -1,5 +1,6 @@
 // The whole road as the ducks meet it: one carriageway, or two with grass between them.
 import ./driver { tap_ticks }
+import ./highway_code { as_met_from, is_fair_on_each_road, is_fair_tick }
 import ./road { Heading, Plan, Road }
 import ./sight { Figure }
 import ./units { Lane, Lead, Spot }
@@ -25,7 +26,7 @@ pub fn Highway.is_clear(self, spot: Spot, ticks: Lead) -> Bool {
 
 // The figures are placed as they are on the map, and each road turns them to face its own way.
 pub fn Highway.advance(edit self, ducks: [Figure]) {
-  claim @roads.size == old @roads.size
+  claim is_fair_on_each_road(old @roads, @roads, ducks)
   claim every spot: Spot {
     every ticks: Lead {
       if ticks > 0 and (old self).is_clear(spot, ticks) { @is_clear(spot, ticks - 1) }

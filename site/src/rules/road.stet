@@ -2,6 +2,7 @@
 import random
 
 import ./driver
+import ./highway_code { is_fair_round, is_fair_tick, is_fair_turn, is_newcomer, only_come_and_go }
 import ./lane_change
 import ./sight { Figure, Outlook, Visibility }
 import ./units {
@@ -97,8 +98,10 @@ pub fn Road.has_obstacle_at(self, spot: Spot) -> Bool {
 }
 
 pub fn Road.advance(edit self, ducks: [Figure]) {
-  // Danger never comes closer by more than one tick at a time.
   claim @plan == old @plan
+  claim is_fair_tick(old @vehicles, @vehicles, ducks, @plan.visibility)
+
+  // Danger never comes closer by more than one tick at a time.
   claim every spot: Spot {
     every ticks: Lead {
       if ticks > 0 and (old self).is_clear(spot, ticks) { @is_clear(spot, ticks - 1) }
@@ -111,6 +114,7 @@ pub fn Road.advance(edit self, ducks: [Figure]) {
   for lane in @plan.first_lane..@plan.last_lane + 1 {
     // New vehicles appear only at the entrance, which is far from any place that a duck can be.
     invariant every vehicle in @vehicles { driven.has(vehicle) or vehicle.front == entrance }
+    invariant only_come_and_go(driven, @vehicles)
 
     @admit(lane)
   }
@@ -119,9 +123,14 @@ pub fn Road.advance(edit self, ducks: [Figure]) {
 fn Road.drive_all(edit self, ducks: [Figure]) {
   claim @plan == old @plan and @vehicles.size == old @vehicles.size
   claim every i in 0..@vehicles.size { is_one_tick_on(old @vehicles[i], @vehicles[i]) }
+  claim is_fair_round(old @vehicles, @vehicles, ducks, @plan.visibility)
 
   for index in 0..@vehicles.size {
     invariant every i in index..@vehicles.size { @vehicles[i] == old @vehicles[i] }
+    invariant every i in 0..index {
+      traffic = @vehicles[..i] + (old @vehicles)[i..]
+      is_fair_turn(old @vehicles[i], @vehicles[i], traffic, ducks, @plan.visibility)
+    }
 
     @drive(index, ducks)
   }
@@ -132,25 +141,7 @@ fn Road.drive(edit self, index: Int, ducks: [Figure]) {
   claim @plan == old @plan and @vehicles.size == old @vehicles.size
   claim is_one_tick_on(old @vehicles[index], @vehicles[index])
   claim every i in 0..@vehicles.size { i == index or @vehicles[i] == old @vehicles[i] }
-
-  // The driver's speed comes from the vehicle ahead and the ducks in sight, and from nothing else.
-  spec seen = sight.look(old @vehicles[index], old @vehicles, ducks, (old @plan).visibility)
-  claim @vehicles[index].speed == driver.react(old @vehicles[index], seen).0
-
-  // Nobody turns into a lane where they can see a duck.
-  claim if @vehicles[index].lane != old @vehicles[index].lane {
-    every duck in seen.ducks { (duck.y - center_of(@vehicles[index].lane)).abs() > 1500 }
-  }
-
-  // A vehicle never turns into a lane beside another, or within 1.2 m of its bumper.
-  claim if @vehicles[index].lane != old @vehicles[index].lane {
-    every i, other in @vehicles {
-      i == index
-        or other.lane != @vehicles[index].lane
-        or @vehicles[index].front + 1200 <= other.front - other.kind.length
-        or other.front + 1200 <= @vehicles[index].front - @vehicles[index].kind.length
-    }
-  }
+  claim is_fair_turn(old @vehicles[index], @vehicles[index], old @vehicles, ducks, @plan.visibility)
 
   vehicle = @vehicles[index]
   outlook = sight.look(vehicle, @vehicles, ducks, @plan.visibility)
@@ -181,6 +172,10 @@ fn Road.admit(edit self, lane: Lane) {
   require @plan.first_lane <= lane <= @plan.last_lane
   claim @plan == old @plan
   claim every vehicle in @vehicles { (old @vehicles).has(vehicle) or vehicle.front == entrance }
+  claim @vehicles == old @vehicles
+    or (@vehicles.last() is some(last)
+      and is_newcomer(last)
+      and @vehicles == old @vehicles + [last])
 
   kind = @rng.choice(@plan.mix) else return
   gap = arrival_gap + @rng.below(arrival_spread)
