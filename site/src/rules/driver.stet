@@ -1,7 +1,7 @@
 // How a driver works the pedals. Nothing here is given the road, but only one driver's Outlook.
 import ./sight { Outlook }
-import ./units { Speed, stride, ticks_per_second }
-import ./vehicle { Mood, Vehicle, best_pickup, bumper_space }
+import ./units { Speed, meter, stride, ticks_per_second }
+import ./vehicle { Mood, Vehicle, best_pickup, bumper_space, duck_radius }
 
 // Each of these is the speed that's lost in a tick.
 const engine_braking = 40
@@ -33,6 +33,21 @@ pub fn react(driver: Vehicle, outlook: Outlook) -> (Speed, Mood) {
     result.1.surprise == tap_ticks and (result.0 < driver.speed or result.0 == 0)
   } else {
     result.1.surprise < driver.mood.surprise or result.1.surprise == 0
+  }
+
+  // Nobody drives on at a duck that they can see in their way, once it's as near as they can stop.
+  claim every duck in outlook.ducks {
+    is_in_the_way = (duck.y - driver.y).abs() <= driver.kind.half_width + duck_radius
+    if is_in_the_way and duck.x - driver.front <= driver.speed * driver.speed / 12_000 + meter {
+      result.0 < driver.speed or result.0 == 0
+    }
+  }
+
+  // Patience runs out only while a driver is stopped, with a duck in sight and in the way.
+  claim if result.1.waited != 0 and driver.cruise >= creeping_speed {
+    result.0 == 0
+      and result.1.waited == driver.mood.waited + 1
+      and any duck in outlook.ducks { driver.heads_for(duck.y) }
   }
 
   is_flapped_at = outlook.ducks.any(duck => duck.pose == :flapping_at(driver.id, driver.lane))

@@ -57,6 +57,8 @@ pub type Road {
   claim every i, a in @vehicles {
     a.id < @arrivals and every j, b in @vehicles { i == j or a.id != b.id }
   }
+  // Nobody is content to crawl, and whoever stands still has a reason.
+  claim every vehicle in @vehicles { vehicle.cruise >= slow_lane_speed }
   // Nobody leaves the road.
   claim every vehicle in @vehicles {
     @plan.first_lane <= vehicle.lane <= @plan.last_lane

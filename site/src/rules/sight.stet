@@ -89,6 +89,15 @@ pub fn can_see(viewer: Vehicle, duck: Figure, traffic: [Vehicle], visibility: Vi
     every other in traffic { other.id == viewer.id or not hides(other, viewer, duck) }
   }
 
+  // Nobody misses a duck that's in their lane, past any hood, with no vehicle on the way to it.
+  spec is_road_open = every other in traffic {
+    other.id == viewer.id or other.front <= viewer.front - seat or other.rear() >= duck.x
+  }
+
+  claim if is_road_open and (duck.y - viewer.y).abs() <= 1800 {
+    if viewer.front + 3200 <= duck.x <= viewer.front + visibility { result }
+  }
+
   is_in_view(viewer, duck, visibility)
     and not traffic.any(other => other.id != viewer.id and hides(other, viewer, duck))
 }

@@ -1,4 +1,5 @@
 import ./helpers { vehicle_at }
+import ./vehicle { Kind }
 
 const viewer = vehicle_at(0, lane: 1)
 
@@ -28,20 +29,24 @@ test "a truck's hood hides a duckling, but not its mother" {
 }
 
 // A slow model of `hides`, which walks along the line of sight. The vehicle is grown by `slack`.
-fn walk_meets(other: Vehicle, duck: Figure, slack: Int) -> Bool {
+fn walk_meets(other: Vehicle, driver: Vehicle, duck: Figure, slack: Int) -> Bool {
+  eye = driver.front - seat
   1001.any_below(step => {
-    x = -seat + (duck.x + seat) * step / 1000
-    y = viewer.y + (duck.y - viewer.y) * step / 1000
+    x = eye + (duck.x - eye) * step / 1000
+    y = driver.y + (duck.y - driver.y) * step / 1000
     other.rear() - slack < x < other.front + slack
       and (y - other.y).abs() < other.kind.half_width + slack
   })
 }
 
-test "hiding agrees with a walk along the line of sight" (x: u8, y: u8, front: u8) {
-  duck = Figure { x: Int(x) * 120, y: Int(y) * 60 - 2000, pose: :duckling }
+test "hiding agrees with a walk along the line of sight" (x: u8, y: u8, front: u8, from: i8) {
+  driver = vehicle_at(Int(from) * 200, lane: each(0, 1, 2))
+  duck = Figure { x: driver.front + Int(x) * 120, y: Int(y) * 60 - 2000, pose: :duckling }
   for lane in 0..3 {
-    other = vehicle_at(Int(front) * 120, lane: lane, kind: :van)
-    if walk_meets(other, duck, -50) { expect hides(other, viewer, duck) }
-    if not walk_meets(other, duck, 50) { expect not hides(other, viewer, duck) }
+    for kind in Kind.all {
+      other = vehicle_at(driver.front + Int(front) * 120, lane: lane, kind: kind)
+      if walk_meets(other, driver, duck, -50) { expect hides(other, driver, duck) }
+      if not walk_meets(other, driver, duck, 50) { expect not hides(other, driver, duck) }
+    }
   }
 }

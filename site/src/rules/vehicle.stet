@@ -74,6 +74,10 @@ pub fn Vehicle.path_start(self) -> Int { min(@y, center_of(@lane)) - @kind.half_
 pub fn Vehicle.path_end(self) -> Int { max(@y, center_of(@lane)) + @kind.half_width }
 
 pub fn Vehicle.shares_path(self, other: Vehicle) -> Bool {
+  // Many claims rest on this function, so here's what it means in terms of lanes.
+  claim if @lane == other.lane { result }
+  claim if @lane != other.lane and @is_settled() and other.is_settled() { not result }
+
   @path_start() < other.path_end() and other.path_start() < @path_end()
 }
 
@@ -82,6 +86,10 @@ pub fn Vehicle.heads_for(self, y: Across) -> Bool {
 }
 
 pub fn Vehicle.is_behind(self, other: Vehicle) -> Bool {
+  claim if @is_settled() and other.is_settled() {
+    result == (@lane == other.lane and @front < other.front)
+  }
+
   @shares_path(other) and @front < other.front
 }
 
