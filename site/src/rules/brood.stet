@@ -75,6 +75,9 @@ pub fn Brood.flutter(edit self, refuge: Spot, highway: Highway) {
   proved require every duck in @ducks { duck.can_escape(highway) }
   claim every duck in @ducks { duck.is_safe(highway) }
 
+  // Nobody sets foot anywhere else.
+  claim every duck in @ducks { duck.height > 0 or duck.spot.y == refuge.y }
+
   @ducks = List.filled_by(@ducks.size, place => {
     duck = @ducks[place]
     next = flown(duck, perch(refuge, place))

@@ -68,6 +68,21 @@ test "once the brood has reached the middle strip, a close call sends it back on
   expect crossing.brood.ducks.all(duck => duck.spot.y == 9000)
 }
 
+test "if the whole brood walks back to the near bank, a close call doesn't fly it over the road" {
+  var crossing = follow_coach(:marsh_causeway, 1, 6, until_y: 9000)
+  while not crossing.is_past_island() { _ = crossing.advance(Offset { x: -1000 }) }
+  while crossing.brood.ducks.any(duck => duck.spot.y > 0) {
+    way = if crossing.mother().y > -1000 { Offset { y: -1000 } } else { Offset { x: -1000 } }
+    _ = crossing.advance(way)
+    expect crossing.phase == :walking
+  }
+
+  for _ in 0..10 * ticks_per_second { _ = crossing.advance(Offset {}) }
+  while crossing.phase == :walking { _ = crossing.advance(Offset { y: 1000 }) }
+  while crossing.phase == :fluttering { _ = crossing.advance(Offset {}) }
+  expect crossing.brood.ducks.all(duck => duck.spot.y == -1100)
+}
+
 test "walking straight into the river is enough to bring the last duckling off the road" {
   var crossing = follow_coach(:mill_lane, 1, 6, until_y: 2 * lane_width + 4000)
   for _ in 0..4 * ticks_per_second { _ = crossing.advance(Offset {}) }

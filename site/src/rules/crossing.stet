@@ -46,13 +46,50 @@ pub type Crossing {
   pub readonly close_calls: Int = 0,
 }
   claim not @highway.roads.is_empty()
+  claim is_laid_out(@highway, @level)
+  // The refuge is on grass, and short of the far bank.
+  claim every road in @highway.roads { not road.plan.start() < @refuge.y < road.plan.end() }
+  claim @refuge.y == start.y or is_on_middle_strip(@refuge.y, @highway)
   // Every duck can always get above the traffic before a vehicle could reach it.
   claim every duck in @brood.ducks { duck.is_safe(@highway) }
   // So the brood never walks on after a close call, since a duck can only escape one by taking off.
   claim if @phase == :walking { @brood.is_on_foot() }
 
+spec fn is_laid_out(highway: Highway, level: Level) -> Bool {
+  roads = highway.roads
+  roads.size == (if level.far_lanes == 0 { 1 } else { 2 })
+    and roads[0].plan.first_lane == 0
+    and roads[0].plan.last_lane == level.near_lanes - 1
+    and if level.far_lanes > 0 {
+      roads[1].plan.first_lane == level.near_lanes + 1
+        and roads[1].plan.last_lane == level.near_lanes + level.far_lanes
+    }
+}
+
+spec fn is_on_middle_strip(y: Int, highway: Highway) -> Bool {
+  highway.roads.size == 2 and highway.roads[0].plan.end() < y < highway.roads[1].plan.start()
+}
+
+// The refuge moves to a strip of grass once every duck has got that far, and at no other time.
+spec fn is_last_grass_reached(before: Crossing, after: Crossing) -> Bool {
+  (ducks, roads) = (after.brood.ducks, after.highway.roads)
+  if roads.size == 2 and ducks.all(duck => duck.spot.y >= roads[0].plan.end()) {
+    is_on_middle_strip(after.refuge.y, after.highway)
+  } else if ducks.all(duck => duck.spot.y <= roads[0].plan.start()) {
+    after.refuge.y < roads[0].plan.start()
+  } else {
+    after.refuge.y == before.refuge.y
+  }
+}
+
+spec fn is_at_refuge(crossing: Crossing) -> Bool {
+  crossing.mother() == crossing.refuge
+    and every duck in crossing.brood.ducks { duck.height == 0 and duck.spot.y == crossing.refuge.y }
+}
+
 pub fn Crossing.new(level: Level, seed: Int) -> Crossing {
-  claim result.phase == :walking
+  claim result.phase == :walking and result.level == level and is_at_refuge(result)
+  claim result.refuge.y < 0 and result.close_calls == 0
 
   Crossing { level, highway: Highway(level.plans(), seed), brood: Brood(start) }
 }
@@ -84,7 +121,14 @@ fn Crossing.is_seeking_eye(self) -> Bool { @flapping > 0 and not @was_noticed }
 
 // Returns false if she can't flap just now.
 pub fn Crossing.flap(edit self) -> Bool {
-  claim @phase == old @phase
+  // A flap moves nobody. It reaches a driver only by being seen, in a later tick.
+  claim self == Crossing {
+    ..old self,
+    breath: @breath,
+    flapping: @flapping,
+    was_noticed: @was_noticed,
+    flaps: @flaps,
+  }
 
   if not @can_flap() { return false }
   @breath -= flap_breath
@@ -117,6 +161,21 @@ spec fn standing_ducks(brood: Brood, mothers_pose: Pose) -> [Figure] {
 pub fn Crossing.advance(edit self, way: Offset) -> List<Event> {
   // A crossing counts when the whole brood has arrived, and no sooner.
   claim (@phase == :arrived) == (old @phase == :arrived or is_whole_brood_across(self))
+
+  // The refuge follows a walking brood, and stays put for a fluttering one.
+  claim if @phase == :walking {
+    is_last_grass_reached(old self, self) and @refuge.x == @mother().x
+  }
+
+  claim if @phase == :fluttering { @refuge == old @refuge }
+
+  // A brood that has been sent back does nothing else until it has all landed there.
+  claim if old @phase == :fluttering or @close_calls != old @close_calls {
+    @refuge == old @refuge
+      and (@phase == :fluttering or (@phase == :walking and is_at_refuge(self)))
+  } else {
+    @phase != :fluttering
+  }
 
   // The traffic keeps its rules, and all that it's shown is the real ducks.
   spec ducks = standing_ducks(old @brood, (old self).mothers_pose())
@@ -234,6 +293,8 @@ fn Crossing.update_refuge(edit self, edit events: List<Event>) {
     events.push(:reached_island)
   }
 
+  // If they have all walked back, a close call mustn't fly them over the road for nothing.
+  if @brood.ducks.all(duck => duck.spot.y <= 0) { @refuge.y = start.y }
   @refuge.x = @mother().x
 }
 

@@ -9,6 +9,7 @@ pub type Highway { pub readonly roads: List<Road> }
 
 pub fn Highway.new(plans: [Plan], seed: Int) -> Highway {
   claim result.roads.size == plans.size
+  claim every i, road in result.roads { road.plan == plans[i] }
 
   var roads = List<Road>()
   for index, plan in plans { roads.push(Road(plan, seed * plans.size + index)) }

@@ -79,6 +79,8 @@ pub proof fn nobody_crashes(road: Road) {
 
 // A road that's already full of flowing traffic.
 pub fn Road.new(take plan: Plan, seed: Int) -> Road {
+  claim result.plan == plan
+
   var road = Road { plan, rng: random.new(seed) }
   for _ in 0..(exit - entrance) * ticks_per_second / slow_lane_speed { road.advance([]) }
   road
