@@ -41,6 +41,12 @@ pub fn Brood.walk(edit self, way: Offset, highway: Highway) -> Spot? {
 
   claim if result is not none { identical(self, old self) }
 
+  // No duckling goes farther back than the duck that it follows.
+  claim @ducks[0].spot.y >= old @ducks[0].spot.y + min(way.y, 0)
+  claim every place in 1..@ducks.size {
+    @ducks[place].spot.y >= min(old @ducks[place].spot.y, old @ducks[place - 1].spot.y)
+  }
+
   next = List.filled_by(@ducks.size, place => {
     duck = @ducks[place]
     step = if place == 0 { way.limited_to(waddle) } else { @pull_on(place) }

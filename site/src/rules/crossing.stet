@@ -54,6 +54,8 @@ pub type Crossing {
   claim every duck in @brood.ducks { duck.is_safe(@highway) }
   // So the brood never walks on after a close call, since a duck can only escape one by taking off.
   claim if @phase == :walking { @brood.is_on_foot() }
+  // A brood that has arrived stays across.
+  claim if @phase == :arrived { @brood.is_beyond(@highway.far_edge()) }
 
 spec fn is_laid_out(highway: Highway, level: Level) -> Bool {
   roads = highway.roads
@@ -162,6 +164,14 @@ pub fn Crossing.advance(edit self, way: Offset) -> List<Event> {
   // A crossing counts when the whole brood has arrived, and no sooner.
   claim (@phase == :arrived) == (old @phase == :arrived or is_whole_brood_across(self))
 
+  // From then on, the brood stays across and the score stands still. The page is told just once.
+  claim if old @phase == :arrived {
+    is_whole_brood_across(self)
+      and (@ticks, @flaps, @close_calls) == (old @ticks, old @flaps, old @close_calls)
+  }
+
+  claim result.has(:reached_home) == (@phase == :arrived and old @phase != :arrived)
+
   // The refuge follows a walking brood, and stays put for a fluttering one.
   claim if @phase == :walking {
     is_last_grass_reached(old self, self) and @refuge.x == @mother().x
@@ -213,6 +223,10 @@ fn Crossing.catch_eye(edit self, pose: Pose, edit events: List<Event>) {
 // Once the mother is in the river she swims on by herself, which draws the last ducklings off the
 // road.
 fn Crossing.step_for(self, way: Offset) -> Offset {
+  claim if @phase == :arrived {
+    result.y >= 0 or @mother().y + result.y >= @highway.far_edge()
+  }
+
   shore = @highway.far_edge() + far_bank
   is_swimming = @mother().y > shore + meter / 2
   wanted = if is_swimming {
@@ -230,6 +244,10 @@ fn Crossing.step_for(self, way: Offset) -> Offset {
 
 // Moves the traffic, and then the ducks.
 fn Crossing.move(edit self, pose: Pose, step: Offset, edit events: List<Event>) {
+  proved require if @phase == :arrived {
+    step.y >= 0 or @mother().y + step.y >= @highway.far_edge()
+  }
+
   claim (@phase == :arrived) == (old @phase == :arrived)
   claim is_fair_on_each_road(old @highway.roads, @highway.roads, standing_ducks(old @brood, pose))
 
@@ -237,7 +255,14 @@ fn Crossing.move(edit self, pose: Pose, step: Offset, edit events: List<Event>) 
   claim if @close_calls != old @close_calls { @phase == :fluttering }
 
   @highway.advance(figures_of(@brood, pose))
-  if @phase != :fluttering {
+
+  // No vehicle comes onto the far bank, so nothing there can frighten them back.
+  if @phase == :arrived {
+    _ = @brood.walk(step, @highway)
+    return
+  }
+
+  if @phase == :walking {
     fright = if @highway.is_honking() {
       :horn
     } else {
@@ -245,12 +270,10 @@ fn Crossing.move(edit self, pose: Pose, step: Offset, edit events: List<Event>) 
       Event.close_call(spot)
     }
 
-    if @phase == :walking {
-      events.push(fright)
-      @phase = :fluttering
-      @close_calls += 1
-      @flapping = 0
-    }
+    events.push(fright)
+    @phase = :fluttering
+    @close_calls += 1
+    @flapping = 0
   }
 
   @brood.flutter(@refuge, @highway)
