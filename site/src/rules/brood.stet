@@ -32,6 +32,25 @@ pub fn Brood.is_beyond(self, y: Int) -> Bool {
   @is_on_foot() and @ducks.all(duck => duck.spot.y >= y)
 }
 
+spec fn is_within_a_step(from: Spot, to: Spot) -> Bool {
+  (to.x - from.x).abs() <= 150 and (to.y - from.y).abs() <= 150
+}
+
+pub spec fn is_one_step_on(before: Brood, after: Brood) -> Bool {
+  every place, duck in before.ducks {
+    after.ducks[place].height == duck.height
+      and is_within_a_step(duck.spot, after.ducks[place].spot)
+  }
+}
+
+pub spec fn is_in_danger_nearby(brood: Brood, highway: Highway) -> Bool {
+  any duck in brood.ducks {
+    any spot: Spot {
+      is_within_a_step(duck.spot, spot) and not Duck { ..duck, spot }.is_safe(highway)
+    }
+  }
+}
+
 // Leads the brood one step. If that would be a close call, nobody moves, and the result is the spot
 // where it would have been.
 pub fn Brood.walk(edit self, way: Offset, highway: Highway) -> Spot? {
@@ -39,7 +58,10 @@ pub fn Brood.walk(edit self, way: Offset, highway: Highway) -> Spot? {
     every duck in @ducks { duck.is_safe(highway) }
   }
 
-  claim if result is not none { identical(self, old self) }
+  claim is_one_step_on(old self, self)
+  claim if result is not none {
+    identical(self, old self) and is_in_danger_nearby(self, highway)
+  }
 
   // No duckling goes farther back than the duck that it follows.
   claim @ducks[0].spot.y >= old @ducks[0].spot.y + min(way.y, 0)

@@ -1,11 +1,12 @@
 // One attempt to get the brood over a highway.
 import ./aim
-import ./brood { Brood, waddle }
+import ./brood { Brood, is_in_danger_nearby, is_one_step_on, waddle }
 import ./highway { Highway }
 import ./highway_code { is_fair_on_each_road }
 import ./level { Level }
 import ./sight { Figure, Pose }
 import ./units { Lane, Offset, Spot, lane_width, meter, takeoff_ticks, ticks_per_second }
+import ./vehicle { patience }
 
 // A flap goes on for this long, unless it catches someone's eye first.
 pub const flap_ticks = 18
@@ -151,6 +152,21 @@ spec fn is_whole_brood_across(crossing: Crossing) -> Bool {
   }
 }
 
+// No horn is sounding, and no duck is on the stretch that a vehicle will cover in the next 7 ticks,
+// or within 67 cm to the side of it.
+spec fn is_undisturbed(crossing: Crossing) -> Bool {
+  every road in crossing.highway.roads {
+    every vehicle in road.vehicles {
+      vehicle.mood.waited < patience(vehicle.kind) and every duck in crossing.brood.ducks {
+        x = if road.plan.heading == :east { duck.spot.x } else { -duck.spot.x }
+        x > vehicle.front + 250 + 7 * (vehicle.speed / 30)
+          or x < vehicle.front - vehicle.kind.length - 250
+          or (duck.spot.y - vehicle.y).abs() > vehicle.kind.half_width + 670
+      }
+    }
+  }
+}
+
 // What there is for a driver to see: each duck that's on its feet, where it really is.
 spec fn standing_ducks(brood: Brood, mothers_pose: Pose) -> [Figure] {
   range_list(0, brood.ducks.size).filter(place => brood.ducks[place].height == 0).map(place => {
@@ -171,6 +187,18 @@ pub fn Crossing.advance(edit self, way: Offset) -> List<Event> {
   }
 
   claim result.has(:reached_home) == (@phase == :arrived and old @phase != :arrived)
+
+  // A walking brood either takes a short step with no danger near, or has one close call. That
+  // takes a horn, or a vehicle that could reach somewhere a duck was about to step.
+  claim if @close_calls == old @close_calls {
+    if old @phase == :walking { is_undisturbed(self) and is_one_step_on(old @brood, @brood) }
+  } else {
+    old @phase == :walking
+      and @close_calls == old @close_calls + 1
+      and (@highway.is_honking() or is_in_danger_nearby(old @brood, @highway))
+  }
+
+  claim result.any(event => event is :close_call(_) | :horn) == (@close_calls != old @close_calls)
 
   // The refuge follows a walking brood, and stays put for a fluttering one.
   claim if @phase == :walking {

@@ -93,9 +93,9 @@ test "the mother can't wander off the map" {
   expect crossing.mother() == Spot { x: 28_000, y: -3000 }
 }
 
-// Wanders about, mostly toward the river, and checks the traffic after every tick.
+// Wanders about, mostly toward the river, and checks after every tick what no claim covers.
 fn play_at_random(level: Level, seed: Int) {
-  var rng = random.new(seed), crossing = Crossing(level, seed), way = Offset {}
+  var rng = random.new(seed), crossing = Crossing(level, seed), way = Offset {}, ticks_aloft = 0
   for _ in 0..40 * ticks_per_second {
     if rng.chance(0.1) {
       way = Offset { x: rng.between(-1000, 1000), y: rng.between(-500, 1000) }
@@ -103,16 +103,20 @@ fn play_at_random(level: Level, seed: Int) {
 
     if rng.chance(0.03) { _ = crossing.flap() }
     speeds = crossing.highway.roads.map(road => Map.of(road.vehicles, it => (it.id, it.speed)))
-    _ = crossing.advance(way)
+    events = crossing.advance(way)
     for index, road in crossing.highway.roads {
       for vehicle in road.vehicles {
         expect (speeds[index].get(vehicle.id) else 0) - vehicle.speed <= hardest_braking
       }
     }
+
+    expect just_startled(crossing) == events.count(event => event is :caught_eye(_))
+    ticks_aloft = if crossing.phase == :fluttering { ticks_aloft + 1 } else { 0 }
+    expect ticks_aloft <= 5 * ticks_per_second
   }
 }
 
-test "whatever the ducks do, nobody has to stop harder than brakes can" {
+test "in random play, brakes are enough, a flap startles one driver, and every flight ends" {
   set_time_limit(120s)
   play_at_random(each(Level.all), each(0..3))
 }

@@ -50,6 +50,7 @@ pub fn Offset.length(self) -> Int { (@x * @x + @y * @y).isqrt() }
 pub fn Offset.limited_to(self, most: Int) -> Offset {
   require most >= 0
   claim min(@x, 0) <= result.x <= max(@x, 0) and min(@y, 0) <= result.y <= max(@y, 0)
+  claim result.x.abs() <= most and result.y.abs() <= most
 
   length = @length()
   if length <= most { self } else { Offset { x: @x * most / length, y: @y * most / length } }
