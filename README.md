@@ -56,7 +56,11 @@ These are **only tested**.
 - Left alone, the traffic leaves no gap, and the brood can't just walk over.
 - One tap grows into a jam that travels backward, and lane changes open holes in the next lane.
 - A close call or a horn sends everyone fluttering back, to the right strip of grass.
-- Following the tips gets the brood over every road, and every star can be earned.
+- A scripted player who takes the tips a fifth of a second late gets over Mill Lane. One who also
+  waits at the edge of the next lane, which no tip says to do, gets over every road. Each is tried
+  from ten starting moments, and has two minutes. On the later roads the tips alone often aren't
+  enough.
+- Every star can be earned, by that second player at a chosen moment and with no delay.
 - The page itself: keys, pointer and touch, pausing, saving, and the score, hints, strip and chart
   that it draws. The report is compared with a replay of the same moves on the rules.
 

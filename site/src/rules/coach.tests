@@ -1,27 +1,51 @@
 import ./crossing { Event, full_breath }
-import ./level { Level }
+import ./level { Level, traffic_seed }
 import ./units { ticks_per_second }
 
-// Does what the coach says, a few ticks late, and waits a little short of each lane.
-fn follow_coach(level: Level, seed: Int, lag: Int, until_y: Int = 50_000) -> Crossing {
+// Does what the coach says, a few ticks late, for up to two minutes. In between, this player also
+// walks up to the edge of the next lane, which no tip says to do, unless `only_tips` is set.
+fn follow_coach(
+  level: Level,
+  seed: Int,
+  lag: Int,
+  until_y: Int = 50_000,
+  first_tick: Int = 0,
+  only_tips: Bool = false,
+) -> Crossing {
   var crossing = Crossing(level, seed)
+  for _ in 0..first_tick { _ = crossing.advance(Offset {}) }
   var heard = List.filled(lag, Tip.wait_for_eye)
-  while crossing.phase != :arrived and crossing.ticks < 120 * ticks_per_second {
+  while crossing.phase != :arrived and crossing.ticks < first_tick + 120 * ticks_per_second {
     if crossing.mother().y >= until_y { break }
     heard.push(tip(crossing))
     advice = heard.remove(0)
     if advice == :flap and tip(crossing) == :flap { _ = crossing.flap() }
     curb = (next_lane(crossing) else 7) * lane_width - 400
-    forward = if advice is :go | :lead_on { 1000 } else { max(curb - crossing.mother().y, 0) }
+    to_curb = if only_tips { 0 } else { max(curb - crossing.mother().y, 0) }
+    forward = if advice is :go | :lead_on { 1000 } else { to_curb }
     _ = crossing.advance(Offset { x: if advice == :gather { 1000 } else { 0 }, y: forward })
   }
 
   crossing
 }
 
-test "someone who follows the coach, a fifth of a second late, gets over every road" {
+test "someone who takes the tips and waits at each lane's edge gets over every road" {
   set_time_limit(120s)
   crossing = follow_coach(each(Level.all), each(1, 2), 6)
+  expect crossing.phase == :arrived and crossing.ducklings_across() == 9
+}
+
+test "that works from each of ten starting moments, in the traffic that the game has" {
+  set_time_limit(120s)
+  crossing = follow_coach(each(Level.all), traffic_seed, 6, first_tick: 31 * each(0..10))
+  expect crossing.phase == :arrived and crossing.ducklings_across() == 9
+}
+
+// On the later roads, this player often isn't over in two minutes.
+test "on the first road, the tips alone are enough, from each of ten starting moments" {
+  set_time_limit(120s)
+  first_tick = 31 * each(0..10)
+  crossing = follow_coach(:mill_lane, traffic_seed, 6, first_tick: first_tick, only_tips: true)
   expect crossing.phase == :arrived and crossing.ducklings_across() == 9
 }
 
