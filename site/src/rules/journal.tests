@@ -1,4 +1,6 @@
+import ./coach
 import ./helpers { wait_for_target }
+import ./vehicle { Vehicle }
 
 fn watch(edit journal: Journal, edit crossing: Crossing, seconds: Int) {
   for _ in 0..seconds * ticks_per_second {
@@ -53,4 +55,65 @@ test "a long crossing is thinned evenly, and keeps its beginning" {
   expect crossing.flap()
   watch(edit journal, edit crossing, 170)
   expect journal.snapshots.map(snapshot => snapshot.tick) == List.filled_by(213, i => 24 * i)
+}
+
+// Lanes 0 and 1 of Marsh Causeway run east, and lanes 3 and 4 west.
+fn middle_of(vehicle: Vehicle) -> Int {
+  (vehicle.front - vehicle.kind.length / 2) * (if vehicle.lane < 2 { 1 } else { -1 })
+}
+
+test "on a divided road, a thinned journal agrees with a plain record of every tick" {
+  set_time_limit(120s)
+  var crossing = Crossing(:marsh_causeway, 1), journal = Journal()
+  var history = List<List<Vehicle>>(), slowed = Set<(Bool, Int)>(), queue = 0, lost = 0.0
+  for tick in 0..100 * ticks_per_second {
+    if coach.tip(crossing) == :flap { _ = crossing.flap() }
+    way = coach.way(crossing)
+    events = crossing.advance(way)
+    journal.record(crossing, events)
+
+    vehicles = crossing.highway.roads[0].vehicles + crossing.highway.roads[1].vehicles
+    for vehicle in vehicles {
+      if vehicle.speed < 9000 { slowed.add((vehicle.lane < 2, vehicle.id)) }
+      lost += 1.0 - F64(vehicle.speed) / F64(vehicle.cruise)
+    }
+
+    for lane in 0..5 {
+      queue = max(queue, vehicles.count(it => it.lane == lane and it.speed == 0))
+    }
+
+    history.push(vehicles)
+  }
+
+  expect journal.drivers_slowed() == slowed.size and journal.longest_queue == queue
+  expect F64(journal.ticks_lost()).is_near(lost, lost / 200.0)
+
+  for lane in [0, 1, 3, 4] {
+    var wanted = List<Stroke>()
+    for tick in 12..history.size by 12 {
+      for now in history[tick] {
+        was = history[tick - 12].first_where(it => it.id == now.id and it.lane == lane)
+          else continue
+        if now.lane != lane { continue }
+        wanted.push(Stroke {
+          from_tick: tick - 12,
+          from_x: middle_of(was),
+          to_tick: tick,
+          to_x: middle_of(now),
+          pace: pace_of(now.speed),
+        })
+      }
+    }
+
+    expect wanted.any(stroke => stroke.pace == :stopped) and journal.strokes(lane) == wanted
+  }
+}
+
+test pace_of {
+  0    => :stopped
+  1    => :crawling
+  3999 => :crawling
+  4000 => :slowed
+  8999 => :slowed
+  9000 => :flowing
 }
