@@ -19,6 +19,11 @@ pub fn is_within_par(crossing: Crossing) -> Bool { crossing.flaps <= crossing.le
 
 pub fn outcome(crossing: Crossing) -> Best? {
   claim (result is not none) == (crossing.phase == :arrived)
+  claim if result is some(best) {
+    best.ticks == crossing.ticks
+      and (best.stars == 3) == (crossing.close_calls == 0 and crossing.flaps <= crossing.level.par)
+      and (best.stars == 1) == (crossing.close_calls != 0 and crossing.flaps > crossing.level.par)
+  }
 
   if crossing.phase != :arrived { return none }
   extra = [is_unruffled(crossing), is_within_par(crossing)].count(is_earned => is_earned)
@@ -34,6 +39,13 @@ pub fn Records.add(edit self, level: Level, latest: Best) {
   // No record is ever lost or made worse.
   claim every name, before in old @best {
     @best.get(name) is some(after) and after.stars >= before.stars and after.ticks <= before.ticks
+  }
+
+  // Nor is one made up. Each of its figures was there already, or is this crossing's on this road.
+  claim every name, after in @best {
+    was = (old @best).get(name)
+    (was?.stars == after.stars or (name == level.name and after.stars == latest.stars))
+      and (was?.ticks == after.ticks or (name == level.name and after.ticks == latest.ticks))
   }
 
   before = @on(level) else latest
