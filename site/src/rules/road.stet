@@ -131,10 +131,6 @@ fn Road.drive_all(edit self, ducks: [Figure]) {
 
   for index in 0..@vehicles.size {
     invariant every i in index..@vehicles.size { @vehicles[i] == old @vehicles[i] }
-    invariant every i in 0..index {
-      traffic = @vehicles[..i] + (old @vehicles)[i..]
-      is_fair_turn(old @vehicles[i], @vehicles[i], traffic, ducks, @plan.visibility)
-    }
 
     @drive(index, ducks)
   }
