@@ -20,7 +20,8 @@ It's written in Stet, whose pages are experimental. It has been tried only in Ch
 | Pause, start over, mute | Escape, R, M |
 
 - An eye marks the driver whom a flap would catch. That's someone who can see her, in the nearest
-  lane that's still flowing. She has breath for three flaps, and it comes back only on grass.
+  lane that's still flowing. If they lose sight of her just then, she flaps on for a moment. She has
+  breath for three flaps, and it comes back only on grass.
 - Green marks where the next driver could stop in time. It's a guide, since a car may still cut in.
 - A vehicle that comes too near is a close call, and so is the horn of a driver who has waited too
   long. Either sends the whole brood back to the last grass that they all reached.
@@ -32,37 +33,56 @@ It's written in Stet, whose pages are experimental. It has been tried only in Ch
 
 ## The rules that it keeps
 
-These are **proved**, for any road and any moves.
+These are **proved**, for each of the five roads, with any traffic and any moves. The proofs are about
+the rules, tick by tick, and not about what the page draws. They say nothing of a tick that panics.
 
 - **No duck is ever hurt.** Unless a duck is at its full flying height, which the game takes to be
   above every vehicle, it's more than 25 cm from all of them. It always has time to climb that high,
   however a driver speeds up or swerves.
 - **A crossing counts only when the whole brood has arrived,** and as soon as it has: the mother and
-  all nine ducklings are on their feet beyond the last lane.
-- **Drivers react only to the vehicle ahead and to ducks they can see.** A driver's next speed is
-  worked out from their own state, the nearest vehicle ahead, and the ducks in sight. While changing
-  lanes, they may mind a second vehicle ahead. No duck is in sight if it's behind the bumper, past the
-  weather's limit or found to be hidden. Finding what's hidden, and that drivers do brake for what they
-  see, are only tested.
+  all nine ducklings are on their feet beyond the last lane. They then stay there, and the score
+  stands still.
+- **Any close call sends them fluttering back.** The brood walks on only while no horn is sounding and
+  no vehicle is about to reach a duck. Otherwise one close call is counted, and none is counted
+  without a horn, or a vehicle that could reach somewhere within a step of a duck. They fly to the
+  last grass that they had all reached, which is the near bank again if they all walked back to it.
+  They can't walk on or arrive until all ten have landed there. That they do land is only tested.
+- **Drivers react only to the vehicle ahead and to ducks they can see.** In every tick, each driver's
+  speed and mood, which sounds the horn, are worked out from their own state, the nearest vehicle
+  ahead, and the ducks in sight. Drivers take turns, so the vehicle ahead may have moved already.
+  - While changing lanes, they may mind a second vehicle, which is the nearest ahead in its own lane.
+    That they do mind it is only tested. To choose a lane, they also look at the next lanes' traffic.
+  - The ducks that they could see are just the real ones that are on their feet, in their real places,
+    whichever way the road runs. None is in sight if it's behind the bumper, past the weather's limit
+    or found to be hidden. One in the driver's lane is seen from 3.2 m out to that limit, if no vehicle
+    in any lane is in between or alongside. The rest of the lines of sight are only tested.
+  - A driver slows for a duck that they see in their way, once it's as near as they can stop. They lose
+    patience only while they stand and see one in their way, and are startled only by seeing a flap
+    that's aimed at them. That they stop in time, and whom she aims at, are only tested.
 - **A car changes lanes only when there's room.** When it starts to, it's at least 1.2 m clear of
-  every vehicle in the new lane, and no duck that the driver can see is in its way there. That the
-  room is also enough for the speeds involved, and that cars do change lanes, are only tested.
-- No two vehicles on a carriageway overlap, and none strays off its side. The proof rests on an
-  instant stop as a last resort. Tests of random play check that nobody ever needs it.
-- Adding a result to the records never loses a road's record, or makes it worse.
+  every vehicle in the new lane, even one that's leaving but still in the way, and would be if both
+  braked firmly to a stop. No duck that the driver can see is within 1.5 m of that lane's middle. It
+  only ever moves sideways toward its lane. That cars do change lanes is only tested.
+- No two vehicles on a carriageway overlap, and none strays off its side, or comes or goes except at
+  the ends. The proof rests on an instant stop as a last resort. Tests of random play check that nobody
+  needs it.
+- A crossing earns a star for arriving, one for no close calls, and one for keeping to par. Adding it
+  to the records never loses a road's record, makes it worse, or makes one up.
 
 These are **only tested**.
 
 - Left alone, the traffic leaves no gap, and the brood can't just walk over.
 - One tap grows into a jam that travels backward, and lane changes open holes in the next lane.
-- A close call or a horn sends everyone fluttering back, to the right strip of grass.
+- A flap startles no more than one driver, and counts as noticed only if it does.
 - A scripted player who takes the tips a fifth of a second late gets over Mill Lane. One who also
   waits at the edge of the next lane, which no tip says to do, gets over every road. Each is tried
   from ten starting moments, and has two minutes. On the later roads the tips alone often aren't
   enough.
-- Every star can be earned, by that second player at a chosen moment and with no delay.
+- Every star can be earned, by a player like that second one who is never late and picks their moment.
 - The page itself: keys, pointer and touch, pausing, saving, and the score, hints, strip and chart
-  that it draws. The report is compared with a replay of the same moves on the rules.
+  that it draws. The report is compared with a replay of the same moves on the rules, on Mill Lane.
+  The chart is also compared in all four lanes of Marsh Causeway, at a sample of its pixels, after a
+  crossing that's long enough to be thinned.
 
 Nothing checks how the sounds sound, and the difficulty was tuned with a scripted player, not people.
 
@@ -70,7 +90,7 @@ Nothing checks how the sounds sound, and the difficulty was tuned with a scripte
 
 - `site/src/rules/` is the game, in whole millimeters and ticks, with no vars or views. Start at
   `crossing.stet`. `road`, `driver`, `sight` and `lane_change` are the traffic, `brood` is the ducks,
-  and `journal` is the chart's data.
+  and `journal` is the chart's data. `highway_code` states the drivers' rules for the claims.
 - `site/src/draw/` paints the canvases. `scene.stet` puts the picture together.
 - `site/src/game.stet` holds the state and runs the clock, and the files beside it are the views.
 
