@@ -3,6 +3,7 @@ import random
 import ./coach
 import ./driver { hardest_braking, tap_ticks }
 import ./helpers { wait_for_target }
+import ./vehicle { Vehicle }
 
 const north = Offset { y: 1000 }
 
@@ -73,6 +74,52 @@ test "a flap goes on until a driver has really seen it" {
   }
 
   expect caught == 2 and crossing.flaps == 2
+}
+
+// Turns a place along that vehicle's road into one on the map, and also back again.
+fn on_map(crossing: Crossing, vehicle: Vehicle, x: Int) -> Int {
+  if vehicle.lane < crossing.level.near_lanes { x } else { -x }
+}
+
+fn all_vehicles(crossing: Crossing) -> List<Vehicle> {
+  crossing.highway.roads.flat_map(road => copy road.vehicles)
+}
+
+// Walks over the map from the driver's seat to the mother, to see whether any van or truck is in
+// the way. Each of them is grown by `slack`.
+fn is_screened(crossing: Crossing, driver: Vehicle, slack: Int) -> Bool {
+  (eye, mother) = (on_map(crossing, driver, driver.front - 1400), crossing.mother())
+  all_vehicles(crossing).any(other => {
+    other.kind.is_tall
+      and other.front.abs() < 70_000
+      and other != driver
+      and 401.any_below(step => {
+        x = on_map(crossing, other, eye + (mother.x - eye) * step / 400)
+        y = driver.y + (mother.y - driver.y) * step / 400
+        other.rear() - slack < x < other.front + slack
+          and (y - other.y).abs() < other.kind.half_width + slack
+      })
+  })
+}
+
+// She stops the three near lanes from the bank, and then flaps at the far side.
+test "a van or a truck hides her flap from the other carriageway too" {
+  var crossing = Crossing(:night_freeway, 1)
+  for _ in 0..145 {
+    if aim.target(crossing.highway, crossing.mother()) is some((0, _)) { _ = crossing.flap() }
+    _ = crossing.advance(Offset {})
+  }
+
+  expect crossing.flap()
+  while crossing.flapping > 0 {
+    before = copy crossing
+    _ = crossing.advance(Offset {})
+    for driver in all_vehicles(crossing) {
+      if driver.mood.surprise == tap_ticks {
+        expect not (is_screened(before, driver, -100) and is_screened(crossing, driver, -100))
+      }
+    }
+  }
 }
 
 test "she has breath for three flaps, and gets one back every two seconds on the grass" {
