@@ -122,6 +122,52 @@ test "a van or a truck hides her flap from the other carriageway too" {
   }
 }
 
+// Whether she's well within that driver's view, and far enough off for a glance.
+fn is_in_plain_view(crossing: Crossing, driver: Vehicle) -> Bool {
+  distance = on_map(crossing, driver, crossing.mother().x) - driver.front
+  7000 <= distance <= crossing.level.visibility
+    and (crossing.mother().y - driver.y).abs() <= distance
+    and not is_screened(crossing, driver, 100)
+}
+
+// The eye marks someone who can see her, and nobody nearer in their lane is passed over.
+fn check_eye(crossing: Crossing) {
+  (_, driver) = aim.target(crossing.highway, crossing.mother()) else return
+  expect not is_screened(crossing, driver, -100)
+  for other in all_vehicles(crossing) {
+    if other.lane == driver.lane and other.front > driver.front {
+      expect not is_in_plain_view(crossing, other)
+    }
+  }
+}
+
+test "wherever she flaps from, it's at the nearest driver with a clear view over the whole map" {
+  set_time_limit(120s)
+  seed = each(0..3)
+  var rng = random.new(seed), crossing = Crossing(each(Level.all), seed)
+  var way = Offset {}, startled = 0
+  for _ in 0..30 * ticks_per_second {
+    if rng.chance(0.05) {
+      way = Offset { x: rng.between(-1000, 1000), y: rng.between(-300, 100) }
+    }
+
+    if aim.target(crossing.highway, crossing.mother()) is not none { _ = crossing.flap() }
+    check_eye(crossing)
+
+    // Drivers take turns within a tick, so a view counts as blocked if it is at both ends of one.
+    before = copy crossing
+    step = if crossing.ticks > 15 * ticks_per_second { coach.way(crossing) } else { way }
+    _ = crossing.advance(step)
+    for driver in all_vehicles(crossing) {
+      if driver.mood.surprise != tap_ticks { continue }
+      startled += 1
+      expect not (is_screened(before, driver, -100) and is_screened(crossing, driver, -100))
+    }
+  }
+
+  expect startled >= 2
+}
+
 test "she has breath for three flaps, and gets one back every two seconds on the grass" {
   var crossing = Crossing(:airport_run, 1)
   for _ in 0..3 {
