@@ -54,8 +54,9 @@ the rules, tick by tick, and not about what the page draws. They say nothing of 
     That they do mind it is only tested. To choose a lane, they also look at the next lanes' traffic.
   - The ducks that they could see are just the real ones that are on their feet, in their real places,
     whichever way the road runs. None is in sight if it's behind the bumper, past the weather's limit
-    or found to be hidden. One in the driver's lane is seen from 3.2 m out to that limit, if no vehicle
-    in any lane is in between or alongside. The rest of the lines of sight are only tested.
+    or found to be hidden by a vehicle on either carriageway. One in the driver's lane is seen from
+    3.2 m out to that limit, if no vehicle on their own carriageway is in between or alongside. The
+    rest of the lines of sight are only tested.
   - A driver slows for a duck that they see in their way, once it's as near as they can stop. They lose
     patience only while they stand and see one in their way, and are startled only by seeing a flap
     that's aimed at them. That they stop in time, and whom she aims at, are only tested.
@@ -74,6 +75,8 @@ These are **only tested**.
 - Left alone, the traffic leaves no gap, and the brood can't just walk over.
 - One tap grows into a jam that travels backward, and lane changes open holes in the next lane.
 - A flap startles no more than one driver, and counts as noticed only if it does.
+- A flap is aimed at the nearest driver in its lane who has a clear view, past the vans and trucks on
+  both carriageways.
 - A scripted player who takes the tips a fifth of a second late gets over Mill Lane. One who also
   waits at the edge of the next lane, which no tip says to do, gets over every road. Each is tried
   from ten starting moments, and has two minutes. On the later roads the tips alone often aren't

@@ -14,7 +14,7 @@ pub fn target(highway: Highway, mother: Spot) -> (Int, Vehicle)? {
   for index, road in highway.roads {
     for lane in road.plan.first_lane..=road.plan.last_lane {
       if is_ahead(lane, mother) and is_flowing(road, lane, mother) {
-        return (index, try nearest_watcher(road, lane, mother))
+        return (index, try nearest_watcher(highway, road, lane, mother))
       }
     }
   }
@@ -39,13 +39,14 @@ fn is_flowing(road: Road, lane: Lane, mother: Spot) -> Bool {
   })
 }
 
-fn nearest_watcher(road: Road, lane: Lane, mother: Spot) -> Vehicle? {
+fn nearest_watcher(highway: Highway, road: Road, lane: Lane, mother: Spot) -> Vehicle? {
+  oncoming = highway.oncoming(road.plan.heading)
   x = road.plan.heading.along(mother.x)
   watchers = road.vehicles.filter(vehicle => {
     flap = Figure { x, y: mother.y, pose: :flapping_at(vehicle.id, vehicle.lane) }
     vehicle.lane == lane
       and vehicle.front <= x - nearest_glance
-      and can_see(vehicle, flap, road.vehicles, road.plan.visibility)
+      and can_see(vehicle, flap, road.vehicles, oncoming, road.plan.visibility)
   })
 
   watchers.max_by(vehicle => vehicle.front)

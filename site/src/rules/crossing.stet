@@ -2,7 +2,7 @@
 import ./aim
 import ./brood { Brood, is_in_danger_nearby, is_one_step_on, waddle }
 import ./highway { Highway }
-import ./highway_code { is_fair_on_each_road }
+import ./highway_code { coming_toward, is_fair_on_each_road }
 import ./level { Level }
 import ./sight { Figure, Pose }
 import ./units { Lane, Offset, Spot, lane_width, meter, takeoff_ticks, ticks_per_second }
@@ -61,10 +61,12 @@ pub type Crossing {
 spec fn is_laid_out(highway: Highway, level: Level) -> Bool {
   roads = highway.roads
   roads.size == (if level.far_lanes == 0 { 1 } else { 2 })
+    and roads[0].plan.heading == :east
     and roads[0].plan.first_lane == 0
     and roads[0].plan.last_lane == level.near_lanes - 1
     and if level.far_lanes > 0 {
-      roads[1].plan.first_lane == level.near_lanes + 1
+      roads[1].plan.heading == :west
+        and roads[1].plan.first_lane == level.near_lanes + 1
         and roads[1].plan.last_lane == level.near_lanes + level.far_lanes
     }
 }
@@ -107,6 +109,18 @@ pub proof fn no_duck_is_hurt(crossing: Crossing) {
           or x > vehicle.front + 250
           or x < vehicle.front - vehicle.kind.length - 250
           or (duck.spot.y - vehicle.y).abs() > vehicle.kind.half_width + 250
+      }
+    }
+  }
+}
+
+// Oncoming traffic is always a lane or more to the side, so it hides no duck in a driver's own
+// lane.
+pub proof fn oncoming_traffic_keeps_aside(crossing: Crossing) {
+  claim every road in crossing.highway.roads {
+    every viewer in road.vehicles {
+      every other in coming_toward(road.plan.heading, crossing.highway.roads) {
+        (other.y - viewer.y).abs() >= lane_width
       }
     }
   }

@@ -114,11 +114,11 @@ test "a van or a truck hides her flap from the other carriageway too" {
   while crossing.flapping > 0 {
     before = copy crossing
     _ = crossing.advance(Offset {})
-    for driver in all_vehicles(crossing) {
-      if driver.mood.surprise == tap_ticks {
-        expect not (is_screened(before, driver, -100) and is_screened(crossing, driver, -100))
-      }
-    }
+    expect not all_vehicles(crossing).any(driver => {
+      driver.mood.surprise == tap_ticks
+        and is_screened(before, driver, -100)
+        and is_screened(crossing, driver, -100)
+    })
   }
 }
 

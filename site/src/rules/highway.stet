@@ -1,9 +1,10 @@
 // The whole road as the ducks meet it: one carriageway, or two with grass between them.
 import ./driver { tap_ticks }
-import ./highway_code { as_met_from, is_fair_on_each_road, is_fair_tick }
+import ./highway_code { as_met_from, coming_toward, is_fair_on_each_road, is_fair_tick }
 import ./road { Heading, Plan, Road }
 import ./sight { Figure }
 import ./units { Lane, Lead, Spot }
+import ./vehicle { Vehicle }
 
 pub type Highway { pub readonly roads: List<Road> }
 
@@ -25,6 +26,18 @@ pub fn Highway.is_clear(self, spot: Spot, ticks: Lead) -> Bool {
   @roads.all(road => road.is_clear(spot, ticks))
 }
 
+// The vehicles that come the other way, for a driver with that heading.
+pub fn Highway.oncoming(self, heading: Heading) -> List<Vehicle> {
+  claim result == coming_toward(heading, @roads)
+
+  var vehicles = List<Vehicle>()
+  for road in @roads {
+    if road.plan.heading != heading { vehicles.extend(road.vehicles) }
+  }
+
+  vehicles
+}
+
 // The figures are placed as they are on the map, and each road turns them to face its own way.
 pub fn Highway.advance(edit self, ducks: [Figure]) {
   claim is_fair_on_each_road(old @roads, @roads, ducks)
@@ -34,9 +47,12 @@ pub fn Highway.advance(edit self, ducks: [Figure]) {
     }
   }
 
-  for edit road in @roads {
+  oncoming = @roads.map(road => @oncoming(road.plan.heading))
+  for index, edit road in @roads {
     seen = ducks.map(duck => Figure { ..duck, x: road.plan.heading.along(duck.x) })
-    road.advance(seen)
+    prove seen == as_met_from(road.plan.heading, ducks)
+    prove oncoming[index] == coming_toward(road.plan.heading, old @roads)
+    road.advance(oncoming[index], seen)
   }
 }
 

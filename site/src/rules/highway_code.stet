@@ -12,6 +12,7 @@ pub spec fn is_fair_on_each_road(before: [Road], after: [Road], ducks: [Figure])
       and is_fair_tick(
         road.vehicles,
         after[i].vehicles,
+        coming_toward(road.plan.heading, before),
         as_met_from(road.plan.heading, ducks),
         road.plan.visibility,
       )
@@ -23,17 +24,23 @@ pub spec fn as_met_from(heading: Heading, ducks: [Figure]) -> [Figure] {
   ducks.map(duck => Figure { ..duck, x: if heading == :west { -duck.x } else { duck.x } })
 }
 
+// Every vehicle that runs the other way, where it was when the tick began.
+pub spec fn coming_toward(heading: Heading, roads: [Road]) -> [Vehicle] {
+  roads.flat_map(road => if road.plan.heading == heading { [] } else { road.vehicles })
+}
+
 // All that happens on one carriageway in a tick.
 pub spec fn is_fair_tick(
   before: [Vehicle],
   after: [Vehicle],
+  oncoming: [Vehicle],
   ducks: [Figure],
   visibility: Visibility,
 ) -> Bool {
   opaque
 
   any driven: List<Vehicle> {
-    is_fair_round(before, driven, ducks, visibility) and only_come_and_go(driven, after)
+    is_fair_round(before, driven, oncoming, ducks, visibility) and only_come_and_go(driven, after)
   }
 }
 
@@ -54,11 +61,12 @@ pub spec fn is_newcomer(vehicle: Vehicle) -> Bool {
 pub spec fn is_fair_round(
   before: [Vehicle],
   after: [Vehicle],
+  oncoming: [Vehicle],
   ducks: [Figure],
   visibility: Visibility,
 ) -> Bool {
   after.size == before.size and every i in 0..before.size {
-    is_fair_turn(before[i], after[i], after[..i] + before[i..], ducks, visibility)
+    is_fair_turn(before[i], after[i], after[..i] + before[i..], oncoming, ducks, visibility)
   }
 }
 
@@ -66,12 +74,13 @@ pub spec fn is_fair_turn(
   before: Vehicle,
   after: Vehicle,
   traffic: [Vehicle],
+  oncoming: [Vehicle],
   ducks: [Figure],
   visibility: Visibility,
 ) -> Bool {
   opaque
 
-  seen = sight.look(before, traffic, ducks, visibility)
+  seen = sight.look(before, traffic, oncoming, ducks, visibility)
   reacts_only_to(seen, before, after)
     and (after.lane == before.lane or has_room_to_turn(before, after, traffic, seen))
 }

@@ -7,7 +7,7 @@ const far_ahead = vehicle_at(40_000, lane: 1, speed: 12_000)
 
 fn choice(others: List<Vehicle>, ducks: List<Figure> = [], last: Lane = 1) -> Lane {
   traffic = others + [hurried, dawdler, far_ahead]
-  choose_lane(hurried, look(hurried, traffic, ducks, 30_000), traffic, 0, last)
+  choose_lane(hurried, look(hurried, traffic, [], ducks, 30_000), traffic, 0, last)
 }
 
 test "a driver who is held up moves into a free lane, if the road has one" {
@@ -28,15 +28,15 @@ test "there's no room in a lane where the driver can see a duck" {
 test "a driver between lanes minds the vehicle ahead in each" {
   between = Vehicle { ..hurried, lane: 1 }
   quick = vehicle_at(7000, lane: 1, speed: 12_000)
-  outlook = look(between, [between, dawdler, quick, far_ahead], [], 30_000)
+  outlook = look(between, [between, dawdler, quick, far_ahead], [], [], 30_000)
   expect outlook.ahead == quick and outlook.also_ahead == dawdler
-  expect look(hurried, [hurried, dawdler, vehicle_at(30_000)], [], 30_000).also_ahead is none
+  expect look(hurried, [hurried, dawdler, vehicle_at(30_000)], [], [], 30_000).also_ahead is none
 }
 
 test "a driver between lanes doesn't mind a vehicle that's beyond another in its lane" {
   between = Vehicle { ..hurried, lane: 1 }
   quick = vehicle_at(7000, lane: 1, speed: 12_000)
   merging = Vehicle { ..vehicle_at(14_000, speed: 12_000), lane: 1 }
-  outlook = look(between, [between, quick, merging, vehicle_at(21_000)], [], 30_000)
+  outlook = look(between, [between, quick, merging, vehicle_at(21_000)], [], [], 30_000)
   expect outlook.ahead == quick and outlook.also_ahead is none
 }

@@ -82,7 +82,7 @@ pub fn Road.new(take plan: Plan, seed: Int) -> Road {
   claim result.plan == plan
 
   var road = Road { plan, rng: random.new(seed) }
-  for _ in 0..(exit - entrance) * ticks_per_second / slow_lane_speed { road.advance([]) }
+  for _ in 0..(exit - entrance) * ticks_per_second / slow_lane_speed { road.advance([], []) }
   road
 }
 
@@ -101,9 +101,9 @@ pub fn Road.has_obstacle_at(self, spot: Spot) -> Bool {
   })
 }
 
-pub fn Road.advance(edit self, ducks: [Figure]) {
+pub fn Road.advance(edit self, oncoming: [Vehicle], ducks: [Figure]) {
   claim @plan == old @plan
-  claim is_fair_tick(old @vehicles, @vehicles, ducks, @plan.visibility)
+  claim is_fair_tick(old @vehicles, @vehicles, oncoming, ducks, @plan.visibility)
 
   // Danger never comes closer by more than one tick at a time.
   claim every spot: Spot {
@@ -112,7 +112,7 @@ pub fn Road.advance(edit self, ducks: [Figure]) {
     }
   }
 
-  @drive_all(ducks)
+  @drive_all(oncoming, ducks)
   spec driven = @vehicles
   @vehicles.retain(vehicle => vehicle.front < exit)
   for lane in @plan.first_lane..@plan.last_lane + 1 {
@@ -124,27 +124,34 @@ pub fn Road.advance(edit self, ducks: [Figure]) {
   }
 }
 
-fn Road.drive_all(edit self, ducks: [Figure]) {
+fn Road.drive_all(edit self, oncoming: [Vehicle], ducks: [Figure]) {
   claim @plan == old @plan and @vehicles.size == old @vehicles.size
   claim every i in 0..@vehicles.size { is_one_tick_on(old @vehicles[i], @vehicles[i]) }
-  claim is_fair_round(old @vehicles, @vehicles, ducks, @plan.visibility)
+  claim is_fair_round(old @vehicles, @vehicles, oncoming, ducks, @plan.visibility)
 
   for index in 0..@vehicles.size {
     invariant every i in index..@vehicles.size { @vehicles[i] == old @vehicles[i] }
 
-    @drive(index, ducks)
+    @drive(index, oncoming, ducks)
   }
 }
 
-fn Road.drive(edit self, index: Int, ducks: [Figure]) {
+fn Road.drive(edit self, index: Int, oncoming: [Vehicle], ducks: [Figure]) {
   require 0 <= index < @vehicles.size
   claim @plan == old @plan and @vehicles.size == old @vehicles.size
   claim is_one_tick_on(old @vehicles[index], @vehicles[index])
   claim every i in 0..@vehicles.size { i == index or @vehicles[i] == old @vehicles[i] }
-  claim is_fair_turn(old @vehicles[index], @vehicles[index], old @vehicles, ducks, @plan.visibility)
+  claim is_fair_turn(
+    old @vehicles[index],
+    @vehicles[index],
+    old @vehicles,
+    oncoming,
+    ducks,
+    @plan.visibility,
+  )
 
   vehicle = @vehicles[index]
-  outlook = sight.look(vehicle, @vehicles, ducks, @plan.visibility)
+  outlook = sight.look(vehicle, @vehicles, oncoming, ducks, @plan.visibility)
   (speed, mood) = driver.react(vehicle, outlook)
   front = vehicle.front + stride(speed)
   @vehicles[index] = Vehicle { ..vehicle, front, y: lane_change.drifted(vehicle), speed, mood }

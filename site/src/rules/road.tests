@@ -3,7 +3,7 @@ import ./helpers { plan_with }
 test "left alone, every lane stays full and nobody slows down" {
   var road = Road(plan_with(3), each(1, 2, 3))
   for _ in 0..60 * ticks_per_second {
-    road.advance([])
+    road.advance([], [])
     expect road.vehicles.all(vehicle => vehicle.speed == vehicle.cruise)
   }
 
@@ -19,7 +19,7 @@ fn flap_at(driver: Vehicle) -> Figure {
 // A flap from the bank at a driver in the near lane, or nothing if none of them can see it.
 fn flap(road: Road) -> List<Figure> {
   watching = road.vehicles.filter(vehicle => {
-    vehicle.lane == 0 and sight.can_see(vehicle, flap_at(vehicle), road.vehicles, 30 * meter)
+    vehicle.lane == 0 and sight.can_see(vehicle, flap_at(vehicle), road.vehicles, [], 30 * meter)
   })
 
   target = watching.max_by(vehicle => vehicle.front) else return []
@@ -27,9 +27,9 @@ fn flap(road: Road) -> List<Figure> {
 }
 
 fn tap(edit road: Road) {
-  while flap(road).is_empty() { road.advance([]) }
+  while flap(road).is_empty() { road.advance([], []) }
   ducks = flap(road)
-  road.advance(ducks)
+  road.advance([], ducks)
 }
 
 // The middle of the near lane's standing traffic.
@@ -42,12 +42,12 @@ fn jam_center(road: Road) -> Int {
 test "one tap of the brakes grows into a jam, which travels backward and then clears" {
   var road = Road(plan_with(1), each(1, 2, 3))
   tap(edit road)
-  for _ in 0..7 * ticks_per_second { road.advance([]) }
+  for _ in 0..7 * ticks_per_second { road.advance([], []) }
   early = jam_center(road)
-  for _ in 0..6 * ticks_per_second { road.advance([]) }
+  for _ in 0..6 * ticks_per_second { road.advance([], []) }
   expect jam_center(road) < early - 30 * meter
 
-  for _ in 0..60 * ticks_per_second { road.advance([]) }
+  for _ in 0..60 * ticks_per_second { road.advance([], []) }
   expect road.vehicles.all(vehicle => vehicle.speed > 10 * meter)
 }
 
@@ -56,7 +56,7 @@ test "in a jam, nobody has to stop harder than brakes can" {
   for tick in 0..60 * ticks_per_second {
     speeds = Map.of(road.vehicles, vehicle => (vehicle.id, vehicle.speed))
     ducks = if tick % 450 < 30 { flap(road) } else { [] }
-    road.advance(ducks)
+    road.advance([], ducks)
     for vehicle in road.vehicles {
       if speeds.get(vehicle.id) is some(before) {
         expect before - vehicle.speed <= driver.hardest_braking
@@ -81,7 +81,7 @@ test "more often than not, lane changes after a tap open a hole in the next lane
 
     // A hole drives off the end of the road in a few seconds, so look for one all along.
     for _ in 0..15 * ticks_per_second {
-      road.advance([])
+      road.advance([], [])
       if has_hole(road, 1) {
         opened += 1
         break

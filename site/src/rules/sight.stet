@@ -1,5 +1,5 @@
 // What a driver knows of the world.
-import ./units { Across, Along, Lane, meter }
+import ./units { Across, Along, Lane, lane_width, meter }
 import ./vehicle { Vehicle }
 
 // How far the weather lets a driver see.
@@ -22,14 +22,16 @@ pub data Outlook {
 // How far behind the front bumper the driver sits.
 pub const seat = 1400
 
+// `oncoming` is the traffic on the other carriageway, which can only get in the way of the view.
 pub fn look(
   viewer: Vehicle,
   traffic: [Vehicle],
+  oncoming: [Vehicle],
   ducks: [Figure],
   visibility: Visibility,
 ) -> Outlook {
   claim result.ahead == vehicle_ahead(viewer, traffic)
-  claim result.ducks == ducks.filter(duck => can_see(viewer, duck, traffic, visibility))
+  claim result.ducks == ducks.filter(duck => can_see(viewer, duck, traffic, oncoming, visibility))
 
   // Only a driver who is changing lanes minds a second vehicle. It's a real one, and the nearest
   // ahead in its lane, even counting those that are halfway into that lane or out of it.
@@ -47,7 +49,7 @@ pub fn look(
   Outlook {
     ahead,
     also_ahead: ahead_in_other_lane(viewer, ahead, traffic),
-    ducks: ducks.filter(duck => can_see(viewer, duck, traffic, visibility)),
+    ducks: ducks.filter(duck => can_see(viewer, duck, traffic, oncoming, visibility)),
   }
 }
 
@@ -82,11 +84,21 @@ fn ahead_in_other_lane(viewer: Vehicle, ahead: Vehicle?, traffic: [Vehicle]) -> 
   if is_beyond_another { none } else { second }
 }
 
-pub fn can_see(viewer: Vehicle, duck: Figure, traffic: [Vehicle], visibility: Visibility) -> Bool {
+pub fn can_see(
+  viewer: Vehicle,
+  duck: Figure,
+  traffic: [Vehicle],
+  oncoming: [Vehicle],
+  visibility: Visibility,
+) -> Bool {
   // Nobody sees a duck that's behind them, lost in the weather or hidden by another vehicle.
   claim if result { viewer.front <= duck.x <= viewer.front + visibility }
   claim if result {
     every other in traffic { other.id == viewer.id or not hides(other, viewer, duck) }
+  }
+
+  claim if result {
+    every other in oncoming { not oncoming_hides(other, viewer, duck) }
   }
 
   // Nobody misses a duck that's in their lane, past any hood, with no vehicle on the way to it.
@@ -94,12 +106,14 @@ pub fn can_see(viewer: Vehicle, duck: Figure, traffic: [Vehicle], visibility: Vi
     other.id == viewer.id or other.front <= viewer.front - seat or other.rear() >= duck.x
   }
 
-  claim if is_road_open and (duck.y - viewer.y).abs() <= 1800 {
+  spec is_oncoming_aside = every other in oncoming { (other.y - viewer.y).abs() >= lane_width }
+  claim if is_road_open and is_oncoming_aside and (duck.y - viewer.y).abs() <= 1800 {
     if viewer.front + 3200 <= duck.x <= viewer.front + visibility { result }
   }
 
   is_in_view(viewer, duck, visibility)
     and not traffic.any(other => other.id != viewer.id and hides(other, viewer, duck))
+    and not oncoming.any(other => oncoming_hides(other, viewer, duck))
 }
 
 // The view spreads out through the windshield, at 45 degrees to each side.
@@ -109,13 +123,23 @@ fn is_in_view(viewer: Vehicle, duck: Figure, visibility: Visibility) -> Bool {
   nearest <= distance <= visibility and (duck.y - viewer.y).abs() <= distance + 2 * seat
 }
 
-// Whether the line from the driver's seat to the duck passes through the other vehicle.
 fn hides(other: Vehicle, viewer: Vehicle, duck: Figure) -> Bool {
+  is_in_line(other, other.rear(), other.front, viewer, duck)
+}
+
+// An oncoming vehicle's place is measured the other way along the road.
+fn oncoming_hides(other: Vehicle, viewer: Vehicle, duck: Figure) -> Bool {
+  is_in_line(other, -other.front, -other.rear(), viewer, duck)
+}
+
+// Whether the line from the driver's seat to the duck passes through the other vehicle, which
+// stretches from `near` to `far` along the driver's road.
+fn is_in_line(other: Vehicle, near: Int, far: Int, viewer: Vehicle, duck: Figure) -> Bool {
   // A flapping duck leaps high enough to be seen over a car.
   if duck.pose is :flapping_at(_, _) and not other.kind.is_tall { return false }
 
   eye = viewer.front - seat
-  (from, to) = (max(other.rear(), eye), min(other.front, duck.x))
+  (from, to) = (max(near, eye), min(far, duck.x))
   if from >= to { return false }
 
   // How far to the side the line is at each end of the vehicle. To keep these whole, they and the

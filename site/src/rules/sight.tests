@@ -4,7 +4,7 @@ import ./vehicle { Kind }
 const viewer = vehicle_at(0, lane: 1)
 
 fn sees(x: Int, y: Int, pose: Pose, others: List<Vehicle> = []) -> Bool {
-  can_see(viewer, Figure { x, y, pose }, others + [viewer], 30_000)
+  can_see(viewer, Figure { x, y, pose }, others + [viewer], [], 30_000)
 }
 
 test "a driver sees ahead, but not behind, far to the side or past the weather" {
@@ -21,11 +21,19 @@ test "a car hides a duck until she flaps, and a van hides her even then" {
   expect sees(20_000, -500, :mother, others: [vehicle_at(5000, kind: :van)])
 }
 
+// The line from the seat to the duck crosses lane 0 about 9 m along the viewer's road.
+test "an oncoming van hides a flap only where it really is, and an oncoming car doesn't" {
+  flap = Figure { x: 20_000, y: -1800, pose: :flapping_at(1, 1) }
+  expect not can_see(viewer, flap, [viewer], [vehicle_at(-8000, kind: :van)], 30_000)
+  expect can_see(viewer, flap, [viewer], [vehicle_at(12_000, kind: :van)], 30_000)
+  expect can_see(viewer, flap, [viewer], [vehicle_at(-8000)], 30_000)
+}
+
 test "a truck's hood hides a duckling, but not its mother" {
   truck = vehicle_at(0, kind: :truck)
-  expect can_see(truck, Figure { x: 2000, y: 1800, pose: :mother }, [truck], 30_000)
-  expect not can_see(truck, Figure { x: 2000, y: 1800, pose: :duckling }, [truck], 30_000)
-  expect can_see(truck, Figure { x: 4000, y: 1800, pose: :duckling }, [truck], 30_000)
+  expect can_see(truck, Figure { x: 2000, y: 1800, pose: :mother }, [truck], [], 30_000)
+  expect not can_see(truck, Figure { x: 2000, y: 1800, pose: :duckling }, [truck], [], 30_000)
+  expect can_see(truck, Figure { x: 4000, y: 1800, pose: :duckling }, [truck], [], 30_000)
 }
 
 // A slow model of `hides`, which walks along the line of sight. The vehicle is grown by `slack`.
