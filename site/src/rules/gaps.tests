@@ -1,10 +1,11 @@
 import ./brood { waddle }
 import ./coach
 import ./crossing { Crossing }
+import ./driver { react }
 import ./helpers { wait_for_target }
 import ./level { Level }
-import ./sight { vehicle_ahead }
-import ./units { Offset, lane_width, stride, ticks_per_second }
+import ./sight { Figure, Visibility, look, vehicle_ahead }
+import ./units { Offset, lane_width, stride, takeoff_ticks, ticks_per_second }
 
 test "left alone, the traffic never leaves a gap for even one duck to cross a lane" {
   set_time_limit(120s)
@@ -36,4 +37,39 @@ test "a flap opens gaps, and they ripple backward along the lane" {
   early = last_gap(crossing)
   for _ in 0..5 * ticks_per_second { _ = crossing.advance(Offset {}) }
   expect last_gap(crossing).to < early.from - 20 * meter
+}
+
+// Whether the driver, alone with a duck that stands there, ever comes near enough for a close call.
+fn would_frighten(start: Vehicle, duck: Figure, visibility: Visibility) -> Bool {
+  var driver = start
+  for _ in 0..8 * ticks_per_second {
+    (speed, mood) = react(driver, look(driver, [driver], [], [duck], visibility))
+    driver = Vehicle { ..driver, front: driver.front + stride(speed), speed, mood }
+    if driver.could_reach(duck.x, duck.y, takeoff_ticks) { return true }
+  }
+
+  false
+}
+
+// At this moment, a truck is coming through the fog at full speed, with a long hole ahead of it.
+test "it isn't green where a truck would see a duckling too late, and lose it under the hood" {
+  var crossing = Crossing(:marsh_causeway, 1)
+  for tick in 0..=590 {
+    if 186 <= tick < 400 and coach.tip(crossing) == :flap { _ = crossing.flap() }
+    _ = crossing.advance(Offset {})
+  }
+
+  road = crossing.highway.roads[0]
+  truck = road.vehicles.first_where(it => {
+    it.kind == :truck
+      and it.lane == 0
+      and it.speed == it.cruise
+      and it.front.abs() < 50_000
+      and vehicle_ahead(it, road.vehicles) is some(ahead)
+      and it.gap_to(ahead) > 21_000
+  }) else panic("the truck isn't there")
+
+  duckling = Figure { x: truck.front + 20_500, y: 1800, pose: :duckling }
+  expect would_frighten(truck, duckling, 16_000)
+  expect not gaps_in(road, 0).any(gap => gap.from <= duckling.x <= gap.to)
 }
