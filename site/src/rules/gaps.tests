@@ -73,3 +73,38 @@ test "it isn't green where a truck would see a duckling too late, and lose it un
   expect would_frighten(truck, duckling, 16_000)
   expect not gaps_in(road, 0).any(gap => gap.from <= duckling.x <= gap.to)
 }
+
+// Tries a duckling at the corners and the middle of the green, and returns how many gaps there
+// were.
+fn check_green(road: Road, lane: Lane) -> Int {
+  gaps = gaps_in(road, lane)
+  for gap in gaps {
+    for place in [gap.from, (gap.from + gap.to) / 2, gap.to] {
+      x = road.plan.heading.along(place)
+      coming = road.vehicles.filter(it => it.lane == lane and it.is_settled() and it.rear() < x)
+      driver = coming.max_by(it => it.front) else continue
+      for side in [-1350, 0, 1350] {
+        duckling = Figure { x, y: center_of(lane) + side, pose: :duckling }
+        expect not would_frighten(driver, duckling, road.plan.visibility)
+      }
+    }
+  }
+
+  gaps.size
+}
+
+test "on every road, the next driver stops in time for a duckling anywhere on the green" {
+  set_time_limit(120s)
+  var crossing = Crossing(each(Level.all), each(1, 2)), gaps = 0
+  for tick in 0..40 * ticks_per_second {
+    if coach.tip(crossing) == :flap { _ = crossing.flap() }
+    way = coach.way(crossing)
+    _ = crossing.advance(way)
+    if tick % 60 != 0 { continue }
+    for road in crossing.highway.roads {
+      for lane in road.plan.first_lane..=road.plan.last_lane { gaps += check_green(road, lane) }
+    }
+  }
+
+  expect gaps > 100
+}
