@@ -73,6 +73,7 @@ the rules, tick by tick, and not about what the page draws. They say nothing of 
 These are **only tested**.
 
 - Left alone, the traffic leaves no gap, and the brood can't just walk over.
+- The next driver stops in time for a duckling that stands on the green, even in fog.
 - One tap grows into a jam that travels backward, and lane changes open holes in the next lane.
 - A flap startles no more than one driver, and counts as noticed only if it does.
 - A flap is aimed at the nearest driver in its lane who has a clear view, past the vans and trucks on
