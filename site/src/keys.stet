@@ -19,12 +19,16 @@ var listener = shortcuts.Listener()
 pub fn press(event: KeyEvent) {
   if game.screen != :playing { return }
   controls.press_key(event)
-  action = @listener.press(event, commands) else return
-  if event.repeat { return }
+  action = action_for(event, edit @listener) else return
   match action {
     :flap => game.flap()
     :pause => game.pause()
     :restart => game.start(game.crossing.level)
     :mute => sound.toggle()
   }
+}
+
+fn action_for(event: KeyEvent, edit shortcut: shortcuts.Listener) -> Action? {
+  action = shortcut.press(event, commands)
+  if event.repeat { none } else { action }
 }

@@ -1,0 +1,10 @@
+// A page test has only a US keyboard, so these make the events that other layouts send.
+fn action_of(key: Str, code: Str) -> Action? {
+  var fresh = shortcuts.Listener()
+  action_for(KeyEvent { key, code }, edit fresh)
+}
+
+test "on a Colemak keyboard, the key that walks down types an R, and doesn't start over" {
+  expect action_of("r", "KeyR") == :restart
+  expect action_of("r", "KeyS") is none
+}
