@@ -8,3 +8,13 @@ test "on a Colemak keyboard, the key that walks down types an R, and doesn't sta
   expect action_of("r", "KeyR") == :restart
   expect action_of("r", "KeyS") is none
 }
+
+test "whatever a walking key types, it runs no command" {
+  code = each("KeyW", "KeyA", "KeyS", "KeyD")
+  for letter in "abcdefghijklmnopqrstuvwxyz".chars { expect action_of("{letter}", code) is none }
+}
+
+test "the other keys go by what they type, wherever they are" {
+  code = each("KeyR", "KeyO", "KeyM", "Semicolon")
+  expect action_of("r", code) == :restart and action_of("m", code) == :mute
+}
