@@ -19,6 +19,7 @@ It's written in Stet, whose pages are experimental. It has been tried only in Ch
 | Flap | Space, or the Flap button |
 | Pause, start over, mute | Escape, R, M |
 
+- WASD means the keys in those places on any layout. If R or M is among them, it only walks.
 - An eye marks the driver whom a flap would catch. That's someone who can see her, in the nearest
   lane that's still flowing. If they lose sight of her just then, she flaps on for a moment. She has
   breath for three flaps, and it comes back only on grass.

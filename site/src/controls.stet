@@ -20,8 +20,10 @@ table way_of(code: Str) -> Point? {
   else                   => none
 }
 
+pub fn is_walking_key(event: KeyEvent) -> Bool { way_of(event.code) is not none }
+
 pub fn press_key(event: KeyEvent) {
-  if way_of(event.code) is none or event.ctrl or event.meta or event.alt { return }
+  if not is_walking_key(event) or event.ctrl or event.meta or event.alt { return }
   event.prevent_default()
 
   // A key that's still down from before a close call mustn't walk her straight back into traffic.

@@ -29,6 +29,9 @@ pub fn press(event: KeyEvent) {
 }
 
 fn action_for(event: KeyEvent, edit shortcut: shortcuts.Listener) -> Action? {
+  // Shortcuts go by the letter, and on some layouts one of those is in the place of W, A, S or D.
+  if controls.is_walking_key(event) { return none }
+
   action = shortcut.press(event, commands)
   if event.repeat { none } else { action }
 }
