@@ -38,6 +38,15 @@ test "pausing stops the clock, and lets go of the keys" {
   expect not tab.is_visible(role(:dialog, "Paused")) and score(tab) == ["0:03", "0", "0"]
 }
 
+test "holding Escape pauses the game, and leaves it paused" {
+  tab = open_game()
+  tab.key_down("escape")
+  wait(500ms)
+  tab.key_repeat("escape")
+  tab.key_up("escape")
+  expect tab.is_visible(role(:dialog, "Paused"))
+}
+
 test "leaving the tab pauses the game" {
   tab = open_game()
   tab.hide()

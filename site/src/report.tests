@@ -129,3 +129,14 @@ test "a close call costs a star, and Escape goes from the report to the menu" {
   tab.press("escape")
   expect tab.is_visible("Start") and tab.count(css(".roads .earned")) == stars
 }
+
+test "a Space that's still down when the report opens doesn't skip the chart" {
+  set_time_limit(4m)
+  tab = open_game()
+  _ = follow_tips(tab)
+  tab.key_down("space")
+  wait(3200ms)
+  tab.key_repeat("space")
+  tab.key_up("space")
+  expect tab.is_visible(role(:heading, "All nine are home"))
+}
