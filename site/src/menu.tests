@@ -47,6 +47,19 @@ test "holding Escape pauses the game, and leaves it paused" {
   expect tab.is_visible(role(:dialog, "Paused"))
 }
 
+test "the pause dialog answers a new press of a key, and not one that was already down" {
+  key = each("escape", "space", "enter")
+  tab = open_game()
+  tab.key_down(key)
+  tab.hide()
+  tab.show()
+  for _ in 0..3 { tab.key_repeat(key) }
+  tab.key_up(key)
+  expect tab.is_visible(role(:dialog, "Paused"))
+  tab.press(key)
+  expect not tab.is_visible(role(:dialog, "Paused"))
+}
+
 test "leaving the tab pauses the game" {
   tab = open_game()
   tab.hide()

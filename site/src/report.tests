@@ -130,13 +130,22 @@ test "a close call costs a star, and Escape goes from the report to the menu" {
   expect tab.is_visible("Start") and tab.count(css(".roads .earned")) == stars
 }
 
-test "a Space that's still down when the report opens doesn't skip the chart" {
+test "no key that's still down when the report opens skips the chart" {
   set_time_limit(4m)
   tab = open_game()
   _ = follow_tips(tab)
-  tab.key_down("space")
+
+  // Escape is held from the press that ends this pause.
+  tab.press("escape")
+  keys = ["escape", "space", "enter"]
+  for key in keys { tab.key_down(key) }
   wait(3200ms)
-  tab.key_repeat("space")
-  tab.key_up("space")
-  expect tab.is_visible(role(:heading, "All nine are home"))
+  for key in reverse keys {
+    for _ in 0..3 { tab.key_repeat(key) }
+    tab.key_up(key)
+    expect tab.is_visible(role(:heading, "All nine are home"))
+  }
+
+  tab.press("space")
+  expect tab.texts(css("h1")) == ["Quarry Road"]
 }
