@@ -35,3 +35,8 @@ fn action_for(event: KeyEvent, edit shortcut: shortcuts.Listener) -> Action? {
   action = shortcut.press(event, commands)
   if event.repeat { none } else { action }
 }
+
+// A dialog can open under a key that's still down, whose repeats mustn't close it again.
+pub fn ignore_repeat(event: KeyEvent) {
+  if event.repeat and event.key is "Escape" | " " | "Enter" { event.prevent_default() }
+}

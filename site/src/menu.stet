@@ -74,7 +74,7 @@ view HowToPlay() {
 }
 
 pub view PauseDialog() {
-  <Dialog aria-label="Paused" on.close={game.resume()}>
+  <Dialog aria-label="Paused" on.close={game.resume()} on.keydown={keys.ignore_repeat(event)}>
     <div class="stack">
       <h2>"Paused"</h2>
       <HowToPlay/>

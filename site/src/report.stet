@@ -3,6 +3,7 @@ import widgets/dialog { AlertDialog }
 
 import ./chart { Chart }
 import ./game
+import ./keys
 import ./rules/records { is_unruffled, is_within_par }
 import ./stars { Star }
 import ./words { clock, long_time }
@@ -10,7 +11,12 @@ import ./words { clock, long_time }
 pub view Report() {
   live level = game.crossing.level
 
-  <AlertDialog class="report" aria-label="All nine are home" on.close={game.show_menu(@level)}>
+  <AlertDialog
+    class="report"
+    aria-label="All nine are home"
+    on.close={game.show_menu(@level)}
+    on.keydown={keys.ignore_repeat(event)}
+  >
     <div class="sheet">
       <header>
         <div>
