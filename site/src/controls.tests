@@ -53,6 +53,15 @@ test "each press is one flap, from the keys or the button, and takes one breath"
   expect score(tab)[1] == "3"
 }
 
+test "a right click neither leads her nor flaps" {
+  tab = open_game()
+  tab.point_at(css("#stage"), 660.0, 100.0)
+  tab.right_click(css("#stage"))
+  tab.right_click("Flap")
+  wait(2s)
+  expect score(tab) == ["0:02", "0", "0"]
+}
+
 test "the sound stays off after a reload, and Space doesn't press its button again" {
   tab = open_game()
   tab.click("Turn sound off")
