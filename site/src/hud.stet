@@ -79,7 +79,7 @@ view FlapButton() {
     class="flap plain"
     class.spent={not game.crossing.has_breath()}
     aria-label="Flap"
-    on.pointerdown={game.flap()}
+    on.pointerdown={if event.button == 0 { game.flap() }}
     on.click={if event.click_count == 0 { game.flap() }}
   >
     <strong>"Flap"</strong>
