@@ -41,11 +41,10 @@ test "that works from each of ten starting moments, in the traffic that the game
   expect crossing.phase == :arrived and crossing.ducklings_across() == 9
 }
 
-// On the later roads, this player often isn't over in two minutes.
-test "on the first road, the tips alone are enough, from each of ten starting moments" {
+test "on every road, the tips alone are enough, from each of ten starting moments" {
   set_time_limit(120s)
   first_tick = 31 * each(0..10)
-  crossing = follow_coach(:mill_lane, traffic_seed, 6, first_tick: first_tick, only_tips: true)
+  crossing = follow_coach(each(Level.all), traffic_seed, 6, first_tick: first_tick, only_tips: true)
   expect crossing.phase == :arrived and crossing.ducklings_across() == 9
 }
 
