@@ -79,10 +79,9 @@ These are **only tested**.
 - A flap startles no more than one driver, and counts as noticed only if it does.
 - A flap is aimed at the nearest driver in its lane who has a clear view, past the vans and trucks on
   both carriageways.
-- A scripted player who takes the tips a fifth of a second late gets over Mill Lane. One who also
-  waits at the edge of the next lane, which no tip says to do, gets over every road. Each is tried
-  from ten starting moments, and has two minutes. On the later roads the tips alone often aren't
-  enough.
+- A scripted player who takes the tips a fifth of a second late gets over every road. So does one who
+  keeps to the edge of the next lane without being told. Each is tried from ten starting moments, and
+  has two minutes.
 - Every star can be earned, by a player like that second one who is never late and picks their moment.
 - The page itself: keys, pointer and touch, pausing, saving, and the score, hints, strip and chart
   that it draws. The report is compared with a replay of the same moves on the rules, on Mill Lane.

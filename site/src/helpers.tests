@@ -29,7 +29,8 @@ pub fn follow_tips(tab: BrowserTab) -> List<Move> {
   while tip(tab) != "All nine are across!" {
     expect moves.size < 600
     said = tip(tab)
-    is_walking = said.ends_with("Go!") or said.starts_with("On to the river")
+    is_walking =
+      said.ends_with("Go!") or said.starts_with("Step up") or said.starts_with("On to the river")
     move: Move = if said.ends_with("Flap!") { :flap } else if is_walking { :walk } else { :wait }
     if move == :flap { tab.press("space") }
     if move == :walk and moves.last() != :walk { tab.key_down("up") }

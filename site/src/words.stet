@@ -5,6 +5,7 @@ import ./rules/units { ticks_per_second }
 pub table tip_text(tip: Tip) -> Str {
   :flap         => "A driver can see you. Flap!"
   :go           => "The next lane is green here. Go!"
+  :step_up      => "Step up to the edge of the next lane."
   :wait_for_eye => "Nobody in the next lane can see you yet."
   :wait_for_gap => "That lane is braking. Find a green gap."
   :rest         => "Out of breath. It comes back on the grass."

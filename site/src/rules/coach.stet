@@ -4,7 +4,20 @@ import ./crossing { Crossing }
 import ./gaps { Gap, gaps_in }
 import ./units { Lane, Offset, lane_width, meter }
 
-pub type Tip = flap | go | wait_for_eye | wait_for_gap | rest | gather | lead_on | fluttering | home
+pub type Tip =
+  | flap
+  | go
+  | step_up
+  | wait_for_eye
+  | wait_for_gap
+  | rest
+  | gather
+  | lead_on
+  | fluttering
+  | home
+
+// From farther back than this, a gap in the next lane goes by before she can reach it.
+const ready_distance = 1200
 
 pub fn tip(crossing: Crossing) -> Tip {
   if crossing.phase == :fluttering { return :fluttering }
@@ -15,9 +28,13 @@ pub fn tip(crossing: Crossing) -> Tip {
   x = crossing.mother().x
   open = open_gaps(crossing).filter(gap => gap.lane == lane)
   if open.any(gap => gap.from <= x <= gap.to) { return :go }
-  if not aim.is_flowing_at(crossing.highway, lane, crossing.mother()) { return :wait_for_gap }
-  if not crossing.has_breath() { return :rest }
-  if aim.target(crossing.highway, crossing.mother()) is none { :wait_for_eye } else { :flap }
+
+  is_flowing = aim.is_flowing_at(crossing.highway, lane, crossing.mother())
+  is_seen = aim.target(crossing.highway, crossing.mother()) is not none
+  if is_flowing and is_seen and crossing.has_breath() { return :flap }
+  if lane * lane_width - crossing.mother().y > ready_distance { return :step_up }
+  if not is_flowing { return :wait_for_gap }
+  if crossing.has_breath() { :wait_for_eye } else { :rest }
 }
 
 // Whether the mother is on the middle strip, with ducklings still on the road behind her.

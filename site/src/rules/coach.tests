@@ -2,8 +2,8 @@ import ./crossing { Event, full_breath }
 import ./level { Level, traffic_seed }
 import ./units { ticks_per_second }
 
-// Does what the coach says, a few ticks late, for up to two minutes. In between, this player also
-// walks up to the edge of the next lane, which no tip says to do, unless `only_tips` is set.
+// Does what the coach says, a few ticks late, for up to two minutes. Unless `only_tips` is set,
+// this player keeps to the very edge of the next lane without being told.
 fn follow_coach(
   level: Level,
   seed: Int,
@@ -22,7 +22,12 @@ fn follow_coach(
     if advice == :flap and tip(crossing) == :flap { _ = crossing.flap() }
     curb = (next_lane(crossing) else 7) * lane_width - 400
     to_curb = if only_tips { 0 } else { max(curb - crossing.mother().y, 0) }
-    forward = if advice is :go | :lead_on { 1000 } else { to_curb }
+    forward = if advice is :go | :lead_on or (only_tips and advice == :step_up) {
+      1000
+    } else {
+      to_curb
+    }
+
     _ = crossing.advance(Offset { x: if advice == :gather { 1000 } else { 0 }, y: forward })
   }
 
