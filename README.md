@@ -68,6 +68,7 @@ the rules, tick by tick, and not about what the page draws. They say nothing of 
 - No two vehicles on a carriageway overlap, and none strays off its side, or comes or goes except at
   the ends. The proof rests on an instant stop as a last resort. Tests of random play check that nobody
   needs it.
+- The score starts at nothing, and counts every flap and every tick until the brood arrives.
 - A crossing earns a star for arriving, one for no close calls, and one for keeping to par. Adding it
   to the records never loses a road's record, makes it worse, or makes one up.
 

@@ -94,7 +94,8 @@ spec fn is_at_refuge(crossing: Crossing) -> Bool {
 
 pub fn Crossing.new(level: Level, seed: Int) -> Crossing {
   claim result.phase == :walking and result.level == level and is_at_refuge(result)
-  claim result.refuge.y < 0 and result.close_calls == 0
+  claim result.refuge.y < 0
+  claim (result.ticks, result.flaps, result.close_calls, result.flapping) == (0, 0, 0, 0)
 
   Crossing { level, highway: Highway(level.plans(), seed), brood: Brood(start) }
 }
@@ -146,6 +147,9 @@ pub fn Crossing.flap(edit self) -> Bool {
     was_noticed: @was_noticed,
     flaps: @flaps,
   }
+
+  // Every flap is counted, and one that's refused changes nothing.
+  claim if result { old @phase == :walking and @flaps == old @flaps + 1 } else { self == old self }
 
   if not @can_flap() { return false }
   @breath -= flap_breath
@@ -199,6 +203,10 @@ pub fn Crossing.advance(edit self, way: Offset) -> List<Event> {
     is_whole_brood_across(self)
       and (@ticks, @flaps, @close_calls) == (old @ticks, old @flaps, old @close_calls)
   }
+
+  // Until then, the clock counts every tick. No tick starts a flap, or takes one off the score.
+  claim if old @phase != :arrived { @ticks == old @ticks + 1 }
+  claim @flaps == old @flaps and (@flapping == 0 or @flapping < old @flapping)
 
   claim result.has(:reached_home) == (@phase == :arrived and old @phase != :arrived)
 
