@@ -52,7 +52,8 @@ the rules, tick by tick, and not about what the page draws. They say nothing of 
   speed and mood, which sounds the horn, are worked out from their own state, the nearest vehicle
   ahead, and the ducks in sight. Drivers take turns, so the vehicle ahead may have moved already.
   - While changing lanes, they may mind a second vehicle, which is the nearest ahead in its own lane.
-    That they do mind it is only tested. To choose a lane, they also look at the next lanes' traffic.
+    That they do mind it is only tested. They choose a lane from the same sight of the ducks, and from
+    the traffic on their carriageway.
   - The ducks that they could see are just the real ones that are on their feet, in their real places,
     whichever way the road runs. None is in sight if it's behind the bumper, past the weather's limit
     or found to be hidden by a vehicle on either carriageway. One in the driver's lane is seen from

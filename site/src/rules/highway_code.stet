@@ -1,7 +1,8 @@
 // The brief's rules for drivers, as claims state them. Nothing here runs.
 import ./driver
-import ./road { Heading, Road, entrance, exit }
-import ./sight { Figure, Outlook, Visibility }
+import ./lane_change
+import ./road { Heading, Plan, Road, entrance, exit }
+import ./sight { Figure, Outlook }
 import ./units { center_of, stride }
 import ./vehicle { Mood, Vehicle }
 
@@ -14,7 +15,7 @@ pub spec fn is_fair_on_each_road(before: [Road], after: [Road], ducks: [Figure])
         after[i].vehicles,
         coming_toward(road.plan.heading, before),
         as_met_from(road.plan.heading, ducks),
-        road.plan.visibility,
+        road.plan,
       )
   }
 }
@@ -35,12 +36,12 @@ pub spec fn is_fair_tick(
   after: [Vehicle],
   oncoming: [Vehicle],
   ducks: [Figure],
-  visibility: Visibility,
+  plan: Plan,
 ) -> Bool {
   opaque
 
   any driven: List<Vehicle> {
-    is_fair_round(before, driven, oncoming, ducks, visibility) and only_come_and_go(driven, after)
+    is_fair_round(before, driven, oncoming, ducks, plan) and only_come_and_go(driven, after)
   }
 }
 
@@ -63,10 +64,10 @@ pub spec fn is_fair_round(
   after: [Vehicle],
   oncoming: [Vehicle],
   ducks: [Figure],
-  visibility: Visibility,
+  plan: Plan,
 ) -> Bool {
   after.size == before.size and every i in 0..before.size {
-    is_fair_turn(before[i], after[i], after[..i] + before[i..], oncoming, ducks, visibility)
+    is_fair_turn(before[i], after[i], after[..i] + before[i..], oncoming, ducks, plan)
   }
 }
 
@@ -76,12 +77,13 @@ pub spec fn is_fair_turn(
   traffic: [Vehicle],
   oncoming: [Vehicle],
   ducks: [Figure],
-  visibility: Visibility,
+  plan: Plan,
 ) -> Bool {
   opaque
 
-  seen = sight.look(before, traffic, oncoming, ducks, visibility)
+  seen = sight.look(before, traffic, oncoming, ducks, plan.visibility)
   reacts_only_to(seen, before, after)
+    and steers_only_by(seen, traffic, plan, before, after)
     and (after.lane == before.lane or has_room_to_turn(before, after, traffic, seen))
 }
 
@@ -99,6 +101,19 @@ pub spec fn reacts_only_to(seen: Outlook, before: Vehicle, after: Vehicle) -> Bo
       speed: before.speed,
       mood: before.mood,
     }
+}
+
+// Having moved, the driver picks a lane from what they saw and the traffic. No other duck counts.
+pub spec fn steers_only_by(
+  seen: Outlook,
+  traffic: [Vehicle],
+  plan: Plan,
+  before: Vehicle,
+  after: Vehicle,
+) -> Bool {
+  moved = Vehicle { ..after, lane: before.lane }
+  around = traffic.map(other => if other.id == before.id { moved } else { other })
+  after.lane == lane_change.choose_lane(moved, seen, around, plan.first_lane, plan.last_lane)
 }
 
 // This shares nothing with lane_change.stet, so that a slip there can't change it too.

@@ -103,7 +103,7 @@ pub fn Road.has_obstacle_at(self, spot: Spot) -> Bool {
 
 pub fn Road.advance(edit self, oncoming: [Vehicle], ducks: [Figure]) {
   claim @plan == old @plan
-  claim is_fair_tick(old @vehicles, @vehicles, oncoming, ducks, @plan.visibility)
+  claim is_fair_tick(old @vehicles, @vehicles, oncoming, ducks, @plan)
 
   // Danger never comes closer by more than one tick at a time.
   claim every spot: Spot {
@@ -127,7 +127,7 @@ pub fn Road.advance(edit self, oncoming: [Vehicle], ducks: [Figure]) {
 fn Road.drive_all(edit self, oncoming: [Vehicle], ducks: [Figure]) {
   claim @plan == old @plan and @vehicles.size == old @vehicles.size
   claim every i in 0..@vehicles.size { is_one_tick_on(old @vehicles[i], @vehicles[i]) }
-  claim is_fair_round(old @vehicles, @vehicles, oncoming, ducks, @plan.visibility)
+  claim is_fair_round(old @vehicles, @vehicles, oncoming, ducks, @plan)
 
   for index in 0..@vehicles.size {
     invariant every i in index..@vehicles.size { @vehicles[i] == old @vehicles[i] }
@@ -141,20 +141,16 @@ fn Road.drive(edit self, index: Int, oncoming: [Vehicle], ducks: [Figure]) {
   claim @plan == old @plan and @vehicles.size == old @vehicles.size
   claim is_one_tick_on(old @vehicles[index], @vehicles[index])
   claim every i in 0..@vehicles.size { i == index or @vehicles[i] == old @vehicles[i] }
-  claim is_fair_turn(
-    old @vehicles[index],
-    @vehicles[index],
-    old @vehicles,
-    oncoming,
-    ducks,
-    @plan.visibility,
-  )
+  claim is_fair_turn(old @vehicles[index], @vehicles[index], old @vehicles, oncoming, ducks, @plan)
 
   vehicle = @vehicles[index]
   outlook = sight.look(vehicle, @vehicles, oncoming, ducks, @plan.visibility)
   (speed, mood) = driver.react(vehicle, outlook)
   front = vehicle.front + stride(speed)
   @vehicles[index] = Vehicle { ..vehicle, front, y: lane_change.drifted(vehicle), speed, mood }
+  spec moved = @vehicles[index]
+  prove @vehicles
+    == (old @vehicles).map(other => if other.id == vehicle.id { moved } else { other })
   @steer(index, outlook)
 }
 
