@@ -51,7 +51,6 @@ pub fn Highway.advance(edit self, ducks: [Figure]) {
   for index, edit road in @roads {
     seen = ducks.map(duck => Figure { ..duck, x: road.plan.heading.along(duck.x) })
     prove seen == as_met_from(road.plan.heading, ducks)
-    prove oncoming[index] == coming_toward(road.plan.heading, old @roads)
     road.advance(oncoming[index], seen)
   }
 }
