@@ -11,6 +11,16 @@ It's written in Stet, whose pages are experimental. It has been tried only in Ch
     stet prove
     stet release        # writes the site to site/dist
 
+## Open questions for the owner
+
+- **Is "only the vehicle ahead" meant to cover lane changes?** It's taken to be about the pedals. To
+  pick a lane, a driver looks at the next lanes too, and between two lanes they brake for the vehicle
+  ahead in each. Read strictly, they couldn't know whether there's room.
+- **Is a horn a close call?** The spec has no horn. Here it costs a star and sends everyone back, even
+  ducks who were already over. Without it, the brood could hold up a lane for as long as it liked.
+- **Should "Longest queue" count one jam at a time?** It's the most vehicles that stood still in one
+  lane at once, even if some between them were moving.
+
 ## Playing
 
 | To | Use |
