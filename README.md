@@ -13,13 +13,10 @@ It's written in Stet, whose pages are experimental. It has been tried only in Ch
 
 ## Open questions for the owner
 
-- **Is "only the vehicle ahead" meant to cover lane changes?** It's taken to be about the pedals. To
-  pick a lane, a driver looks at the next lanes too, and between two lanes they brake for the vehicle
-  ahead in each. Read strictly, they couldn't know whether there's room.
-- **Is a horn a close call?** The spec has no horn. Here it costs a star and sends everyone back, even
-  ducks who were already over. Without it, the brood could hold up a lane for as long as it liked.
-- **Should "Longest queue" count one jam at a time?** It's the most vehicles that stood still in one
-  lane at once, even if some between them were moving.
+- **May road 3 of a walk be clear?** Road 2 always is, and the weather is "never the same twice
+  running", so here road 3 always has fog or night.
+- **Is a walk that crossed no road a result worth keeping?** Here its last screen says "0 roads in
+  0:00", and the menu goes on saying that no road has been crossed on that number.
 
 ## Playing
 
@@ -35,12 +32,48 @@ It's written in Stet, whose pages are experimental. It has been tried only in Ch
   breath for three flaps, and it comes back only on grass.
 - Green marks where the next driver could stop in time. It's a guide, since a car may still cut in.
 - A vehicle that comes too near is a close call, and so is the horn of a driver who has waited too
-  long. Either sends the whole brood back to the last grass that they all reached.
+  long. Either sends the whole brood back to the last grass that they all reached, even ducks who
+  were already over. That's the near bank again once they have all walked back to it.
+- While they fly back, the vehicle that caused it is ringed, and the tip says whether it came too
+  near or sounded its horn.
+- On the pedals, a driver minds only the vehicle ahead. To change lanes, they may look at the next
+  lanes too, and between two lanes they brake for the vehicle ahead in each.
+- When a gap would go by before she could reach it, the tip is to step up to the next lane.
 - Vans and trucks hide her flap from the lanes beyond, and a truck's driver can't see a duckling just
   in front of the bumper. Fog and night shorten everyone's sight.
 - Each of the five roads has three stars: for arriving, for no close calls, and for keeping to its par
   of flaps. A road always begins with the same traffic, and your best is kept in the browser.
 - The chart and its figures run on for 15 seconds after the ducks arrive, since the waves do.
+  "Longest queue" is the most vehicles that stood still in one lane at once, even if some between
+  them were moving.
+
+## The long walk
+
+A walk is nine roads in a row, ending at the lake. The menu offers today's, whose number is the
+player's local date, such as 20270108. Any whole number from 1 to 99999999 can be typed instead, in
+plain digits. The number alone settles each road's layout, weather and starting traffic.
+
+| Road | 1, 2 | 3, 4 | 5 | 6 | 7 | 8 | 9 |
+|-|-|-|-|-|-|-|-|
+| Lanes (a plus is the middle strip) | 2 | 3 | 2+2 | 2+3 or 3+2 | 4 | 2+3 or 3+2 | 3+3 |
+
+- Roads 1 and 2 are clear, with cars and vans. Trucks join from road 3, and taxis from road 5. From
+  road 3 the weather is clear, fog or night, never the same as on the road before, and road 7 has no
+  fog. Par is one flap a lane.
+- The brood sets out with three feathers. Each close call costs one, and a three-star crossing earns
+  one, up to five.
+- The walk ends when road 9 is crossed, or when the last feather goes. Then the clock stops, and the
+  brood flies back, lands and sleeps. Start over does nothing once a walk has ended.
+- A result is the roads crossed, and the time spent on those roads. More roads is better, and then
+  less time. The best for each number is kept as each road is crossed, so a walk that's given up
+  counts too. The menu shows it for today's number, the one that's typed and the unfinished walk's.
+  A walk leaves the five roads' records alone.
+- One unfinished walk is kept in the browser, for any later day. Starting another asks first, even
+  with the same number. A saved walk that can't be read is dropped, and all the records are kept.
+- After Start over, the menu or a reload, the brood is on the near bank of the first uncrossed road,
+  with its starting traffic. The feathers are kept, and so are that road's flaps, close calls and
+  time, to within a second. The chart shows only the latest try, by the road's clock.
+- If a walk goes on in a second tab, the first tab can't play its older copy, and goes to the menu.
 
 ## The rules that it keeps
 
