@@ -3,6 +3,7 @@ import test_tabs { BrowserTab, css, role, wait }
 import ./helpers { open_menu }
 import ./rules/coach
 import ./rules/crossing { Crossing }
+import ./rules/level { Level }
 import ./rules/units { Offset, Spot }
 
 with test_tabs
@@ -48,7 +49,7 @@ fn choose_press(crossing: Crossing) -> Press {
 }
 
 fn play_on_rules() -> Played {
-  var crossing = Crossing(:marsh_causeway, 1), played = Played {}
+  var crossing = Crossing(Level.marsh_causeway.layout(), 1), played = Played {}
   while crossing.phase != :arrived {
     expect crossing.ticks < 120 * 30
     press = choose_press(crossing)

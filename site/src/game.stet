@@ -6,6 +6,7 @@ import ./controls
 import ./draw/camera { Camera }
 import ./draw/scene { Scene }
 import ./draw/shapes { Pen }
+import ./draw/theme { theme_of }
 import ./rules/coach
 import ./rules/crossing { Crossing, Event }
 import ./rules/journal { Journal }
@@ -20,9 +21,10 @@ const celebration_ticks = 3 * ticks_per_second
 pub type Screen = menu | playing | paused | report
 
 pub var screen = Screen.menu
-pub var crossing = Crossing(:mill_lane, traffic_seed)
+pub var level = Level.mill_lane
+pub var crossing = Crossing(@level.layout(), traffic_seed)
 pub var journal = Journal()
-var scene = Scene(@crossing)
+var scene = Scene(@crossing, theme_of(@level))
 var ticks_since_arrival = 0
 
 live saved = storage.slot("records", Records {})
@@ -31,23 +33,24 @@ pub live records = @saved.value
 // The part of a tick that has passed since the last whole one.
 var spare_ticks = 0.0
 
-fn set_up(level: Level, seed: Int, next_screen: Screen) {
-  @crossing = Crossing(level, seed)
+fn set_up(chosen: Level, seed: Int, next_screen: Screen) {
+  @level = chosen
+  @crossing = Crossing(chosen.layout(), seed)
   @journal = Journal()
-  @scene = Scene(@crossing)
+  @scene = Scene(@crossing, theme_of(@level))
   @ticks_since_arrival = 0
   @spare_ticks = 0.0
   @screen = next_screen
   controls.let_go()
 }
 
-pub fn start(level: Level) {
+pub fn start(chosen: Level) {
   sound.wake()
-  set_up(level, traffic_seed, :playing)
+  set_up(chosen, traffic_seed, :playing)
 }
 
 // Behind the menu, the game plays itself on that road.
-pub fn show_menu(level: Level) { set_up(level, Random.below(1000), :menu) }
+pub fn show_menu(chosen: Level) { set_up(chosen, Random.below(1000), :menu) }
 
 pub fn pause() {
   controls.let_go()
@@ -93,15 +96,15 @@ fn play() {
 }
 
 fn save_result() {
-  level = @crossing.level
+  crossed = @level
   latest = outcome(@crossing) else return
-  @saved.change(it => it.add(level, latest))
+  @saved.change(it => it.add(crossed, latest))
 }
 
 fn demonstrate() {
   if @crossing.ticks > 2 * ticks_per_second and coach.tip(@crossing) == :flap { flap() }
   _ = advance(coach.way(@crossing))
-  if @ticks_since_arrival > 2 * celebration_ticks { show_menu(@crossing.level) }
+  if @ticks_since_arrival > 2 * celebration_ticks { show_menu(@level) }
 }
 
 fn advance(way: Offset) -> List<Event> {

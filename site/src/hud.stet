@@ -26,7 +26,7 @@ pub view TopBar() {
       >
         <Icon name={if sound.is_muted { icons.volume_x } else { icons.volume_2 }}/>
       </button>
-      <h1>{game.crossing.level.title}</h1>
+      <h1>{game.level.title}</h1>
     </div>
     <div class="pill brood" role="img" aria-label="{@across} of {duckling_count} ducklings across">
       for place in 0..duckling_count {

@@ -12,8 +12,6 @@ import ./stars { StarRow }
 import ./words { clock }
 
 pub view Menu() {
-  live chosen = game.crossing.level
-
   <section class="menu">
     <header>
       <h1>"Mother Duck Stops Traffic"</h1>
@@ -30,11 +28,11 @@ pub view Menu() {
         <button
           class="plain"
           aria-label={level.title}
-          aria-pressed={level == @chosen}
+          aria-pressed={level == game.level}
           on.click={game.show_menu(level)}
         >
           <strong>{level.title}</strong>
-          <small>"{level.lane_count()} lanes"</small>
+          <small>"{level.layout().lane_count()} lanes"</small>
           best = game.records.on(level)
           if best is some(found) { <time>{clock(found.ticks)}</time> }
           <StarRow stars={best?.stars else 0}/>
@@ -42,8 +40,8 @@ pub view Menu() {
       }
     </div>
     <footer>
-      <p class="advice">{advice(@chosen)}</p>
-      <button class="primary" autofocus on.click={game.start(@chosen)}>"Start"</button>
+      <p class="advice">{advice(game.level)}</p>
+      <button class="primary" autofocus on.click={game.start(game.level)}>"Start"</button>
     </footer>
   </section>
 }
@@ -81,8 +79,8 @@ pub view PauseDialog() {
       <shortcuts.Sheet commands={keys.commands}/>
       <div class="row">
         <button class="primary" autofocus on.click={game.resume()}>"Resume"</button>
-        <button on.click={game.start(game.crossing.level)}>"Start over"</button>
-        <button on.click={game.show_menu(game.crossing.level)}>"All roads"</button>
+        <button on.click={game.start(game.level)}>"Start over"</button>
+        <button on.click={game.show_menu(game.level)}>"All roads"</button>
       </div>
     </div>
   </Dialog>

@@ -9,7 +9,7 @@ import ./stars { Star }
 import ./words { clock, long_time }
 
 pub view Report() {
-  live level = game.crossing.level
+  live level = game.level
 
   <AlertDialog
     class="report"
@@ -57,7 +57,7 @@ view Awards() {
       if is_unruffled(game.crossing) { "No close calls" } else { {@close_calls} }
     </Award>
     <Award is_earned={is_within_par(game.crossing)}>
-      "{game.crossing.flaps.with_noun("flap")}, par {game.crossing.level.par}"
+      "{game.crossing.flaps.with_noun("flap")}, par {game.crossing.layout.par()}"
     </Award>
   </ul>
 }

@@ -3,13 +3,14 @@ import test_tabs { BrowserTab, css, role, wait }
 import ./helpers { Move, follow_tips, open_game, score }
 import ./rules/crossing { Crossing }
 import ./rules/journal { Journal }
+import ./rules/level { Level }
 import ./rules/units { Offset }
 
 with test_tabs
 
 // Plays the same moves straight on the rules, to know what the page ought to show.
 fn replay(moves: [Move]) -> (Crossing, Journal) {
-  var crossing = Crossing(:mill_lane, 1), journal = Journal(), ticks_home = 0
+  var crossing = Crossing(Level.mill_lane.layout(), 1), journal = Journal(), ticks_home = 0
   all_moves = [Move.wait, Move.wait] + moves
   for tick in 0..10_000 {
     move = all_moves.get(tick / 3) else :wait

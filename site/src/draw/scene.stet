@@ -9,11 +9,12 @@ import ./hints
 import ./point { Point, easing, meters, point_of }
 import ./scenery { Prop }
 import ./shapes { Pen, on_map }
-import ./theme { theme_of }
+import ./theme { Theme }
 import ./traffic { Sprite }
 import ./weather
 
 pub type Scene {
+  theme: Theme,
   props: List<Prop>,
   puppets: List<Puppet>,
   effects: List<Effect> = [],
@@ -24,8 +25,9 @@ pub type Scene {
   time: F64 = 0.0,
 }
 
-pub fn Scene.new(crossing: Crossing) -> Scene {
+pub fn Scene.new(crossing: Crossing, theme: Theme) -> Scene {
   Scene {
+    theme,
     props: scenery.plant(crossing.highway),
     puppets: crossing.brood.ducks.map(duck => Puppet { at: point_of(duck.spot) }),
     focus: wanted_focus(crossing),
@@ -97,11 +99,11 @@ pub fn Scene.draw(
 }
 
 fn Scene.draw_world(self, pen: Pen, crossing: Crossing, camera: Camera, sprites: [Sprite]) {
-  theme = theme_of(crossing.level)
-  scenery.draw(pen, camera, theme, crossing.highway, @props, @time)
+  visibility = meters(crossing.layout.weather.visibility)
+  scenery.draw(pen, camera, @theme, crossing.highway, @props, @time)
   for sprite in sprites { hints.draw_blind_spot(pen, sprite) }
   for sprite in sprites { traffic.draw(pen, sprite) }
-  weather.draw(pen, theme, @puppets[0].at, meters(crossing.level.visibility), sprites, @time)
+  weather.draw(pen, @theme, @puppets[0].at, visibility, sprites, @time)
   if crossing.phase != :arrived { hints.draw_gaps(pen, camera, crossing) }
   for sprite in sprites { traffic.draw_lamps(pen, sprite, @time) }
   ducks.draw(pen, @puppets, crossing.flapping > 0, scenery.shore_of(crossing.highway), @time)

@@ -1,7 +1,8 @@
 import ../rules/crossing { Crossing }
+import ../rules/level { Level }
 
 test "each vehicle is drawn where the rules have it, on either side of the road" {
-  highway = Crossing(:marsh_causeway, 1).highway
+  highway = Crossing(Level.marsh_causeway.layout(), 1).highway
   shown = sprites(highway, Camera(1280.0, 720.0, 18.0, 0.0), 0.0)
   for heading in Heading.all { expect shown.count(sprite => sprite.heading == heading) >= 8 }
   for sprite in shown {

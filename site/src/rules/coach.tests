@@ -12,7 +12,7 @@ fn follow_coach(
   first_tick: Int = 0,
   only_tips: Bool = false,
 ) -> Crossing {
-  var crossing = Crossing(level, seed)
+  var crossing = Crossing(level.layout(), seed)
   for _ in 0..first_tick { _ = crossing.advance(Offset {}) }
   var heard = List.filled(lag, Tip.wait_for_eye)
   while crossing.phase != :arrived and crossing.ticks < first_tick + 120 * ticks_per_second {
@@ -118,7 +118,7 @@ test "walking straight into the river is enough to bring the last duckling off t
 }
 
 test "the way that the menu's demonstration takes gets across" {
-  var crossing = Crossing(:mill_lane, each(0..4))
+  var crossing = Crossing(Level.mill_lane.layout(), each(0..4))
   for _ in 0..25 * ticks_per_second {
     if tip(crossing) == :flap { _ = crossing.flap() }
     step = way(crossing)

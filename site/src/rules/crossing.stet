@@ -3,7 +3,7 @@ import ./aim
 import ./brood { Brood, is_in_danger_nearby, is_one_step_on, waddle }
 import ./highway { Highway }
 import ./highway_code { coming_toward, is_fair_on_each_road }
-import ./level { Level }
+import ./layout { Layout }
 import ./sight { Figure, Pose }
 import ./units { Lane, Offset, Spot, lane_width, meter, takeoff_ticks, ticks_per_second }
 import ./vehicle { patience }
@@ -31,7 +31,7 @@ pub type Phase = walking | fluttering | arrived
 pub type Event = caught_eye(Lane) | close_call(Spot) | horn | reached_island | reached_home
 
 pub type Crossing {
-  pub readonly level: Level,
+  pub readonly layout: Layout,
   pub readonly highway: Highway,
   pub readonly brood: Brood,
   pub readonly phase: Phase = :walking,
@@ -47,7 +47,7 @@ pub type Crossing {
   pub readonly close_calls: Int = 0,
 }
   claim not @highway.roads.is_empty()
-  claim is_laid_out(@highway, @level)
+  claim is_laid_out(@highway, @layout)
   // The refuge is on grass, and short of the far bank.
   claim every road in @highway.roads { not road.plan.start() < @refuge.y < road.plan.end() }
   claim @refuge.y == start.y or is_on_middle_strip(@refuge.y, @highway)
@@ -58,16 +58,16 @@ pub type Crossing {
   // A brood that has arrived stays across.
   claim if @phase == :arrived { @brood.is_beyond(@highway.far_edge()) }
 
-spec fn is_laid_out(highway: Highway, level: Level) -> Bool {
+spec fn is_laid_out(highway: Highway, layout: Layout) -> Bool {
   roads = highway.roads
-  roads.size == (if level.far_lanes == 0 { 1 } else { 2 })
+  roads.size == (if layout.far_lanes == 0 { 1 } else { 2 })
     and roads[0].plan.heading == :east
     and roads[0].plan.first_lane == 0
-    and roads[0].plan.last_lane == level.near_lanes - 1
-    and if level.far_lanes > 0 {
+    and roads[0].plan.last_lane == layout.near_lanes - 1
+    and if layout.far_lanes > 0 {
       roads[1].plan.heading == :west
-        and roads[1].plan.first_lane == level.near_lanes + 1
-        and roads[1].plan.last_lane == level.near_lanes + level.far_lanes
+        and roads[1].plan.first_lane == layout.near_lanes + 1
+        and roads[1].plan.last_lane == layout.near_lanes + layout.far_lanes
     }
 }
 
@@ -92,12 +92,12 @@ spec fn is_at_refuge(crossing: Crossing) -> Bool {
     and every duck in crossing.brood.ducks { duck.height == 0 and duck.spot.y == crossing.refuge.y }
 }
 
-pub fn Crossing.new(level: Level, seed: Int) -> Crossing {
-  claim result.phase == :walking and result.level == level and is_at_refuge(result)
+pub fn Crossing.new(layout: Layout, seed: Int) -> Crossing {
+  claim result.phase == :walking and result.layout == layout and is_at_refuge(result)
   claim result.refuge.y < 0
   claim (result.ticks, result.flaps, result.close_calls, result.flapping) == (0, 0, 0, 0)
 
-  Crossing { level, highway: Highway(level.plans(), seed), brood: Brood(start) }
+  Crossing { layout, highway: Highway(layout.plans(), seed), brood: Brood(start) }
 }
 
 // This is the harm that the claims above rule out, in terms that share nothing with it.
@@ -360,8 +360,8 @@ fn Crossing.take_stock(edit self, edit events: List<Event>) {
 }
 
 fn Crossing.update_refuge(edit self, edit events: List<Event>) {
-  island = @level.near_lanes * lane_width
-  if @level.far_lanes > 0 and not @is_past_island() and @brood.is_beyond(island) {
+  island = @layout.near_lanes * lane_width
+  if @layout.far_lanes > 0 and not @is_past_island() and @brood.is_beyond(island) {
     @refuge.y = island + lane_width / 2
     events.push(:reached_island)
   }

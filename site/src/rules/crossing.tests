@@ -3,6 +3,7 @@ import random
 import ./coach
 import ./driver { hardest_braking, tap_ticks }
 import ./helpers { wait_for_target }
+import ./level { Level }
 import ./vehicle { Vehicle }
 
 const north = Offset { y: 1000 }
@@ -19,7 +20,7 @@ fn surprised_lanes(crossing: Crossing) -> List<Int> {
 }
 
 test "walking straight out is a close call, and the brood flutters back to the bank" {
-  var crossing = Crossing(each(Level.all), 1)
+  var crossing = Crossing(each(Level.all).layout(), 1)
   while crossing.phase == :walking { _ = crossing.advance(north) }
   expect crossing.phase == :fluttering and crossing.close_calls == 1
   expect not crossing.flap()
@@ -30,7 +31,7 @@ test "walking straight out is a close call, and the brood flutters back to the b
 }
 
 test "a flap catches one driver's eye, and the next flap goes to the next lane" {
-  var crossing = Crossing(:mill_lane, 1)
+  var crossing = Crossing(Level.mill_lane.layout(), 1)
   wait_for_target(edit crossing)
   expect crossing.flap()
   expect crossing.advance(Offset {}) == [:caught_eye(0)]
@@ -50,7 +51,7 @@ fn just_startled(crossing: Crossing) -> Int {
 // Each carriageway numbers its own vehicles, and in these games two with the same id can see her.
 test "a flap doesn't startle a second driver on the other carriageway" {
   first_flap = each(60, 135)
-  var crossing = Crossing(:night_freeway, 1)
+  var crossing = Crossing(Level.night_freeway.layout(), 1)
   for tick in 0..500 {
     if tick >= first_flap and coach.tip(crossing) == :flap { _ = crossing.flap() }
     way = coach.way(crossing)
@@ -64,7 +65,7 @@ test "a flap doesn't startle a second driver on the other carriageway" {
 // In these games, a van comes between the mother and the driver in the very tick that she flaps.
 test "a flap goes on until a driver has really seen it" {
   first_flap = each(105, 150)
-  var crossing = Crossing(:mill_lane, 1), caught = 0
+  var crossing = Crossing(Level.mill_lane.layout(), 1), caught = 0
   for tick in 0..300 {
     if tick >= first_flap and coach.tip(crossing) == :flap { _ = crossing.flap() }
     way = coach.way(crossing)
@@ -78,7 +79,7 @@ test "a flap goes on until a driver has really seen it" {
 
 // Turns a place along that vehicle's road into one on the map, and also back again.
 fn on_map(crossing: Crossing, vehicle: Vehicle, x: Int) -> Int {
-  if vehicle.lane < crossing.level.near_lanes { x } else { -x }
+  if vehicle.lane < crossing.layout.near_lanes { x } else { -x }
 }
 
 fn all_vehicles(crossing: Crossing) -> List<Vehicle> {
@@ -104,7 +105,7 @@ fn is_screened(crossing: Crossing, driver: Vehicle, slack: Int) -> Bool {
 
 // She stops the three near lanes from the bank, and then flaps at the far side.
 test "a van or a truck hides her flap from the other carriageway too" {
-  var crossing = Crossing(:night_freeway, 1)
+  var crossing = Crossing(Level.night_freeway.layout(), 1)
   for _ in 0..145 {
     if aim.target(crossing.highway, crossing.mother()) is some((0, _)) { _ = crossing.flap() }
     _ = crossing.advance(Offset {})
@@ -125,7 +126,7 @@ test "a van or a truck hides her flap from the other carriageway too" {
 // Whether she's well within that driver's view, and far enough off for a glance.
 fn is_in_plain_view(crossing: Crossing, driver: Vehicle) -> Bool {
   distance = on_map(crossing, driver, crossing.mother().x) - driver.front
-  7000 <= distance <= crossing.level.visibility
+  7000 <= distance <= crossing.layout.weather.visibility
     and (crossing.mother().y - driver.y).abs() <= distance
     and not is_screened(crossing, driver, 100)
 }
@@ -144,7 +145,7 @@ fn check_eye(crossing: Crossing) {
 test "wherever she flaps from, it's at the nearest driver with a clear view over the whole map" {
   set_time_limit(120s)
   seed = each(0..3)
-  var rng = random.new(seed), crossing = Crossing(each(Level.all), seed)
+  var rng = random.new(seed), crossing = Crossing(each(Level.all).layout(), seed)
   var way = Offset {}, startled = 0
   for _ in 0..30 * ticks_per_second {
     if rng.chance(0.05) {
@@ -169,7 +170,7 @@ test "wherever she flaps from, it's at the nearest driver with a clear view over
 }
 
 test "she has breath for three flaps, and gets one back every two seconds on the grass" {
-  var crossing = Crossing(:airport_run, 1)
+  var crossing = Crossing(Level.airport_run.layout(), 1)
   for _ in 0..3 {
     while not crossing.flap() { _ = crossing.advance(Offset {}) }
   }
@@ -181,14 +182,17 @@ test "she has breath for three flaps, and gets one back every two seconds on the
 }
 
 test "the mother can't wander off the map" {
-  var crossing = Crossing(:mill_lane, 1)
+  var crossing = Crossing(Level.mill_lane.layout(), 1)
   _ = play(edit crossing, 15, way: Offset { x: 1000, y: -1000 })
   expect crossing.mother() == Spot { x: 28_000, y: -3000 }
 }
 
 // Wanders about, mostly toward the river, and checks after every tick what no claim covers.
 fn play_at_random(level: Level, seed: Int) {
-  var rng = random.new(seed), crossing = Crossing(level, seed), way = Offset {}, ticks_aloft = 0
+  var rng = random.new(seed)
+  var crossing = Crossing(level.layout(), seed)
+  var way = Offset {}
+  var ticks_aloft = 0
   for _ in 0..40 * ticks_per_second {
     if rng.chance(0.1) {
       way = Offset { x: rng.between(-1000, 1000), y: rng.between(-500, 1000) }
@@ -216,7 +220,7 @@ test "in random play, brakes are enough, a flap startles one driver, and every f
 
 test "without a flap, there's no moment at which the brood can just walk over" {
   set_time_limit(120s)
-  var waiting = Crossing(each(Level.all), 1)
+  var waiting = Crossing(each(Level.all).layout(), 1)
   for _ in 0..100 {
     for _ in 0..4 { _ = waiting.advance(Offset {}) }
     var rash = copy waiting

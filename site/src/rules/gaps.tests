@@ -9,7 +9,7 @@ import ./units { Offset, lane_width, stride, takeoff_ticks, ticks_per_second }
 
 test "left alone, the traffic never leaves a gap for even one duck to cross a lane" {
   set_time_limit(120s)
-  var crossing = Crossing(each(Level.all), 1)
+  var crossing = Crossing(each(Level.all).layout(), 1)
   ticks_to_cross = lane_width / waddle
   for _ in 0..60 {
     for _ in 0..ticks_per_second { _ = crossing.advance(Offset {}) }
@@ -30,7 +30,7 @@ fn last_gap(crossing: Crossing) -> Gap {
 }
 
 test "a flap opens gaps, and they ripple backward along the lane" {
-  var crossing = Crossing(:mill_lane, each(1, 2, 3))
+  var crossing = Crossing(Level.mill_lane.layout(), each(1, 2, 3))
   wait_for_target(edit crossing)
   expect crossing.flap()
   for _ in 0..3 * ticks_per_second { _ = crossing.advance(Offset {}) }
@@ -53,7 +53,7 @@ fn would_frighten(start: Vehicle, duck: Figure, visibility: Visibility) -> Bool 
 
 // At this moment, a truck is coming through the fog at full speed, with a long hole ahead of it.
 test "it isn't green where a truck would see a duckling too late, and lose it under the hood" {
-  var crossing = Crossing(:marsh_causeway, 1)
+  var crossing = Crossing(Level.marsh_causeway.layout(), 1)
   for tick in 0..=590 {
     if 186 <= tick < 400 and coach.tip(crossing) == :flap { _ = crossing.flap() }
     _ = crossing.advance(Offset {})
@@ -95,7 +95,7 @@ fn check_green(road: Road, lane: Lane) -> Int {
 
 test "on every road, the next driver stops in time for a duckling anywhere on the green" {
   set_time_limit(120s)
-  var crossing = Crossing(each(Level.all), each(1, 2)), gaps = 0
+  var crossing = Crossing(each(Level.all).layout(), each(1, 2)), gaps = 0
   for tick in 0..40 * ticks_per_second {
     if coach.tip(crossing) == :flap { _ = crossing.flap() }
     way = coach.way(crossing)

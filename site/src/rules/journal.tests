@@ -1,5 +1,6 @@
 import ./coach
 import ./helpers { wait_for_target }
+import ./level { Level }
 import ./vehicle { Vehicle }
 
 fn watch(edit journal: Journal, edit crossing: Crossing, seconds: Int) {
@@ -10,7 +11,7 @@ fn watch(edit journal: Journal, edit crossing: Crossing, seconds: Int) {
 }
 
 test "while nothing happens, nobody is delayed and only the last moments are kept" {
-  var crossing = Crossing(:marsh_causeway, 1), journal = Journal()
+  var crossing = Crossing(Level.marsh_causeway.layout(), 1), journal = Journal()
   watch(edit journal, edit crossing, 10)
   expect journal.drivers_slowed() == 0 and journal.ticks_lost() == 0 and journal.longest_queue == 0
   expect journal.snapshots.map(snapshot => snapshot.tick) == List.filled_by(10, i => 240 + 6 * i)
@@ -22,7 +23,7 @@ test "while nothing happens, nobody is delayed and only the last moments are kep
 }
 
 test "the figures agree with a count that's kept by hand" {
-  var crossing = Crossing(:mill_lane, 1), journal = Journal()
+  var crossing = Crossing(Level.mill_lane.layout(), 1), journal = Journal()
   wait_for_target(edit crossing)
   expect crossing.flap()
 
@@ -50,7 +51,7 @@ test "the figures agree with a count that's kept by hand" {
 
 test "a long crossing is thinned evenly, and keeps its beginning" {
   set_time_limit(120s)
-  var crossing = Crossing(:mill_lane, 1), journal = Journal()
+  var crossing = Crossing(Level.mill_lane.layout(), 1), journal = Journal()
   wait_for_target(edit crossing)
   expect crossing.flap()
   watch(edit journal, edit crossing, 170)
@@ -64,7 +65,7 @@ fn middle_of(vehicle: Vehicle) -> Int {
 
 test "on a divided road, a thinned journal agrees with a plain record of every tick" {
   set_time_limit(120s)
-  var crossing = Crossing(:marsh_causeway, 1), journal = Journal()
+  var crossing = Crossing(Level.marsh_causeway.layout(), 1), journal = Journal()
   var history = List<List<Vehicle>>(), slowed = Set<(Bool, Int)>(), queue = 0, lost = 0.0
   for tick in 0..100 * ticks_per_second {
     if coach.tip(crossing) == :flap { _ = crossing.flap() }

@@ -1,19 +1,16 @@
-// The roads that there are to cross.
-import ./road { Plan }
-import ./sight { Visibility }
+// The five roads that are crossed one at a time.
+import ./layout { Layout, Weather }
 import ./vehicle { Kind }
 
 // Every game on a road begins with the same traffic, so that its times can be compared.
 pub const traffic_seed = 1
 
-// `far_lanes` run the other way, beyond a strip of grass. `par` is the most flaps that earn a star.
-pub table Level | title: Str | near_lanes: Int | far_lanes: Int | visibility: Visibility
-    | par: Int {
-  mill_lane      | "Mill Lane"      | 2 | 0 | 30_000 | 2
-  quarry_road    | "Quarry Road"    | 3 | 0 | 30_000 | 3
-  marsh_causeway | "Marsh Causeway" | 2 | 2 | 16_000 | 4
-  airport_run    | "Airport Run"    | 4 | 0 | 30_000 | 4
-  night_freeway  | "Night Freeway"  | 3 | 3 | 24_000 | 6
+pub table Level  | title: Str       | near_lanes: Int | far_lanes: Int | weather: Weather {
+  mill_lane      | "Mill Lane"      | 2               | 0              | :clear
+  quarry_road    | "Quarry Road"    | 3               | 0              | :clear
+  marsh_causeway | "Marsh Causeway" | 2               | 2              | :fog
+  airport_run    | "Airport Run"    | 4               | 0              | :clear
+  night_freeway  | "Night Freeway"  | 3               | 3              | :night
 }
 
 pub table advice(level: Level) -> Str {
@@ -34,29 +31,8 @@ fn Level.mix(self) -> List<Kind> {
   }
 }
 
-pub fn Level.plans(self) -> List<Plan> {
-  near = Plan {
-    heading: :east,
-    first_lane: 0,
-    last_lane: @near_lanes - 1,
-    mix: @mix(),
-    visibility: @visibility,
-  }
-
-  if @far_lanes == 0 { return [near] }
-
-  // The strip of grass takes up the number of one lane.
-  [
-    near,
-    Plan {
-      ..near,
-      heading: :west,
-      first_lane: @near_lanes + 1,
-      last_lane: @near_lanes + @far_lanes,
-    },
-  ]
+pub fn Level.layout(self) -> Layout {
+  Layout { near_lanes: @near_lanes, far_lanes: @far_lanes, weather: @weather, mix: @mix() }
 }
-
-pub fn Level.lane_count(self) -> Int { @near_lanes + @far_lanes }
 
 pub fn Level.next(self) -> Level? { Level.all.get(Int(self) + 1) }

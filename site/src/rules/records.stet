@@ -15,14 +15,16 @@ Records is Json
 
 pub fn is_unruffled(crossing: Crossing) -> Bool { crossing.close_calls == 0 }
 
-pub fn is_within_par(crossing: Crossing) -> Bool { crossing.flaps <= crossing.level.par }
+pub fn is_within_par(crossing: Crossing) -> Bool { crossing.flaps <= crossing.layout.par() }
 
 pub fn outcome(crossing: Crossing) -> Best? {
   claim (result is not none) == (crossing.phase == :arrived)
   claim if result is some(best) {
     best.ticks == crossing.ticks
-      and (best.stars == 3) == (crossing.close_calls == 0 and crossing.flaps <= crossing.level.par)
-      and (best.stars == 1) == (crossing.close_calls != 0 and crossing.flaps > crossing.level.par)
+      and (best.stars == 3)
+        == (crossing.close_calls == 0 and crossing.flaps <= crossing.layout.par())
+      and (best.stars == 1)
+        == (crossing.close_calls != 0 and crossing.flaps > crossing.layout.par())
   }
 
   if crossing.phase != :arrived { return none }

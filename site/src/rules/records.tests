@@ -4,7 +4,7 @@ import ./units { Offset, ticks_per_second }
 
 // Takes every tip, after making that many pointless flaps, and perhaps one rash step.
 fn cross(extra_flaps: Int, is_rash: Bool) -> Crossing {
-  var crossing = Crossing(:mill_lane, 1)
+  var crossing = Crossing(Level.mill_lane.layout(), 1)
   while is_rash and crossing.close_calls == 0 { _ = crossing.advance(Offset { y: 1000 }) }
   while crossing.flaps < extra_flaps {
     _ = crossing.flap()
@@ -39,7 +39,7 @@ test "every road's three stars can be earned, by someone who picks their moment"
   set_time_limit(120s)
   level = each(Level.all)
   patience = [2, 4, 7, 12, 3][Int(level)] * ticks_per_second
-  var crossing = Crossing(level, traffic_seed)
+  var crossing = Crossing(level.layout(), traffic_seed)
   while crossing.phase != :arrived and crossing.ticks < 60 * ticks_per_second {
     if crossing.ticks >= patience and coach.tip(crossing) == :flap { _ = crossing.flap() }
     way = coach.way(crossing)
