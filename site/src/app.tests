@@ -1,6 +1,10 @@
 import test_tabs { BrowserTab, css, wait }
 
-import ./helpers { open_game, open_menu, tip }
+import ./helpers { open_game, open_menu, score, tip }
+import ./rules/crossing { Crossing }
+import ./rules/level { Level }
+import ./rules/units { Offset }
+import ./rules/vehicle { Vehicle }
 
 with test_tabs
 
@@ -81,4 +85,76 @@ test "an eye marks the driver whom a flap would catch, until she has" {
   tab.press("space")
   wait(200ms)
   expect not is_eye_in_near_lane(tab)
+}
+
+// Plays a tenth of a second on the page, and the same on the rules.
+fn play_both(tab: BrowserTab, edit crossing: Crossing, is_walking: Bool = false) {
+  if is_walking { tab.key_down("up") }
+  wait(100ms)
+  if is_walking { tab.key_up("up") }
+  for _ in 0..3 {
+    _ = crossing.advance(Offset { y: if is_walking { 1000 } else { 0 } })
+  }
+}
+
+fn open_both() -> (BrowserTab, Crossing) {
+  var crossing = Crossing(Level.mill_lane.layout(), 1)
+  for _ in 0..6 { _ = crossing.advance(Offset {}) }
+  (open_game(), crossing)
+}
+
+// The ids of the near lane's vehicles that have a ring along their far side.
+fn ringed(tab: BrowserTab, crossing: Crossing) -> List<Int> {
+  shown =
+    crossing.highway.roads[0].vehicles.filter(it => it.lane == 0 and -20_000 < it.front < 22_000)
+  shown
+    .filter(it => {
+      x = 542.0 + F64(it.front - it.kind.length / 2) / 48.0
+      color = tab.color_at(css("#stage"), x, 373.0 - F64(it.y + it.kind.half_width + 700) / 48.0)
+      (color.r, color.g, color.b) == (255, 45, 85)
+    })
+    .map(it => it.id)
+}
+
+// The near lane's last vehicle that hasn't yet reached the mother.
+fn next_to_come(crossing: Crossing) -> Vehicle {
+  coming = crossing.highway.roads[0].vehicles.filter(it => it.lane == 0 and it.front < 6000)
+  coming.max_by(it => it.front) else panic("the lane is empty")
+}
+
+fn check_ring_until_landed(tab: BrowserTab, edit crossing: Crossing, id: Int, said: Str) {
+  expect crossing.phase == :fluttering and score(tab)[2] == "1"
+  while crossing.phase == :fluttering {
+    expect tip(tab) == said and ringed(tab, crossing) == [id]
+    play_both(tab, edit crossing)
+  }
+
+  expect tip(tab) != said and ringed(tab, crossing).is_empty()
+}
+
+test "a car that she steps in front of is ringed until they land, and the tip says why" {
+  set_time_limit(120s)
+  var (tab, crossing) = open_both()
+  for _ in 0..3 { play_both(tab, edit crossing, is_walking: true) }
+  while not 0 < next_to_come(crossing).front < 1500 { play_both(tab, edit crossing) }
+  car = next_to_come(crossing)
+  expect car.speed > 0 and ringed(tab, crossing).is_empty()
+  while crossing.phase == :walking { play_both(tab, edit crossing, is_walking: true) }
+  said = "That driver came too near! All are safe, and flying back."
+  check_ring_until_landed(tab, edit crossing, car.id, said)
+}
+
+test "a driver who is kept waiting is ringed, and the tip names the horn" {
+  set_time_limit(120s)
+  var (tab, crossing) = open_both()
+  tab.press("space")
+  expect crossing.flap()
+  while not tip(tab).ends_with("Go!") { play_both(tab, edit crossing) }
+  while crossing.mother().y < 1500 { play_both(tab, edit crossing, is_walking: true) }
+  for _ in 0..30 { play_both(tab, edit crossing) }
+  driver = next_to_come(crossing)
+  expect driver.speed == 0
+  while crossing.phase == :walking { play_both(tab, edit crossing) }
+  said = "That driver sounded the horn! All are safe, and flying back."
+  check_ring_until_landed(tab, edit crossing, driver.id, said)
 }

@@ -4,7 +4,7 @@ import ./helpers { follow_tips, open_game, score, tip }
 
 with test_tabs
 
-const too_close = "A close call! Everyone is safe, and flying back."
+const too_close = "That driver came too near! All are safe, and flying back."
 
 test "doing what the tips say gets all nine across" {
   set_time_limit(120s)

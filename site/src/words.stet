@@ -11,7 +11,8 @@ pub table tip_text(tip: Tip) -> Str {
   :rest         => "Out of breath. It comes back on the grass."
   :gather       => "Walk along the grass, until all nine are on it."
   :lead_on      => "On to the river, until all nine are over!"
-  :fluttering   => "A close call! Everyone is safe, and flying back."
+  :too_near     => "That driver came too near! All are safe, and flying back."
+  :honked_at    => "That driver sounded the horn! All are safe, and flying back."
   :home         => "All nine are across!"
 }
 

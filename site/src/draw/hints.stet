@@ -41,6 +41,25 @@ pub fn draw_blind_spot(pen: Pen, sprite: Sprite) {
   })
 }
 
+// Rings the vehicle that sent the brood flying back.
+pub fn draw_blame(pen: Pen, crossing: Crossing, sprites: [Sprite]) {
+  fright = crossing.fright else return
+  sprite = sprites.first_where(it => it.heading == fright.heading and it.vehicle.id == fright.id)
+    else return
+
+  kind = sprite.vehicle.kind
+  (length, half) = (meters(kind.length), meters(kind.half_width) + 0.7)
+  sprite.draw_in_place(pen, () => {
+    pen.begin_path()
+    pen.round_rect(-length - 0.9, -half, length + 1.8, 2.0 * half, half)
+    for (color, width) in [("white", 0.5), ("#ff2d55", 0.3)] {
+      pen.stroke_style = color
+      pen.line_width = width
+      pen.stroke()
+    }
+  })
+}
+
 // The rest are drawn in pixels, so that they stay upright and readable at any scale.
 pub fn draw_eye_contact(
   pen: Pen,

@@ -106,5 +106,6 @@ fn Scene.draw_world(self, pen: Pen, crossing: Crossing, camera: Camera, sprites:
   weather.draw(pen, @theme, @puppets[0].at, visibility, sprites, @time)
   if crossing.phase != :arrived { hints.draw_gaps(pen, camera, crossing) }
   for sprite in sprites { traffic.draw_lamps(pen, sprite, @time) }
+  hints.draw_blame(pen, crossing, sprites)
   ducks.draw(pen, @puppets, crossing.flapping > 0, scenery.shore_of(crossing.highway), @time)
 }

@@ -43,6 +43,10 @@ pub spec fn is_one_step_on(before: Brood, after: Brood) -> Bool {
   }
 }
 
+pub spec fn is_a_step_away(brood: Brood, spot: Spot) -> Bool {
+  any duck in brood.ducks { is_within_a_step(duck.spot, spot) }
+}
+
 pub spec fn is_in_danger_nearby(brood: Brood, highway: Highway) -> Bool {
   any duck in brood.ducks {
     any spot: Spot {
@@ -61,6 +65,10 @@ pub fn Brood.walk(edit self, way: Offset, highway: Highway) -> Spot? {
   claim is_one_step_on(old self, self)
   claim if result is not none {
     identical(self, old self) and is_in_danger_nearby(self, highway)
+  }
+
+  claim if result is some(spot) and @is_on_foot() {
+    is_a_step_away(self, spot) and not highway.is_clear(spot, takeoff_ticks)
   }
 
   // No duckling goes farther back than the duck that it follows.

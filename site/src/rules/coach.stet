@@ -13,14 +13,18 @@ pub type Tip =
   | rest
   | gather
   | lead_on
-  | fluttering
+  | too_near
+  | honked_at
   | home
 
 // From farther back than this, a gap in the next lane goes by before she can reach it.
 const ready_distance = 1200
 
 pub fn tip(crossing: Crossing) -> Tip {
-  if crossing.phase == :fluttering { return :fluttering }
+  if crossing.fright is some(fright) {
+    return if fright.cause == :horn { :honked_at } else { :too_near }
+  }
+
   if crossing.phase == :arrived { return :home }
   if is_gathering(crossing) { return :gather }
   lane = next_lane(crossing) else return :lead_on

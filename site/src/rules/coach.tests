@@ -92,6 +92,7 @@ test "once the brood has reached the middle strip, a close call sends it back on
   expect crossing.is_past_island() and tip(crossing) != :gather
 
   while crossing.phase == :walking { _ = crossing.advance(Offset { y: 1000 }) }
+  expect crossing.fright?.heading == :west and tip(crossing) == :too_near
   while crossing.phase == :fluttering { _ = crossing.advance(Offset {}) }
   expect crossing.brood.ducks.all(duck => duck.spot.y == 9000)
 }

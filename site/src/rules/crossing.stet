@@ -1,6 +1,7 @@
 // One attempt to get the brood over a highway.
 import ./aim
-import ./brood { Brood, is_in_danger_nearby, is_one_step_on, waddle }
+import ./brood { Brood, is_a_step_away, is_in_danger_nearby, is_one_step_on, waddle }
+import ./fright { Fright }
 import ./highway { Highway }
 import ./highway_code { coming_toward, is_fair_on_each_road }
 import ./layout { Layout }
@@ -35,6 +36,8 @@ pub type Crossing {
   pub readonly highway: Highway,
   pub readonly brood: Brood,
   pub readonly phase: Phase = :walking,
+  // Why the brood is flying back.
+  pub readonly fright: Fright? = none,
   // Where a close call sends the brood: the last grass that they have all reached.
   pub readonly refuge: Spot = start,
   pub readonly breath: Int = full_breath,
@@ -55,6 +58,8 @@ pub type Crossing {
   claim every duck in @brood.ducks { duck.is_safe(@highway) }
   // So the brood never walks on after a close call, since a duck can only escape one by taking off.
   claim if @phase == :walking { @brood.is_on_foot() }
+  // The cause of a close call is there to show for just as long as the flight lasts.
+  claim (@fright is not none) == (@phase == :fluttering)
   // A brood that has arrived stays across.
   claim if @phase == :arrived { @brood.is_beyond(@highway.far_edge()) }
 
@@ -185,6 +190,21 @@ spec fn is_undisturbed(crossing: Crossing) -> Bool {
   }
 }
 
+// The vehicle that's blamed is sounding its horn, or could reach somewhere within a step of a duck.
+spec fn is_to_blame(blamed: Fright, highway: Highway, brood: Brood) -> Bool {
+  any road in highway.roads {
+    road.plan.heading == blamed.heading and any vehicle in road.vehicles {
+      vehicle.id == blamed.id and match blamed.cause {
+        :horn => vehicle.mood.waited >= patience(vehicle.kind)
+        :too_near => any spot: Spot {
+          x = if blamed.heading == :east { spot.x } else { -spot.x }
+          is_a_step_away(brood, spot) and vehicle.could_reach(x, spot.y, takeoff_ticks)
+        }
+      }
+    }
+  }
+}
+
 // What there is for a driver to see: each duck that's on its feet, where it really is.
 spec fn standing_ducks(brood: Brood, mothers_pose: Pose) -> [Figure] {
   range_list(0, brood.ducks.size).filter(place => brood.ducks[place].height == 0).map(place => {
@@ -221,6 +241,15 @@ pub fn Crossing.advance(edit self, way: Offset) -> List<Event> {
   }
 
   claim result.any(event => event is :close_call(_) | :horn) == (@close_calls != old @close_calls)
+
+  // The blame goes to the vehicle that caused the close call, and stays there until they land.
+  claim if @fright is some(blamed) {
+    if old @phase == :fluttering {
+      @fright == old @fright
+    } else {
+      is_to_blame(blamed, @highway, old @brood)
+    }
+  }
 
   // The refuge follows a walking brood, and stays put for a fluttering one.
   claim if @phase == :walking {
@@ -313,14 +342,15 @@ fn Crossing.move(edit self, pose: Pose, step: Offset, edit events: List<Event>) 
   }
 
   if @phase == :walking {
-    fright = if @highway.is_honking() {
-      :horn
+    if @highway.is_honking() {
+      @fright = fright.from_horn(@highway)
+      events.push(:horn)
     } else {
       spot = @brood.walk(step, @highway) else return
-      Event.close_call(spot)
+      @fright = fright.at_spot(@highway, spot)
+      events.push(:close_call(spot))
     }
 
-    events.push(fright)
     @phase = :fluttering
     @close_calls += 1
     @flapping = 0
@@ -350,7 +380,11 @@ fn Crossing.take_stock(edit self, edit events: List<Event>) {
 
   @ticks += 1
   if @highway.is_grass(@mother().y) { @breath = min(@breath + 1, full_breath) }
-  if @phase == :fluttering and @brood.has_landed_at(@refuge) { @phase = :walking }
+  if @phase == :fluttering and @brood.has_landed_at(@refuge) {
+    @phase = :walking
+    @fright = none
+  }
+
   if @phase == :walking { @update_refuge(edit events) }
 
   if @brood.is_beyond(@highway.far_edge()) {

@@ -187,6 +187,25 @@ test "the mother can't wander off the map" {
   expect crossing.mother() == Spot { x: 28_000, y: -3000 }
 }
 
+// The one vehicle that's blamed is honking, or has a duck just ahead of it or at its side.
+fn check_blame(crossing: Crossing, events: [Event]) {
+  blamed = crossing.fright else panic("nobody is blamed")
+  [vehicle] = all_vehicles(crossing).filter(it => {
+    it.id == blamed.id and (it.lane < crossing.layout.near_lanes) == (blamed.heading == :east)
+  }) else panic("the vehicle isn't there")
+
+  expect (blamed.cause == :horn) == events.has(:horn)
+  expect if blamed.cause == :horn {
+    vehicle.is_honking()
+  } else {
+    crossing.brood.ducks.any(duck => {
+      x = on_map(crossing, vehicle, duck.spot.x)
+      vehicle.rear() - 400 <= x <= vehicle.front + 600 + vehicle.speed / 4
+        and (duck.spot.y - vehicle.y).abs() <= 2000
+    })
+  }
+}
+
 // Wanders about, mostly toward the river, and checks after every tick what no claim covers.
 fn play_at_random(level: Level, seed: Int) {
   var rng = random.new(seed)
@@ -201,6 +220,7 @@ fn play_at_random(level: Level, seed: Int) {
     if rng.chance(0.03) { _ = crossing.flap() }
     speeds = crossing.highway.roads.map(road => Map.of(road.vehicles, it => (it.id, it.speed)))
     events = crossing.advance(way)
+    if events.any(event => event is :close_call(_) | :horn) { check_blame(crossing, events) }
     for index, road in crossing.highway.roads {
       for vehicle in road.vehicles {
         expect (speeds[index].get(vehicle.id) else 0) - vehicle.speed <= hardest_braking

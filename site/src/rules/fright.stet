@@ -1,0 +1,30 @@
+// What caused a close call, so that the page can show it.
+import ./highway { Highway }
+import ./road { Heading }
+import ./units { Spot, takeoff_ticks }
+
+pub type Cause = too_near | horn
+
+// Each carriageway numbers its own vehicles, so it takes a heading and an id to name one.
+pub data Fright { cause: Cause, heading: Heading, id: Int }
+
+pub fn from_horn(highway: Highway) -> Fright? {
+  for road in highway.roads {
+    vehicle = road.vehicles.first_where(it => it.is_honking()) else continue
+    return Fright { cause: :horn, heading: road.plan.heading, id: vehicle.id }
+  }
+
+  none
+}
+
+// A duck may be at one vehicle's tail as another bears down on it, and then the faster is blamed.
+pub fn at_spot(highway: Highway, spot: Spot) -> Fright? {
+  for road in highway.roads {
+    x = road.plan.heading.along(spot.x)
+    near = road.vehicles.filter(it => it.could_reach(x, spot.y, takeoff_ticks))
+    vehicle = near.max_by(it => it.speed) else continue
+    return Fright { cause: :too_near, heading: road.plan.heading, id: vehicle.id }
+  }
+
+  none
+}
