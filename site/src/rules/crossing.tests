@@ -2,7 +2,7 @@ import random
 
 import ./coach
 import ./driver { hardest_braking, tap_ticks }
-import ./helpers { wait_for_target }
+import ./helpers { courses, wait_for_target }
 import ./level { Level }
 import ./vehicle { Vehicle }
 
@@ -20,7 +20,7 @@ fn surprised_lanes(crossing: Crossing) -> List<Int> {
 }
 
 test "walking straight out is a close call, and the brood flutters back to the bank" {
-  var crossing = Crossing(each(Level.all).layout(), 1)
+  var crossing = each(courses).start()
   while crossing.phase == :walking { _ = crossing.advance(north) }
   expect crossing.phase == :fluttering and crossing.close_calls == 1
   expect not crossing.flap()
@@ -145,7 +145,7 @@ fn check_eye(crossing: Crossing) {
 test "wherever she flaps from, it's at the nearest driver with a clear view over the whole map" {
   set_time_limit(120s)
   seed = each(0..3)
-  var rng = random.new(seed), crossing = Crossing(each(Level.all).layout(), seed)
+  var rng = random.new(seed), crossing = Crossing(each(courses).layout, seed)
   var way = Offset {}, startled = 0
   for _ in 0..30 * ticks_per_second {
     if rng.chance(0.05) {
@@ -207,9 +207,9 @@ fn check_blame(crossing: Crossing, events: [Event]) {
 }
 
 // Wanders about, mostly toward the river, and checks after every tick what no claim covers.
-fn play_at_random(level: Level, seed: Int) {
+fn play_at_random(layout: Layout, seed: Int) {
   var rng = random.new(seed)
-  var crossing = Crossing(level.layout(), seed)
+  var crossing = Crossing(layout, seed)
   var way = Offset {}
   var ticks_aloft = 0
   for _ in 0..40 * ticks_per_second {
@@ -235,12 +235,12 @@ fn play_at_random(level: Level, seed: Int) {
 
 test "in random play, brakes are enough, a flap startles one driver, and every flight ends" {
   set_time_limit(120s)
-  play_at_random(each(Level.all), each(0..3))
+  play_at_random(each(courses).layout, each(0..3))
 }
 
 test "without a flap, there's no moment at which the brood can just walk over" {
   set_time_limit(120s)
-  var waiting = Crossing(each(Level.all).layout(), 1)
+  var waiting = each(courses).start()
   for _ in 0..100 {
     for _ in 0..4 { _ = waiting.advance(Offset {}) }
     var rash = copy waiting

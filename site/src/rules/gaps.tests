@@ -2,14 +2,14 @@ import ./brood { waddle }
 import ./coach
 import ./crossing { Crossing }
 import ./driver { react }
-import ./helpers { wait_for_target }
+import ./helpers { courses, wait_for_target }
 import ./level { Level }
 import ./sight { Figure, Visibility, look, vehicle_ahead }
 import ./units { Offset, lane_width, stride, takeoff_ticks, ticks_per_second }
 
 test "left alone, the traffic never leaves a gap for even one duck to cross a lane" {
   set_time_limit(120s)
-  var crossing = Crossing(each(Level.all).layout(), 1)
+  var crossing = each(courses).start()
   ticks_to_cross = lane_width / waddle
   for _ in 0..60 {
     for _ in 0..ticks_per_second { _ = crossing.advance(Offset {}) }
@@ -95,7 +95,7 @@ fn check_green(road: Road, lane: Lane) -> Int {
 
 test "on every road, the next driver stops in time for a duckling anywhere on the green" {
   set_time_limit(120s)
-  var crossing = Crossing(each(Level.all).layout(), each(1, 2)), gaps = 0
+  var crossing = Crossing(each(courses).layout, each(1, 2)), gaps = 0
   for tick in 0..40 * ticks_per_second {
     if coach.tip(crossing) == :flap { _ = crossing.flap() }
     way = coach.way(crossing)

@@ -1,8 +1,31 @@
 import ./aim
 import ./crossing { Crossing }
+import ./layout { Layout }
+import ./level { Level, traffic_seed }
 import ./road { Plan }
+import ./route { layouts, seed_of }
 import ./units { Lane, Offset, Speed, center_of }
 import ./vehicle { Kind, Vehicle }
+
+// A road as the game has it, with the seed of its traffic.
+pub data Course { layout: Layout, seed: Int, is_on_walk: Bool }
+
+// The five roads, and the first of each kind that comes up on a walk.
+pub const courses = find_courses()
+
+fn find_courses() -> List<Course> {
+  var found = List<Course>()
+  for number in 1..100 {
+    for index, layout in layouts(number) {
+      if found.any(it => it.layout == layout) { continue }
+      found.push(Course { layout, seed: seed_of(number, index + 1), is_on_walk: true })
+    }
+  }
+
+  Level.all.map(it => Course { layout: it.layout(), seed: traffic_seed, is_on_walk: false }) + found
+}
+
+pub fn Course.start(self) -> Crossing { Crossing(@layout, @seed) }
 
 pub fn vehicle_at(front: Int, lane: Lane = 0, speed: Speed = 0, kind: Kind = :car) -> Vehicle {
   Vehicle { id: front + lane, kind, front, y: center_of(lane), lane, speed, cruise: 12_500 }
