@@ -1,7 +1,8 @@
 // What the player would do well to do next.
 import ./aim
-import ./crossing { Crossing }
-import ./gaps { Gap, gaps_in }
+import ./crossing { Crossing, flap_breath }
+import ./gaps { Gap, gaps_in, room_needed_by, room_to_stop }
+import ./road { Road }
 import ./units { Lane, Offset, lane_width, meter }
 
 pub type Tip =
@@ -9,8 +10,10 @@ pub type Tip =
   | go
   | step_up
   | wait_for_eye
+  | wait_for_room
   | wait_for_gap
   | rest
+  | catch_breath
   | gather
   | lead_on
   | too_near
@@ -39,6 +42,51 @@ pub fn tip(crossing: Crossing) -> Tip {
   if lane * lane_width - crossing.mother().y > ready_distance { return :step_up }
   if not is_flowing { return :wait_for_gap }
   if crossing.has_breath() { :wait_for_eye } else { :rest }
+}
+
+// On a long walk a close call costs a feather, so the tips look farther ahead. A wide road has to
+// be crossed before the first driver's patience runs out, and with no breath wasted.
+pub fn careful_tip(crossing: Crossing) -> Tip {
+  usual = tip(crossing)
+  lane = next_lane(crossing) else return usual
+  road = crossing.highway.roads.first_where(it => lane <= it.plan.last_lane) else return usual
+  way_to_go = lane * lane_width - crossing.mother().y
+  is_setting_out = lane == road.plan.first_lane and way_to_go > 300
+  has_breath_to_finish = crossing.breath >= (road.plan.last_lane - lane) * flap_breath
+  match usual {
+    :too_near | :honked_at => usual
+    // She gets well onto the middle strip first, since its very edge has no room for the brood.
+    _ if is_setting_out and way_to_go > 3 * meter => :step_up
+    :go if is_setting_out and not has_breath_to_finish => :catch_breath
+    :go if is_setting_out and is_gap_closing(crossing, road, lane) => :wait_for_gap
+    :flap if not is_flap_well_timed(crossing, road, lane) => if way_to_go > ready_distance {
+      :step_up
+    } else {
+      :wait_for_room
+    }
+    :step_up | :wait_for_gap
+      if has_breath_to_finish and is_flap_well_timed(crossing, road, lane + 1) => :flap
+    else => usual
+  }
+}
+
+// Whether the next driver in that lane is coming off the brake, with little room to spare.
+fn is_gap_closing(crossing: Crossing, road: Road, lane: Lane) -> Bool {
+  x = road.plan.heading.along(crossing.mother().x)
+  road.vehicles.any(driver => {
+    driver.lane == lane
+      and driver.mood.hesitation < 10
+      and 0 < x - driver.front < room_needed_by(driver) + 1500
+  })
+}
+
+// Whether a flap would catch a driver in that lane who would stop short of her, and so leave the
+// gap where she stands. In fog nobody sees her that early, so a nearer driver has to do.
+fn is_flap_well_timed(crossing: Crossing, road: Road, lane: Int) -> Bool {
+  (_, driver) = aim.target(crossing.highway, crossing.mother()) else return false
+  distance = road.plan.heading.along(crossing.mother().x) - driver.front
+  driver.lane == lane
+    and distance >= min(room_to_stop(driver) + 600, road.plan.visibility - 6 * meter)
 }
 
 // Whether the mother is on the middle strip, with ducklings still on the road behind her.

@@ -1,25 +1,27 @@
 import ./crossing { Event, full_breath }
-import ./level { Level, traffic_seed }
+import ./helpers { Course, course_of, courses }
+import ./level { Level }
+import ./route { RoadNumber, WalkNumber, layout_of, seed_of }
 import ./units { ticks_per_second }
 
 // Does what the coach says, a few ticks late, for up to two minutes. Unless `only_tips` is set,
 // this player keeps to the very edge of the next lane without being told.
 fn follow_coach(
-  level: Level,
-  seed: Int,
+  course: Course,
   lag: Int,
   until_y: Int = 50_000,
   first_tick: Int = 0,
   only_tips: Bool = false,
 ) -> Crossing {
-  var crossing = Crossing(level.layout(), seed)
+  var crossing = course.start()
   for _ in 0..first_tick { _ = crossing.advance(Offset {}) }
   var heard = List.filled(lag, Tip.wait_for_eye)
   while crossing.phase != :arrived and crossing.ticks < first_tick + 120 * ticks_per_second {
     if crossing.mother().y >= until_y { break }
-    heard.push(tip(crossing))
+    latest = course.tip(crossing)
+    heard.push(latest)
     advice = heard.remove(0)
-    if advice == :flap and tip(crossing) == :flap { _ = crossing.flap() }
+    if advice == :flap and latest == :flap { _ = crossing.flap() }
     curb = (next_lane(crossing) else 7) * lane_width - 400
     to_curb = if only_tips { 0 } else { max(curb - crossing.mother().y, 0) }
     forward = if advice is :go | :lead_on or (only_tips and advice == :step_up) {
@@ -36,30 +38,57 @@ fn follow_coach(
 
 test "someone who takes the tips and waits at each lane's edge gets over every road" {
   set_time_limit(120s)
-  crossing = follow_coach(each(Level.all), each(1, 2), 6)
+  crossing = follow_coach(Course { ..each(courses), seed: each(1, 2) }, 6)
   expect crossing.phase == :arrived and crossing.ducklings_across() == 9
 }
 
 test "that works from each of ten starting moments, in the traffic that the game has" {
   set_time_limit(120s)
-  crossing = follow_coach(each(Level.all), traffic_seed, 6, first_tick: 31 * each(0..10))
+  crossing = follow_coach(each(courses), 6, first_tick: 31 * each(0..10))
   expect crossing.phase == :arrived and crossing.ducklings_across() == 9
 }
 
 test "on every road, the tips alone are enough, from each of ten starting moments" {
   set_time_limit(120s)
   first_tick = 31 * each(0..10)
-  crossing = follow_coach(each(Level.all), traffic_seed, 6, first_tick: first_tick, only_tips: true)
+  crossing = follow_coach(each(courses), 6, first_tick: first_tick, only_tips: true)
   expect crossing.phase == :arrived and crossing.ducklings_across() == 9
 }
 
+test "the tips get a player over a road of any walk" (number: WalkNumber, road: RoadNumber) {
+  set_time_limit(120s)
+  course = Course { layout: layout_of(number, road), seed: seed_of(number, road), is_on_walk: true }
+  expect follow_coach(course, 6, only_tips: true).phase == :arrived
+}
+
+test "on a walk, she isn't told to gather the brood on the very edge of the middle strip" {
+  course = Course { layout: layout_of(7, 5), seed: seed_of(7, 5), is_on_walk: true }
+  var crossing = follow_coach(course, 6, until_y: 2 * lane_width)
+  expect tip(crossing) == :gather and careful_tip(crossing) == :step_up
+  for _ in 0..6 { _ = crossing.advance(Offset { y: 1000 }) }
+  expect careful_tip(crossing) == :gather
+}
+
+test "on a walk, she's told to get her breath back before she sets out over four lanes" {
+  var crossing = Crossing(layout_of(7, 7), seed_of(7, 7)), said = Set<Tip>()
+  for _ in 0..20 * ticks_per_second {
+    if crossing.ticks < 2 * ticks_per_second { _ = crossing.flap() }
+    _ = crossing.advance(Offset {})
+    if tip(crossing) != :go { continue }
+    said.add(careful_tip(crossing))
+    expect (careful_tip(crossing) == :catch_breath) == (crossing.breath < full_breath)
+  }
+
+  expect said.has(:catch_breath) and said.has(:go)
+}
+
 test "on the first road, the coach's way takes two flaps and has no close call" {
-  crossing = follow_coach(:mill_lane, each(0..6), 6)
+  crossing = follow_coach(course_of(:mill_lane, each(0..6)), 6)
   expect crossing.phase == :arrived and crossing.flaps == 2 and crossing.close_calls == 0
 }
 
 test "once they have arrived, the ducks stay across and the score stands still" {
-  var crossing = follow_coach(:mill_lane, 1, 6)
+  var crossing = follow_coach(course_of(:mill_lane, 1), 6)
   ticks = crossing.ticks
   for _ in 0..10 * ticks_per_second {
     expect not crossing.flap()
@@ -71,14 +100,14 @@ test "once they have arrived, the ducks stay across and the score stands still" 
 }
 
 test "the crossing doesn't count while the mother is across and a duckling isn't" {
-  var crossing = follow_coach(:mill_lane, 1, 6, until_y: 2 * lane_width + 2500)
+  var crossing = follow_coach(course_of(:mill_lane, 1), 6, until_y: 2 * lane_width + 2500)
   for _ in 0..3 * ticks_per_second { _ = crossing.advance(Offset {}) }
   expect crossing.phase == :walking and crossing.ducklings_across() == 2
   expect tip(crossing) == :lead_on
 }
 
 test "a driver who is kept waiting sounds the horn, which sends back even those who were across" {
-  var crossing = follow_coach(:mill_lane, 1, 6, until_y: 2 * lane_width + 2500)
+  var crossing = follow_coach(course_of(:mill_lane, 1), 6, until_y: 2 * lane_width + 2500)
   var events = List<Event>()
   for _ in 0..16 * ticks_per_second { events.append(crossing.advance(Offset {})) }
   expect events == [:horn] and crossing.close_calls == 1
@@ -86,7 +115,7 @@ test "a driver who is kept waiting sounds the horn, which sends back even those 
 }
 
 test "once the brood has reached the middle strip, a close call sends it back only that far" {
-  var crossing = follow_coach(:marsh_causeway, 3, 6, until_y: 9000)
+  var crossing = follow_coach(course_of(:marsh_causeway, 3), 6, until_y: 9000)
   expect not crossing.is_past_island() and tip(crossing) == :gather
   for _ in 0..4 * ticks_per_second { _ = crossing.advance(Offset { x: -1000 }) }
   expect crossing.is_past_island() and tip(crossing) != :gather
@@ -98,7 +127,7 @@ test "once the brood has reached the middle strip, a close call sends it back on
 }
 
 test "if the whole brood walks back to the near bank, a close call doesn't fly it over the road" {
-  var crossing = follow_coach(:marsh_causeway, 1, 6, until_y: 9000)
+  var crossing = follow_coach(course_of(:marsh_causeway, 1), 6, until_y: 9000)
   while not crossing.is_past_island() { _ = crossing.advance(Offset { x: -1000 }) }
   while crossing.brood.ducks.any(duck => duck.spot.y > 0) {
     way = if crossing.mother().y > -1000 { Offset { y: -1000 } } else { Offset { x: -1000 } }
@@ -113,7 +142,7 @@ test "if the whole brood walks back to the near bank, a close call doesn't fly i
 }
 
 test "walking straight into the river is enough to bring the last duckling off the road" {
-  var crossing = follow_coach(:mill_lane, 1, 6, until_y: 2 * lane_width + 4000)
+  var crossing = follow_coach(course_of(:mill_lane, 1), 6, until_y: 2 * lane_width + 4000)
   for _ in 0..4 * ticks_per_second { _ = crossing.advance(Offset {}) }
   expect crossing.phase == :arrived
 }
@@ -130,7 +159,7 @@ test "the way that the menu's demonstration takes gets across" {
 }
 
 test "breath doesn't come back on the road" {
-  var crossing = follow_coach(:mill_lane, 1, 6, until_y: lane_width + 1000)
+  var crossing = follow_coach(course_of(:mill_lane, 1), 6, until_y: lane_width + 1000)
   breath = crossing.breath
   for _ in 0..ticks_per_second { _ = crossing.advance(Offset {}) }
   expect crossing.breath == breath and breath < full_breath

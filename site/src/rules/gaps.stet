@@ -32,7 +32,7 @@ pub fn gaps_in(road: Road, lane: Lane) -> List<Gap> {
 }
 
 // The driver has to be able to stop, with a quarter of a second to spare.
-fn room_needed_by(driver: Vehicle) -> Int { room_to_stop(driver) + driver.speed / 4 }
+pub fn room_needed_by(driver: Vehicle) -> Int { room_to_stop(driver) + driver.speed / 4 }
 
 // Whether a duck that comes into sight at full speed is already too near, as for a truck in fog.
 fn outruns_sight(driver: Vehicle, visibility: Visibility) -> Bool {
@@ -40,6 +40,6 @@ fn outruns_sight(driver: Vehicle, visibility: Visibility) -> Bool {
 }
 
 // A driver has to stop far enough back to see the ducklings.
-fn room_to_stop(driver: Vehicle) -> Int {
+pub fn room_to_stop(driver: Vehicle) -> Int {
   stopping_distance(driver) + max(driver.kind.blind_spot(), meter * 9 / 10)
 }

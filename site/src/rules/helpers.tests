@@ -1,4 +1,5 @@
 import ./aim
+import ./coach { Tip }
 import ./crossing { Crossing }
 import ./layout { Layout }
 import ./level { Level, traffic_seed }
@@ -22,7 +23,15 @@ fn find_courses() -> List<Course> {
     }
   }
 
-  Level.all.map(it => Course { layout: it.layout(), seed: traffic_seed, is_on_walk: false }) + found
+  Level.all.map(level => course_of(level, traffic_seed)) + found
+}
+
+pub fn course_of(level: Level, seed: Int) -> Course {
+  Course { layout: level.layout(), seed, is_on_walk: false }
+}
+
+pub fn Course.tip(self, crossing: Crossing) -> Tip {
+  if @is_on_walk { coach.careful_tip(crossing) } else { coach.tip(crossing) }
 }
 
 pub fn Course.start(self) -> Crossing { Crossing(@layout, @seed) }

@@ -1,5 +1,7 @@
 import ./coach
+import ./helpers { courses }
 import ./level { traffic_seed }
+import ./route { RoadNumber, WalkNumber, layout_of, seed_of }
 import ./units { Offset, ticks_per_second }
 
 // Takes every tip, after making that many pointless flaps, and perhaps one rash step.
@@ -47,4 +49,32 @@ test "every road's three stars can be earned, by someone who picks their moment"
   }
 
   expect outcome(crossing)?.stars == 3
+}
+
+// The same player tries setting out at each second of the first minute.
+fn can_earn_three_stars(start: Crossing) -> Bool {
+  var waiting = start
+  for _ in 0..60 {
+    var crossing = copy waiting
+    while crossing.phase == :walking and is_within_par(crossing) {
+      if coach.tip(crossing) == :flap { _ = crossing.flap() }
+      way = coach.way(crossing)
+      _ = crossing.advance(way)
+    }
+
+    if outcome(crossing)?.stars == 3 { return true }
+    for _ in 0..ticks_per_second { _ = waiting.advance(Offset {}) }
+  }
+
+  false
+}
+
+test "three stars can be earned on each kind of road that a walk has" {
+  set_time_limit(120s)
+  expect can_earn_three_stars(each(courses.filter(it => it.is_on_walk)).start())
+}
+
+test "three stars can be earned on a road of any walk" (number: WalkNumber, road: RoadNumber) {
+  set_time_limit(120s)
+  expect can_earn_three_stars(Crossing(layout_of(number, road), seed_of(number, road)))
 }
