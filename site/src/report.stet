@@ -4,7 +4,6 @@ import widgets/dialog { AlertDialog }
 import ./chart { Chart }
 import ./game
 import ./keys
-import ./rules/records { is_unruffled, is_within_par }
 import ./stars { Star }
 import ./words { clock, long_time }
 
@@ -53,10 +52,10 @@ view Awards() {
 
   <ul class="awards">
     <Award is_earned={true}>"Everyone across"</Award>
-    <Award is_earned={is_unruffled(game.crossing)}>
-      if is_unruffled(game.crossing) { "No close calls" } else { {@close_calls} }
+    <Award is_earned={game.crossing.score().is_unruffled()}>
+      if game.crossing.score().is_unruffled() { "No close calls" } else { {@close_calls} }
     </Award>
-    <Award is_earned={is_within_par(game.crossing)}>
+    <Award is_earned={game.crossing.score().is_within_par(game.crossing.layout)}>
       "{game.crossing.flaps.with_noun("flap")}, par {game.crossing.layout.par()}"
     </Award>
   </ul>

@@ -3,19 +3,19 @@ import ./rules/coach { Tip }
 import ./rules/units { ticks_per_second }
 
 pub table tip_text(tip: Tip) -> Str {
-  :flap         => "A driver can see you. Flap!"
-  :go           => "The next lane is green here. Go!"
-  :step_up      => "Step up to the edge of the next lane."
-  :wait_for_eye => "Nobody in the next lane can see you yet."
+  :flap          => "A driver can see you. Flap!"
+  :go            => "The next lane is green here. Go!"
+  :step_up       => "Step up to the edge of the next lane."
+  :wait_for_eye  => "Nobody in the next lane can see you yet."
   :wait_for_room => "Wait for a driver who has room to stop."
-  :wait_for_gap => "That lane is braking. Find a green gap."
-  :rest         => "Out of breath. It comes back on the grass."
-  :catch_breath => "Get your breath back first, for the lanes beyond."
-  :gather       => "Walk along the grass, until all nine are on it."
-  :lead_on      => "On to the river, until all nine are over!"
-  :too_near     => "That driver came too near! All are safe, and flying back."
-  :honked_at    => "That driver sounded the horn! All are safe, and flying back."
-  :home         => "All nine are across!"
+  :wait_for_gap  => "That lane is braking. Find a green gap."
+  :rest          => "Out of breath. It comes back on the grass."
+  :catch_breath  => "Get your breath back first, for the lanes beyond."
+  :gather        => "Walk along the grass, until all nine are on it."
+  :lead_on       => "On to the river, until all nine are over!"
+  :too_near      => "That driver came too near! All are safe, and flying back."
+  :honked_at     => "That driver sounded the horn! All are safe, and flying back."
+  :home          => "All nine are across!"
 }
 
 // As minutes and seconds, such as 1:05.

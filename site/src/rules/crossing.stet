@@ -5,6 +5,7 @@ import ./fright { Fright }
 import ./highway { Highway }
 import ./highway_code { coming_toward, is_fair_on_each_road }
 import ./layout { Layout }
+import ./score { Count, Score, no_score }
 import ./sight { Figure, Pose }
 import ./units { Lane, Offset, Spot, lane_width, meter, takeoff_ticks, ticks_per_second }
 import ./vehicle { patience }
@@ -45,9 +46,9 @@ pub type Crossing {
   pub readonly flapping: Int = 0,
   was_noticed: Bool = false,
   // These three stop counting once the brood has arrived.
-  pub readonly ticks: Int = 0,
-  pub readonly flaps: Int = 0,
-  pub readonly close_calls: Int = 0,
+  pub readonly ticks: Count = 0,
+  pub readonly flaps: Count = 0,
+  pub readonly close_calls: Count = 0,
 }
   claim not @highway.roads.is_empty()
   claim is_laid_out(@highway, @layout)
@@ -97,12 +98,20 @@ spec fn is_at_refuge(crossing: Crossing) -> Bool {
     and every duck in crossing.brood.ducks { duck.height == 0 and duck.spot.y == crossing.refuge.y }
 }
 
-pub fn Crossing.new(layout: Layout, seed: Int) -> Crossing {
+// On a long walk, `so_far` is what earlier tries at this road have run up.
+pub fn Crossing.new(layout: Layout, seed: Int, so_far: Score = no_score) -> Crossing {
   claim result.phase == :walking and result.layout == layout and is_at_refuge(result)
   claim result.refuge.y < 0
-  claim (result.ticks, result.flaps, result.close_calls, result.flapping) == (0, 0, 0, 0)
+  claim result.score() == so_far and result.flapping == 0
 
-  Crossing { layout, highway: Highway(layout.plans(), seed), brood: Brood(start) }
+  Crossing {
+    layout,
+    highway: Highway(layout.plans(), seed),
+    brood: Brood(start),
+    ticks: so_far.ticks,
+    flaps: so_far.flaps,
+    close_calls: so_far.close_calls,
+  }
 }
 
 // This is the harm that the claims above rule out, in terms that share nothing with it.
@@ -133,6 +142,10 @@ pub proof fn oncoming_traffic_keeps_aside(crossing: Crossing) {
 }
 
 pub fn Crossing.mother(self) -> Spot { @brood.mother().spot }
+
+pub fn Crossing.score(self) -> Score {
+  Score { ticks: @ticks, flaps: @flaps, close_calls: @close_calls }
+}
 
 pub fn Crossing.has_breath(self) -> Bool { @breath >= flap_breath }
 

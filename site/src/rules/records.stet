@@ -1,10 +1,9 @@
-// The stars that a crossing earns, and the best that the player has done on each road.
+// The best that the player has done on each of the five roads.
 import json { Json }
 
 import ./crossing { Crossing }
 import ./level { Level }
-
-pub type Stars = Int where 1 <= it <= 3
+import ./score { Stars }
 
 pub data Best { stars: Stars, ticks: Int where it >= 0 }
 Best is Json
@@ -12,10 +11,6 @@ Best is Json
 // The key is a level's name.
 pub data Records { best: Map<Text, Best> = Map() }
 Records is Json
-
-pub fn is_unruffled(crossing: Crossing) -> Bool { crossing.close_calls == 0 }
-
-pub fn is_within_par(crossing: Crossing) -> Bool { crossing.flaps <= crossing.layout.par() }
 
 pub fn outcome(crossing: Crossing) -> Best? {
   claim (result is not none) == (crossing.phase == :arrived)
@@ -28,8 +23,7 @@ pub fn outcome(crossing: Crossing) -> Best? {
   }
 
   if crossing.phase != :arrived { return none }
-  extra = [is_unruffled(crossing), is_within_par(crossing)].count(is_earned => is_earned)
-  Best { stars: 1 + extra, ticks: crossing.ticks }
+  Best { stars: crossing.score().stars(crossing.layout), ticks: crossing.ticks }
 }
 
 pub fn Records.on(self, level: Level) -> Best? { @best.get(level.name) }

@@ -56,7 +56,7 @@ fn can_earn_three_stars(start: Crossing) -> Bool {
   var waiting = start
   for _ in 0..60 {
     var crossing = copy waiting
-    while crossing.phase == :walking and is_within_par(crossing) {
+    while crossing.phase == :walking and crossing.flaps <= crossing.layout.par() {
       if coach.tip(crossing) == :flap { _ = crossing.flap() }
       way = coach.way(crossing)
       _ = crossing.advance(way)
