@@ -1,4 +1,6 @@
 // A long walk: how far the brood has come, and the feathers that it has left.
+import json { Json }
+
 import ./crossing { Crossing, Event }
 import ./level { Level }
 import ./route { RoadNumber, WalkNumber, layout_of, road_count, seed_of }
@@ -16,6 +18,8 @@ pub type Walk {
   pub readonly current: Score,
 }
   claim not (@is_at_lake() and @is_worn_out())
+
+pub Walk is Json
 
 pub type Unfinished = Walk where not it.is_over()
 
