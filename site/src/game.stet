@@ -6,13 +6,14 @@ import ./controls
 import ./draw/camera { Camera }
 import ./draw/scene { Scene }
 import ./draw/shapes { Pen }
-import ./draw/theme { theme_of }
+import ./draw/theme { Theme, theme_in, theme_of }
 import ./rules/coach
-import ./rules/crossing { Crossing, Event }
+import ./rules/crossing { Event }
 import ./rules/journal { Journal }
 import ./rules/level { Level, traffic_seed }
 import ./rules/records { Records, outcome }
 import ./rules/units { Offset, ticks_per_second }
+import ./rules/walk { Outing, Unfinished }
 import ./sound
 
 // How long the ducks are left to swim after they have arrived.
@@ -21,8 +22,12 @@ const celebration_ticks = 3 * ticks_per_second
 pub type Screen = menu | playing | paused | report
 
 pub var screen = Screen.menu
+
+// The last of the five roads to be chosen, which the menu comes back to.
 pub var level = Level.mill_lane
-pub var crossing = Crossing(@level.layout(), traffic_seed)
+
+pub var outing = Outing(@level, traffic_seed)
+pub live crossing = @outing.crossing
 pub var journal = Journal()
 var scene = Scene(@crossing, theme_of(@level))
 var ticks_since_arrival = 0
@@ -33,11 +38,10 @@ pub live records = @saved.value
 // The part of a tick that has passed since the last whole one.
 var spare_ticks = 0.0
 
-fn set_up(chosen: Level, seed: Int, next_screen: Screen) {
-  @level = chosen
-  @crossing = Crossing(chosen.layout(), seed)
-  @journal = Journal()
-  @scene = Scene(@crossing, theme_of(@level))
+fn set_up(take next: Outing, theme: Theme, next_screen: Screen) {
+  @outing = next
+  @journal = Journal(first_tick: @crossing.ticks)
+  @scene = Scene(@crossing, theme)
   @ticks_since_arrival = 0
   @spare_ticks = 0.0
   @screen = next_screen
@@ -46,11 +50,32 @@ fn set_up(chosen: Level, seed: Int, next_screen: Screen) {
 
 pub fn start(chosen: Level) {
   sound.wake()
-  set_up(chosen, traffic_seed, :playing)
+  @level = chosen
+  set_up(Outing(chosen, traffic_seed), theme_of(chosen), :playing)
+}
+
+// Puts the brood on the near bank of the walk's first uncrossed road.
+pub fn set_out(walk: Unfinished) {
+  sound.wake()
+  next = Outing.on_walk(walk)
+  theme = theme_in(next.crossing.layout.weather)
+  set_up(next, theme, :playing)
+}
+
+// This does nothing once the walk has ended.
+pub fn go_on() {
+  if @outing.unfinished_walk() is some(walk) { set_out(walk) }
+}
+
+pub fn start_over() {
+  if @outing.walk is none { start(@level) } else { go_on() }
 }
 
 // Behind the menu, the game plays itself on that road.
-pub fn show_menu(chosen: Level) { set_up(chosen, Random.below(1000), :menu) }
+pub fn show_menu(chosen: Level) {
+  @level = chosen
+  set_up(Outing(chosen, Random.below(1000)), theme_of(chosen), :menu)
+}
 
 pub fn pause() {
   controls.let_go()
@@ -62,7 +87,7 @@ pub fn resume() {
 }
 
 pub fn flap() {
-  if not @crossing.flap() { return }
+  if not @outing.flap() { return }
   @scene.show_flap()
   if @screen == :playing { sound.quack() }
 }
@@ -88,7 +113,7 @@ fn play() {
   @journal.record(@crossing, events)
   for event in events { sound.play(event) }
   if events.any(event => event is :close_call(_) | :horn | :reached_home) { controls.let_go() }
-  if events.has(:reached_home) { save_result() }
+  if events.has(:reached_home) and @outing.walk is none { save_result() }
   if @ticks_since_arrival > celebration_ticks {
     @journal.record_aftermath(@crossing)
     @screen = :report
@@ -108,7 +133,7 @@ fn demonstrate() {
 }
 
 fn advance(way: Offset) -> List<Event> {
-  events = @crossing.advance(way)
+  events = @outing.advance(way)
   for event in events { @scene.show(event) }
   if @crossing.phase == :arrived { @ticks_since_arrival += 1 }
   events

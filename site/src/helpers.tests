@@ -1,4 +1,4 @@
-import test_tabs { BrowserTab, css, open_tab, wait }
+import test_tabs { BrowserTab, becomes_true, css, open_tab, wait }
 
 // A slow frame rate keeps the tests quick, and changes nothing in the rules.
 pub fn open_menu() -> BrowserTab {
@@ -13,6 +13,29 @@ pub fn open_game() -> BrowserTab {
   tab.click("Start")
   wait(200ms)
   tab
+}
+
+pub fn start_walk(tab: BrowserTab, number: Int) {
+  tab.type("Walk number", "{number}")
+  tab.click("Walk it")
+}
+
+// The road and the feathers, from the dialog if one is open.
+pub fn progress(tab: BrowserTab) -> Text {
+  within = if tab.count(css("dialog")) > 0 { "dialog" } else { ".top-bar" }
+  feathers = tab.name_of(css("{within} .feathers"))
+  expect feathers.starts_with("{tab.count(css("{within} .feathers .kept"))} ")
+  "{tab.texts(css("{within} .progress strong")).join("")}, {feathers}"
+}
+
+pub fn step_into_traffic(tab: BrowserTab) {
+  tab.key_down("up")
+  expect becomes_true(3s, () => tip(tab).contains("too near"))
+  tab.key_up("up")
+}
+
+pub fn land(tab: BrowserTab) {
+  expect becomes_true(4s, () => not tip(tab).contains("flying back"))
 }
 
 pub fn tip(tab: BrowserTab) -> Text { tab.texts(css(".tip")).join("") }

@@ -100,6 +100,18 @@ canvas { width: 100%; height: 48px; min-height: 0; border-radius: 8px }
   .flap { width: 92px }
 }
 
+/* A walk's road and feathers have to fit beside the score. */
+@media (max-width: 400px) {
+  .top-bar { inset-inline: 6px; gap: 4px }
+  .road button { width: 30px; min-width: 0; padding: 0 }
+  .score { gap: 8px; padding: 0 10px }
+}
+
+@media (max-width: 350px) {
+  .score { gap: 5px; padding: 0 8px }
+  .score dt { font-size: 0.6rem }
+}
+
 /* In a low window the road needs the room, so the dock keeps only its words and its button. */
 @media (max-height: 480px) {
   .dock { bottom: 6px; align-items: end; height: auto; padding: 0; background: none; box-shadow: none; pointer-events: none }

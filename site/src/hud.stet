@@ -5,6 +5,7 @@ import icons { Icon }
 import ./draw/long_view
 import ./duckling { Duckling }
 import ./game
+import ./progress { Progress }
 import ./rules/brood { duckling_count }
 import ./rules/coach
 import ./rules/crossing { flap_breath, full_breath }
@@ -13,6 +14,7 @@ import ./words { clock, tip_text }
 
 pub view TopBar() {
   live across = game.crossing.ducklings_across()
+  live score = game.outing.score()
 
   <header class="top-bar">
     <div class="pill road">
@@ -26,7 +28,7 @@ pub view TopBar() {
       >
         <Icon name={if sound.is_muted { icons.volume_x } else { icons.volume_2 }}/>
       </button>
-      <h1>{game.level.title}</h1>
+      if game.outing.walk is none { <h1>{game.level.title}</h1> } else { <Progress/> }
     </div>
     <div class="pill brood" role="img" aria-label="{@across} of {duckling_count} ducklings across">
       for place in 0..duckling_count {
@@ -34,15 +36,15 @@ pub view TopBar() {
       }
     </div>
     <dl class="pill score">
-      <div><dt>"Time"</dt><dd>{clock(game.crossing.ticks)}</dd></div>
-      <div><dt>"Flaps"</dt><dd>{game.crossing.flaps}</dd></div>
-      <div><dt>"Close calls"</dt><dd>{game.crossing.close_calls}</dd></div>
+      <div><dt>"Time"</dt><dd>{clock(@score.ticks)}</dd></div>
+      <div><dt>"Flaps"</dt><dd>{@score.flaps}</dd></div>
+      <div><dt>"Close calls"</dt><dd>{@score.close_calls}</dd></div>
     </dl>
   </header>
 }
 
 pub view Dock() {
-  live tip = coach.tip(game.crossing)
+  live tip = coach.tip_for(game.outing)
 
   <footer class="dock">
     <div class="briefing">

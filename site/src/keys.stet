@@ -23,7 +23,7 @@ pub fn press(event: KeyEvent) {
   match action {
     :flap => game.flap()
     :pause => game.pause()
-    :restart => game.start(game.level)
+    :restart => game.start_over()
     :mute => sound.toggle()
   }
 }

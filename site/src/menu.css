@@ -1,17 +1,18 @@
 .menu {
   position: absolute;
-  top: 50%;
+  inset-block: 12px;
   left: clamp(12px, 3vw, 64px);
   display: grid;
   gap: 14px;
   width: min(400px, 100% - 24px);
+  height: fit-content;
   max-height: calc(100% - 24px);
+  margin-block: auto;
   padding: 20px 24px 0;
   overflow-y: auto;
   border-radius: 24px;
   background: var(--paper);
   box-shadow: var(--lifted);
-  translate: 0 -50%;
 }
 
 h1 { margin: 0; font-size: 2.5rem; line-height: 0.98 }
@@ -59,15 +60,37 @@ header p { font-size: 0.85rem; font-weight: 700 }
 .advice { min-height: 2.6em; font-size: 0.85rem; line-height: 1.3 }
 .menu footer button { height: 44px; font-size: 1.1rem; font-weight: 700 }
 
+.long-walk { padding: 10px 0 14px; border-block: 1px solid #e9e0c8 }
+
+/* Where there's room, the long walk has a card of its own. */
+@media (min-width: 820px) and (min-height: 481px) {
+  .long-walk {
+    position: fixed;
+    top: 24px;
+    right: clamp(12px, 3vw, 64px);
+    width: 330px;
+    padding: 16px 20px 18px;
+    border: 0;
+    border-radius: 24px;
+    background: var(--paper);
+    box-shadow: var(--lifted);
+  }
+}
+
 @media (max-width: 560px) {
-  .menu { top: auto; bottom: 12px; padding-inline: 18px; translate: none }
+  .menu { margin-bottom: 0; padding-inline: 18px }
   h1 { font-size: 2rem }
+
+  /* The walks and the roads come first, so that there's no need to scroll to choose. */
+  .menu .how, .menu footer { order: 1 }
 }
 
 @media (max-height: 480px) and (min-width: 561px) {
   .menu { grid-template-columns: 1fr 1fr; gap: 6px 20px; width: min(780px, 100% - 48px); padding-top: 14px }
   h1 { font-size: 1.5rem }
   .roads { grid-area: 1 / 2 / 3 }
+  .menu .how { grid-area: 2 / 1 / 4; align-content: start }
+  .long-walk { grid-area: 3 / 2; padding: 0; border: 0 }
   .menu footer { grid-column: 1 / 3; padding-bottom: 12px }
   .parade, .advice { display: none }
 }

@@ -6,10 +6,12 @@ import widgets/shortcuts
 import ./duckling { Duckling }
 import ./game
 import ./keys
+import ./progress { Progress }
 import ./rules/brood { duckling_count }
 import ./rules/level { Level, advice }
 import ./stars { StarRow }
-import ./words { clock }
+import ./walk_menu { WalkMenu }
+import ./words { clock, describe }
 
 pub view Menu() {
   <section class="menu">
@@ -22,6 +24,7 @@ pub view Menu() {
         "The traffic never leaves a gap wide enough for nine ducklings, so she has to make one."
       </p>
     </header>
+    <div class="long-walk"><WalkMenu/></div>
     <HowToPlay/>
     <div class="roads" role="group" aria-label="Roads">
       for level in Level.all {
@@ -75,11 +78,16 @@ pub view PauseDialog() {
   <Dialog aria-label="Paused" on.close={game.resume()} on.keydown={keys.ignore_repeat(event)}>
     <div class="stack">
       <h2>"Paused"</h2>
+      if game.outing.walk is some(walk) {
+        <div class="row">
+          <Progress/><p>"Walk {walk.number}: {describe(game.crossing.layout)}"</p>
+        </div>
+      }
       <HowToPlay/>
       <shortcuts.Sheet commands={keys.commands}/>
       <div class="row">
         <button class="primary" autofocus on.click={game.resume()}>"Resume"</button>
-        <button on.click={game.start(game.level)}>"Start over"</button>
+        <button on.click={game.start_over()}>"Start over"</button>
         <button on.click={game.show_menu(game.level)}>"All roads"</button>
       </div>
     </div>

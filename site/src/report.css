@@ -21,6 +21,8 @@ section :global([role="tabpanel"]) { padding: 10px 0 0 }
 
 /* The buttons stay in reach when the report has to scroll. */
 footer { position: sticky; bottom: 0; margin: 0; padding: 6px 0 16px; background: var(--paper) }
+.way-on { display: flex; flex: 1 0 100%; align-items: center; gap: 4px }
+.way-on p { color: var(--ink) }
 
 @media (max-width: 560px) {
   .report { padding: 14px 14px 0 }

@@ -4,23 +4,27 @@ import widgets/dialog { AlertDialog }
 import ./chart { Chart }
 import ./game
 import ./keys
+import ./progress { Progress }
+import ./rules/route { layout_of }
+import ./rules/walk { Walk }
 import ./stars { Star }
-import ./words { clock, long_time }
+import ./words { clock, describe, long_time, road_name }
 
 pub view Report() {
-  live level = game.level
+  live title = if game.outing.walk is none { "All nine are home" } else { "All nine are across" }
+  live place = if game.outing.road() is some(road) { road_name(road) } else { "{game.level.title}" }
 
   <AlertDialog
     class="report"
-    aria-label="All nine are home"
-    on.close={game.show_menu(@level)}
+    aria-label={@title}
+    on.close={game.show_menu(game.level)}
     on.keydown={keys.ignore_repeat(event)}
   >
     <div class="sheet">
       <header>
         <div>
-          <h2>"All nine are home"</h2>
-          <p>"{@level.title}, in {clock(game.crossing.ticks)}"</p>
+          <h2>{@title}</h2>
+          <p>"{@place}, in {clock(game.crossing.ticks)}"</p>
         </div>
         <Awards/>
       </header>
@@ -33,18 +37,30 @@ pub view Report() {
         <Chart journal={game.journal} highway={game.crossing.highway}/>
       </section>
       <footer class="row">
-        if @level.next() is some(next) {
-          <button class="primary" autofocus on.click={game.start(next)}>
-            "Next: {next.title}"
-          </button>
-        }
-        <button autofocus={@level.next() is none} on.click={game.start(@level)}>
-          "Cross again"
-        </button>
-        <button on.click={game.show_menu(@level)}>"All roads"</button>
+        if game.outing.walk is some(walk) { <WayOn walk={walk}/> } else { <OtherRoads/> }
+        <button on.click={game.show_menu(game.level)}>"All roads"</button>
       </footer>
     </div>
   </AlertDialog>
+}
+
+view OtherRoads() {
+  if game.level.next() is some(next) {
+    <button class="primary" autofocus on.click={game.start(next)}>"Next: {next.title}"</button>
+  }
+  <button autofocus={game.level.next() is none} on.click={game.start(game.level)}>
+    "Cross again"
+  </button>
+}
+
+view WayOn(walk: Walk) {
+  road = walk.next_road()
+
+  <div class="way-on">
+    <Progress/>
+    <p>"Next come {describe(layout_of(walk.number, road))}"</p>
+  </div>
+  <button class="primary" autofocus on.click={game.go_on()}>"Next: {road_name(road)}"</button>
 }
 
 view Awards() {

@@ -1,6 +1,6 @@
 import test_tabs { BrowserTab, css, role, wait }
 
-import ./helpers { Move, follow_tips, open_game, score }
+import ./helpers { Move, follow_tips, open_game, open_menu, progress, score, start_walk }
 import ./rules/crossing { Crossing }
 import ./rules/journal { Journal }
 import ./rules/level { Level }
@@ -149,4 +149,22 @@ test "no key that's still down when the report opens skips the chart" {
 
   tab.press("space")
   expect tab.texts(css("h1")) == ["Quarry Road"]
+}
+
+test "between a walk's roads, the report has the feathers and the next road, but no second try" {
+  set_time_limit(4m)
+  tab = open_menu()
+  start_walk(tab, 7)
+  _ = follow_tips(tab)
+  time = score(tab)[0]
+  wait(3200ms)
+  expect tab.is_visible("Road 1 of 9, in {time}") and tab.is_visible(css("#waves"))
+  expect tab.texts(css(".awards li")) == ["Everyone across", "No close calls", "2 flaps, par 2"]
+  expect progress(tab) == "Road 1 of 9, 4 feathers"
+  expect tab.is_visible("Next come 2 lanes in clear weather, with cars and vans. Par 2.")
+  expect tab.texts(css(".report footer button")) == ["Next: Road 2 of 9", "All roads"]
+
+  tab.click("Next: Road 2 of 9")
+  expect progress(tab) == "Road 2 of 9, 4 feathers" and score(tab) == ["0:00", "0", "0"]
+  expect tab.stored(:local, "records") is none
 }

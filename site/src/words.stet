@@ -1,5 +1,7 @@
 // What the page says.
 import ./rules/coach { Tip }
+import ./rules/layout { Layout, Weather }
+import ./rules/route { RoadNumber, road_count }
 import ./rules/units { ticks_per_second }
 
 pub table tip_text(tip: Tip) -> Str {
@@ -16,6 +18,35 @@ pub table tip_text(tip: Tip) -> Str {
   :too_near      => "That driver came too near! All are safe, and flying back."
   :honked_at     => "That driver sounded the horn! All are safe, and flying back."
   :home          => "All nine are across!"
+}
+
+pub fn road_name(road: RoadNumber) -> Text { "Road {road} of {road_count}" }
+
+// A plus is the middle strip.
+pub fn lanes_text(layout: Layout) -> Text {
+  if layout.far_lanes == 0 {
+    "{layout.near_lanes}"
+  } else {
+    "{layout.near_lanes}+{layout.far_lanes}"
+  }
+}
+
+table weather_text(weather: Weather) -> Str {
+  :clear => "in clear weather"
+  :fog   => "in fog"
+  :night => "at night"
+}
+
+pub fn describe(layout: Layout) -> Text {
+  kinds = if layout.mix.has(:taxi) {
+    "cars, vans, trucks and taxis"
+  } else if layout.mix.has(:truck) {
+    "cars, vans and trucks"
+  } else {
+    "cars and vans"
+  }
+
+  "{lanes_text(layout)} lanes {weather_text(layout.weather)}, with {kinds}. Par {layout.par()}."
 }
 
 // As minutes and seconds, such as 1:05.

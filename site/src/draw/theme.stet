@@ -1,4 +1,5 @@
 // Each road's colors.
+import ../rules/layout { Weather }
 import ../rules/level { Level }
 
 pub table Theme | grass: Str | tuft: Str | leaves: Str | water: Str | sand: Str | asphalt: Str {
@@ -15,4 +16,10 @@ pub table theme_of(level: Level) -> Theme {
   :marsh_causeway => :foggy
   :airport_run    => :sunset
   :night_freeway  => :night
+}
+
+pub table theme_in(weather: Weather) -> Theme {
+  :clear => :morning
+  :fog   => :foggy
+  :night => :night
 }

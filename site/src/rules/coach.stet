@@ -4,6 +4,7 @@ import ./crossing { Crossing, flap_breath }
 import ./gaps { Gap, gaps_in, room_needed_by, room_to_stop }
 import ./road { Road }
 import ./units { Lane, Offset, lane_width, meter }
+import ./walk { Outing }
 
 pub type Tip =
   | flap
@@ -22,6 +23,10 @@ pub type Tip =
 
 // From farther back than this, a gap in the next lane goes by before she can reach it.
 const ready_distance = 1200
+
+pub fn tip_for(outing: Outing) -> Tip {
+  if outing.walk is none { tip(outing.crossing) } else { careful_tip(outing.crossing) }
+}
 
 pub fn tip(crossing: Crossing) -> Tip {
   if crossing.fright is some(fright) {

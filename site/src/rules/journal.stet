@@ -39,7 +39,8 @@ pub type Journal {
   interval: Int = 6,
 }
 
-pub fn Journal.new() -> Journal { Journal {} }
+// On a long walk, the road's clock may have been running since an earlier try.
+pub fn Journal.new(first_tick: Int = 0) -> Journal { Journal { tick: first_tick } }
 
 // Call this after every tick, with what happened in it.
 pub fn Journal.record(edit self, crossing: Crossing, events: [Event]) {

@@ -91,6 +91,8 @@ pub fn Outing.road(self) -> RoadNumber? {
   if @crossing.phase == :arrived { walk.crossed.size } else { walk.next_road() }
 }
 
+pub fn Outing.unfinished_walk(self) -> Unfinished? { Unfinished.of(copy try @walk) }
+
 pub fn Outing.is_worn_out(self) -> Bool { @walk is some(walk) and walk.is_worn_out() }
 
 pub fn Outing.is_asleep(self) -> Bool { @is_worn_out() and @crossing.phase != :fluttering }

@@ -8,7 +8,7 @@ fn Outing.walk_so_far(self) -> Walk { @walk else panic("it's not a walk") }
 
 // Goes on from the near bank of the first uncrossed road.
 fn Outing.set_out(edit self) {
-  self = Outing.on_walk(Unfinished.of(@walk_so_far()) else panic("the walk is over"))
+  self = Outing.on_walk(@unfinished_walk() else panic("the walk is over"))
 }
 
 fn Outing.stand(edit self, ticks: Int) {
@@ -119,7 +119,7 @@ test "after the last feather, the brood flies back and sleeps, and nothing more 
   }
 
   (ended, score) = (outing.walk_so_far(), outing.score())
-  expect ended.is_over() and not outing.is_asleep() and Unfinished.of(ended) is none
+  expect ended.is_over() and not outing.is_asleep() and outing.unfinished_walk() is none
   outing.land()
   for _ in 0..20 * ticks_per_second {
     expect outing.is_asleep() and not outing.flap() and outing.advance(north).is_empty()
