@@ -4,7 +4,7 @@ import ./game
 import ./hud { Dock, TopBar }
 import ./keys
 import ./menu { Menu, PauseDialog }
-import ./report { Report }
+import ./report { Report, WalkEnd }
 import ./stage { Stage }
 
 // A key that's let go in another window is never reported, and the drivers would lose patience.
@@ -24,6 +24,12 @@ view Page() {
       <Dock/>
     }
     if game.screen == :paused { <PauseDialog/> }
-    if game.screen == :report { <Report/> }
+    if game.screen == :report {
+      if game.outing.walk is some(walk) and walk.is_over() {
+        <WalkEnd walk={walk}/>
+      } else {
+        <Report/>
+      }
+    }
   </main>
 }

@@ -16,8 +16,8 @@ import ./rules/units { Offset, ticks_per_second }
 import ./rules/walk { Outing, Unfinished }
 import ./sound
 
-// How long the ducks are left to swim after they have arrived.
-const celebration_ticks = 3 * ticks_per_second
+// How long the ducks are left to swim after they have arrived, or to sleep, before the report.
+const closing_ticks = 3 * ticks_per_second
 
 pub type Screen = menu | playing | paused | report
 
@@ -30,7 +30,7 @@ pub var outing = Outing(@level, traffic_seed)
 pub live crossing = @outing.crossing
 pub var journal = Journal()
 var scene = Scene(@crossing, theme_of(@level))
-var ticks_since_arrival = 0
+var ticks_at_rest = 0
 
 live saved = storage.slot("records", Records {})
 pub live records = @saved.value
@@ -42,7 +42,7 @@ fn set_up(take next: Outing, theme: Theme, next_screen: Screen) {
   @outing = next
   @journal = Journal(first_tick: @crossing.ticks)
   @scene = Scene(@crossing, theme)
-  @ticks_since_arrival = 0
+  @ticks_at_rest = 0
   @spare_ticks = 0.0
   @screen = next_screen
   controls.let_go()
@@ -104,17 +104,27 @@ pub fn pass_time(milliseconds: F64) {
     }
   }
 
-  @scene.animate(@crossing, milliseconds / 1000.0)
+  @scene.animate(@crossing, milliseconds / 1000.0, is_asleep: @outing.is_asleep())
 }
 
 fn play() {
+  if @outing.has_ended() {
+    controls.let_go()
+    @journal.stop_waiting_for_jam()
+  }
+
   way = controls.steer(@crossing.mother(), camera())
   events = advance(way)
   @journal.record(@crossing, events)
   for event in events { sound.play(event) }
+  if events.has(:reached_home) and @outing.is_at_lake() {
+    @scene.celebrate()
+    sound.fanfare()
+  }
+
   if events.any(event => event is :close_call(_) | :horn | :reached_home) { controls.let_go() }
   if events.has(:reached_home) and @outing.walk is none { save_result() }
-  if @ticks_since_arrival > celebration_ticks {
+  if @ticks_at_rest > closing_ticks {
     @journal.record_aftermath(@crossing)
     @screen = :report
   }
@@ -129,13 +139,13 @@ fn save_result() {
 fn demonstrate() {
   if @crossing.ticks > 2 * ticks_per_second and coach.tip(@crossing) == :flap { flap() }
   _ = advance(coach.way(@crossing))
-  if @ticks_since_arrival > 2 * celebration_ticks { show_menu(@level) }
+  if @ticks_at_rest > 2 * closing_ticks { show_menu(@level) }
 }
 
 fn advance(way: Offset) -> List<Event> {
   events = @outing.advance(way)
   for event in events { @scene.show(event) }
-  if @crossing.phase == :arrived { @ticks_since_arrival += 1 }
+  if @crossing.phase == :arrived or @outing.is_asleep() { @ticks_at_rest += 1 }
   events
 }
 

@@ -43,17 +43,34 @@ pub fn tip(tab: BrowserTab) -> Text { tab.texts(css(".tip")).join("") }
 // The time, the flaps and the close calls.
 pub fn score(tab: BrowserTab) -> List<Text> { tab.texts(css(".score dd")) }
 
+// Crosses walk 7's first road in 0:15 with three flaps, and loses every feather on its second. It
+// returns as the last flight begins.
+pub fn wear_out_on_second_road(tab: BrowserTab) {
+  start_walk(tab, 7)
+  tab.press("space")
+  wait(8s)
+  _ = follow_tips(tab)
+  expect score(tab) == ["0:15", "3", "0"]
+  wait(3200ms)
+  tab.click("Next: Road 2 of 9")
+  for left in ["2 feathers", "1 feather", "0 feathers"] {
+    land(tab)
+    step_into_traffic(tab)
+    expect progress(tab) == "Road 2 of 9, {left}"
+  }
+}
+
 // What the player did in a tenth of a second.
 pub type Move = wait | flap | walk
 
 // Plays by doing just what the page says.
 pub fn follow_tips(tab: BrowserTab) -> List<Move> {
   var moves = List<Move>()
-  while tip(tab) != "All nine are across!" {
+  while not tip(tab).contains("All nine are") {
     expect moves.size < 600
     said = tip(tab)
     is_walking =
-      said.ends_with("Go!") or said.starts_with("Step up") or said.starts_with("On to the river")
+      said.ends_with("Go!") or said.starts_with("Step up") or said.starts_with("On to the")
     move: Move = if said.ends_with("Flap!") { :flap } else if is_walking { :walk } else { :wait }
     if move == :flap { tab.press("space") }
     if move == :walk and moves.last() != :walk { tab.key_down("up") }

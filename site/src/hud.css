@@ -57,7 +57,8 @@
 }
 
 .tip { margin: 0; font-size: 1.05rem; font-weight: 700; line-height: 1.2 }
-.tip[data-tip="go"], .tip[data-tip="home"], .tip[data-tip="lead_on"] { color: #17743c }
+.tip[data-tip="go"], .tip[data-tip="home"], .tip[data-tip="lead_on"],
+.tip[data-tip="on_to_lake"], .tip[data-tip="at_lake"] { color: #17743c }
 .tip[data-tip="too_near"], .tip[data-tip="honked_at"] { color: #b8321f }
 
 canvas { width: 100%; height: 48px; min-height: 0; border-radius: 8px }

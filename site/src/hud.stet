@@ -79,7 +79,7 @@ view LongView() {
 view FlapButton() {
   <button
     class="flap plain"
-    class.spent={not game.crossing.has_breath()}
+    class.spent={not game.crossing.has_breath() or game.outing.is_worn_out()}
     aria-label="Flap"
     on.pointerdown={if event.button == 0 { game.flap() }}
     on.click={if event.click_count == 0 { game.flap() }}

@@ -10,6 +10,7 @@
   margin-block: auto;
   padding: 20px 24px 0;
   overflow-y: auto;
+  scroll-padding-bottom: 120px;
   border-radius: 24px;
   background: var(--paper);
   box-shadow: var(--lifted);

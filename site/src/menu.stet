@@ -87,7 +87,9 @@ pub view PauseDialog() {
       <shortcuts.Sheet commands={keys.commands}/>
       <div class="row">
         <button class="primary" autofocus on.click={game.resume()}>"Resume"</button>
-        <button on.click={game.start_over()}>"Start over"</button>
+        if not game.outing.has_ended() {
+          <button on.click={game.start_over()}>"Start over"</button>
+        }
         <button on.click={game.show_menu(game.level)}>"All roads"</button>
       </div>
     </div>

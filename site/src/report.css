@@ -24,6 +24,17 @@ footer { position: sticky; bottom: 0; margin: 0; padding: 6px 0 16px; background
 .way-on { display: flex; flex: 1 0 100%; align-items: center; gap: 4px }
 .way-on p { color: var(--ink) }
 
+.result { color: var(--ink); font-size: 1.1rem; font-weight: 700 }
+.parade { display: flex; gap: 3px; color: #f5c21b; font-size: 26px }
+
+@media (prefers-reduced-motion: no-preference) {
+  .parade span { animation: hop 0.45s ease-out infinite alternate }
+}
+
+@keyframes hop {
+  to { translate: 0 -8px }
+}
+
 @media (max-width: 560px) {
   .report { padding: 14px 14px 0 }
   section :global([role="tablist"]) { gap: 9px }

@@ -1,14 +1,18 @@
-// The last screen, which shows how the crossing went and what it did to the traffic.
+// The screens that show how a crossing or a whole walk went, and what it did to the traffic.
 import widgets/dialog { AlertDialog }
 
 import ./chart { Chart }
+import ./duckling { Duckling }
 import ./game
 import ./keys
 import ./progress { Progress }
+import ./rules/brood { duckling_count }
+import ./rules/results { lines_of, result_of }
 import ./rules/route { layout_of }
 import ./rules/walk { Walk }
 import ./stars { Star }
-import ./words { clock, describe, long_time, road_name }
+import ./walk_table { WalkTable }
+import ./words { clock, describe, long_time, result_text, road_name }
 
 pub view Report() {
   live title = if game.outing.walk is none { "All nine are home" } else { "All nine are across" }
@@ -29,19 +33,62 @@ pub view Report() {
         <Awards/>
       </header>
       <Delays/>
-      <section>
-        <h3>"The waves you caused"</h3>
-        <p>
-          "Each line is one vehicle, and time runs down. The cars go forward, but the jam slides back."
-        </p>
-        <Chart journal={game.journal} highway={game.crossing.highway}/>
-      </section>
+      <Waves>"The waves you caused"</Waves>
       <footer class="row">
         if game.outing.walk is some(walk) { <WayOn walk={walk}/> } else { <OtherRoads/> }
         <button on.click={game.show_menu(game.level)}>"All roads"</button>
       </footer>
     </div>
   </AlertDialog>
+}
+
+pub view WalkEnd(walk: Walk) {
+  live title = if walk.is_at_lake() {
+    "All nine are home at the lake!"
+  } else {
+    "Out of feathers, and fast asleep"
+  }
+
+  live lines = lines_of(walk)
+
+  <AlertDialog
+    class="report"
+    aria-label={@title}
+    on.close={game.show_menu(game.level)}
+    on.keydown={keys.ignore_repeat(event)}
+  >
+    <div class="sheet">
+      <header>
+        <div>
+          <h2>{@title}</h2>
+          <p class="result">"Walk {walk.number}: {result_text(result_of(walk))}"</p>
+        </div>
+        if walk.is_at_lake() {
+          <div class="parade">
+            for place in 0..duckling_count {
+              <span style.animation-delay="{place * 70}ms"><Duckling/></span>
+            }
+          </div>
+        }
+      </header>
+      <WalkTable lines={@lines}/>
+      <Waves>"The waves you caused on road {@lines.size}"</Waves>
+      <footer class="row">
+        <button class="primary" autofocus on.click={game.show_menu(game.level)}>"All roads"</button>
+        <Progress/>
+      </footer>
+    </div>
+  </AlertDialog>
+}
+
+view Waves(children: view()) {
+  <section>
+    <h3>children()</h3>
+    <p>
+      "Each line is one vehicle, and time runs down. The cars go forward, but the jam slides back."
+    </p>
+    <Chart journal={game.journal} highway={game.crossing.highway}/>
+  </section>
 }
 
 view OtherRoads() {

@@ -33,6 +33,11 @@ pub fn play(event: Event) {
   }
 }
 
+// This follows the usual tune for arriving.
+pub fn fanfare() {
+  tune([784.0, 880.0, 988.0, 1047.0, 1319.0, 1047.0, 1319.0, 1568.0], delay: 0.9)
+}
+
 fn peep() {
   for duckling in 0..9 {
     pitch = 2100.0 + 140.0 * F64(duckling * 4 % 9)
@@ -40,9 +45,9 @@ fn peep() {
   }
 }
 
-fn tune(pitches: [F64]) {
+fn tune(pitches: [F64], delay: F64 = 0.0) {
   for beat, pitch in pitches {
-    tone(:triangle, pitch, pitch, 0.35, 0.16, delay: 0.12 * F64(beat))
+    tone(:triangle, pitch, pitch, 0.35, 0.16, delay: delay + 0.12 * F64(beat))
   }
 }
 

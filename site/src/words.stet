@@ -1,6 +1,7 @@
 // What the page says.
 import ./rules/coach { Tip }
 import ./rules/layout { Layout, Weather }
+import ./rules/results { WalkResult }
 import ./rules/route { RoadNumber, road_count }
 import ./rules/units { ticks_per_second }
 
@@ -18,6 +19,9 @@ pub table tip_text(tip: Tip) -> Str {
   :too_near      => "That driver came too near! All are safe, and flying back."
   :honked_at     => "That driver sounded the horn! All are safe, and flying back."
   :home          => "All nine are across!"
+  :on_to_lake    => "On to the lake, until all nine are over!"
+  :at_lake       => "The lake! All nine are home."
+  :asleep        => "That was the last feather. Time to sleep."
 }
 
 pub fn road_name(road: RoadNumber) -> Text { "Road {road} of {road_count}" }
@@ -53,6 +57,10 @@ pub fn describe(layout: Layout) -> Text {
 pub fn clock(ticks: Int) -> Text {
   seconds = ticks / ticks_per_second
   "{seconds / 60}:{(seconds % 60).zero_pad(2)}"
+}
+
+pub fn result_text(result: WalkResult) -> Text {
+  "{result.roads.with_noun("road")} in {clock(result.ticks)}"
 }
 
 // To the second, or to the minute once it's over an hour.

@@ -5,8 +5,9 @@ import math { pi, tau }
 
 import ../rules/duck { Duck }
 import ../rules/units { takeoff_ticks }
+import ./camera { Camera }
 import ./point { Point, easing, point_of }
-import ./shapes { Pen, disc, oval, placed, ring, shadow }
+import ./shapes { Pen, disc, label, oval, placed, ring, shadow }
 
 // How a duck looks, which follows where the rules have put it.
 pub data Puppet {
@@ -31,7 +32,14 @@ pub fn Puppet.turn_to(edit self, angle: F64, seconds: F64) {
 }
 
 // `shore` is where the water begins. The mother is drawn last, so that she's never covered.
-pub fn draw(pen: Pen, puppets: [Puppet], is_flapping: Bool, shore: F64, time: F64) {
+pub fn draw(
+  pen: Pen,
+  puppets: [Puppet],
+  is_flapping: Bool,
+  drowsiness: F64,
+  shore: F64,
+  time: F64,
+) {
   for place, puppet in reverse puppets {
     is_mother = place == 0
     size = if is_mother { 1.0 } else { 0.46 }
@@ -44,12 +52,16 @@ pub fn draw(pen: Pen, puppets: [Puppet], is_flapping: Bool, shore: F64, time: F6
 
     // Each duckling looks about in its own time.
     fidget = if is_mother { 0.0 } else { 0.5 * (time * 0.8 + F64(place) * 2.4).sin() }
-    placed(pen, puppet.at, puppet.facing + fidget + 0.2 * sway, () => {
+    placed(pen, puppet.at, puppet.facing + (1.0 - drowsiness) * (fidget + 0.2 * sway), () => {
       pen.scale(size * (1.0 + 0.55 * lift), size * (1.0 + 0.55 * lift))
-      if not is_afloat { draw_feet(pen, sway) }
+      if not is_afloat and drowsiness < 0.5 { draw_feet(pen, sway) }
       if lift > 0.1 { draw_wings(pen, is_mother, (own_time * 42.0).sin()) }
-      glance = 0.09 * (own_time * 1.7).sin()
-      if is_mother { draw_mother(pen, glance) } else { draw_duckling(pen, glance) }
+      glance = 0.09 * (own_time * 1.7).sin() * (1.0 - drowsiness)
+      if is_mother {
+        draw_mother(pen, glance, drowsiness)
+      } else {
+        draw_duckling(pen, glance, drowsiness)
+      }
     })
   }
 }
@@ -87,7 +99,7 @@ fn draw_wings(pen: Pen, is_mother: Bool, beat: F64) {
   }
 }
 
-fn draw_mother(pen: Pen, glance: F64) {
+fn draw_mother(pen: Pen, glance: F64, drowsiness: F64) {
   oval(pen, -0.1, 0.0, 0.8, 0.54, "#8d8672")
   oval(pen, -0.8, 0.0, 0.3, 0.17, "#fffdf6")
   oval(pen, -0.1, 0.0, 0.76, 0.5, "#fffdf6")
@@ -97,21 +109,40 @@ fn draw_mother(pen: Pen, glance: F64) {
 
   // She wears a blue neckerchief.
   disc(pen, 0.44, 0.0, 0.35, "#2f78c4")
-  draw_head(pen, 0.6, glance, 0.3, "#fffdf6")
+  draw_head(pen, 0.6, glance, drowsiness, 0.3, "#fffdf6")
 }
 
-fn draw_duckling(pen: Pen, glance: F64) {
+fn draw_duckling(pen: Pen, glance: F64, drowsiness: F64) {
   oval(pen, -0.1, 0.0, 0.68, 0.58, "#a87d14")
   oval(pen, -0.68, 0.0, 0.2, 0.14, "#ffd83d")
   oval(pen, -0.1, 0.0, 0.61, 0.51, "#ffd83d")
   disc(pen, 0.36, 0.0, 0.43, "#e9b424")
-  draw_head(pen, 0.44, glance, 0.4, "#ffe873")
+  draw_head(pen, 0.44, glance, drowsiness, 0.4, "#ffe873")
 }
 
-fn draw_head(pen: Pen, x: F64, glance: F64, radius: F64, color: Str) {
-  oval(pen, x + radius + 0.08, 1.5 * glance, 0.24, 0.15, "#f08a24", turn: 2.0 * glance)
-  disc(pen, x, 0.4 * glance, radius, color)
-  for side in [-1.0, 1.0] {
-    disc(pen, x + 0.4 * radius, glance + 0.6 * radius * side, 0.19 * radius, "#20201d")
+// A sleepy duck shuts its eyes, and turns its beak back to rest on its wing.
+fn draw_head(pen: Pen, x: F64, glance: F64, drowsiness: F64, radius: F64, color: Str) {
+  placed(pen, Point { x }, 2.5 * drowsiness, () => {
+    oval(pen, radius + 0.08, 1.5 * glance, 0.24, 0.15, "#f08a24", turn: 2.0 * glance)
+    disc(pen, 0.0, 0.4 * glance, radius, color)
+    (long, short) = (radius * (0.19 + 0.1 * drowsiness), radius * (0.19 - 0.12 * drowsiness))
+    for side in [-1.0, 1.0] {
+      oval(pen, 0.4 * radius, glance + 0.6 * radius * side, long, short, "#20201d")
+    }
+  })
+}
+
+// These are drawn in pixels, so that they drift up the screen whichever way the road runs.
+pub fn draw_snores(pen: Pen, camera: Camera, puppets: [Puppet], drowsiness: F64, time: F64) {
+  for place in 0..puppets.size by 3 {
+    for count in 0..3 {
+      age = (time * 0.4 + F64(count) / 3.0 + F64(place) * 0.07).floor_mod(1.0)
+      at = camera.to_screen(puppets[place].at)
+        + Point { x: 8.0 + 20.0 * age, y: -10.0 - 44.0 * age }
+      pen.global_alpha = drowsiness * min(3.0 * (1.0 - age), 1.0)
+      label(pen, "z", at, 11.0 + 12.0 * age, "white", outline: 3.5)
+    }
   }
+
+  pen.global_alpha = 1
 }

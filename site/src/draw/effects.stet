@@ -19,6 +19,15 @@ pub fn feathers(at: Point, count: Int, color: Str) -> List<Effect> {
   })
 }
 
+pub fn confetti(at: Point) -> List<Effect> {
+  colors = ["#ff5d8f", "#ffd23d", "#ffffff", "#7be08f", "#b48cff"]
+  List.filled_by(30, index => {
+    angle = at.y * 7.0 + F64(index) * 0.382 * tau
+    drift = Point { x: angle.cos(), y: angle.sin() } * (6.0 + F64(index))
+    Effect { look: :feather(colors[index % colors.size]), at, drift, life: 3.5 }
+  })
+}
+
 pub fn quack(at: Point) -> Effect { Effect { look: :ring, at, life: 0.5 } }
 
 pub fn word(text: Str, at: Point) -> Effect { Effect { look: :word(text), at, life: 1.6 } }

@@ -23,6 +23,8 @@ pub type Scene {
   // How far it has followed the ducks into the river.
   pan: F64 = 0.0,
   time: F64 = 0.0,
+  // From 0 while the brood is awake, to 1 once it has settled down to sleep.
+  drowsiness: F64 = 0.0,
 }
 
 pub fn Scene.new(crossing: Crossing, theme: Theme) -> Scene {
@@ -50,8 +52,9 @@ pub fn Scene.camera(self, crossing: Crossing, width: F64, height: F64) -> Camera
   Camera(width, height, meters(crossing.highway.far_edge()), @focus, pan: @pan)
 }
 
-pub fn Scene.animate(edit self, crossing: Crossing, seconds: F64) {
+pub fn Scene.animate(edit self, crossing: Crossing, seconds: F64, is_asleep: Bool = false) {
   @time += seconds
+  if is_asleep { @drowsiness = min(@drowsiness + seconds, 1.0) }
   @focus += (wanted_focus(crossing) - @focus) * easing(1.5, seconds)
   if crossing.phase == :arrived { @pan += (6.0 - @pan) * easing(1.2, seconds) }
   for place, duck in crossing.brood.ducks { @puppets[place].follow(duck, seconds) }
@@ -75,6 +78,10 @@ pub fn Scene.show(edit self, event: Event) {
   }
 }
 
+pub fn Scene.celebrate(edit self) {
+  for puppet in @puppets { @effects.append(effects.confetti(puppet.at)) }
+}
+
 fn Scene.scatter(edit self, text: Str, at: Point) {
   for puppet in @puppets { @effects.append(effects.feathers(puppet.at, 3, "#ffe066")) }
   @effects.push(effects.word(text, at))
@@ -92,7 +99,12 @@ pub fn Scene.draw(
   sprites = traffic.sprites(crossing.highway, camera, lag)
   on_map(pen, camera, () => @draw_world(pen, crossing, camera, sprites))
 
-  hints.draw_eye_contact(pen, camera, crossing, sprites, @time)
+  if @drowsiness > 0.0 {
+    ducks.draw_snores(pen, camera, @puppets, @drowsiness, @time)
+  } else {
+    hints.draw_eye_contact(pen, camera, crossing, sprites, @time)
+  }
+
   for sprite in sprites { hints.draw_mood(pen, camera, sprite) }
   if destination is some(place) { hints.draw_destination(pen, camera, place, @time) }
   for effect in @effects { effects.draw(pen, camera, effect) }
@@ -104,8 +116,9 @@ fn Scene.draw_world(self, pen: Pen, crossing: Crossing, camera: Camera, sprites:
   for sprite in sprites { hints.draw_blind_spot(pen, sprite) }
   for sprite in sprites { traffic.draw(pen, sprite) }
   weather.draw(pen, @theme, @puppets[0].at, visibility, sprites, @time)
-  if crossing.phase != :arrived { hints.draw_gaps(pen, camera, crossing) }
+  if crossing.phase != :arrived and @drowsiness == 0.0 { hints.draw_gaps(pen, camera, crossing) }
   for sprite in sprites { traffic.draw_lamps(pen, sprite, @time) }
   hints.draw_blame(pen, crossing, sprites)
-  ducks.draw(pen, @puppets, crossing.flapping > 0, scenery.shore_of(crossing.highway), @time)
+  shore = scenery.shore_of(crossing.highway)
+  ducks.draw(pen, @puppets, crossing.flapping > 0, @drowsiness, shore, @time)
 }

@@ -3,6 +3,7 @@ import ./aim
 import ./crossing { Crossing, flap_breath }
 import ./gaps { Gap, gaps_in, room_needed_by, room_to_stop }
 import ./road { Road }
+import ./route { road_count }
 import ./units { Lane, Offset, lane_width, meter }
 import ./walk { Outing }
 
@@ -20,12 +21,21 @@ pub type Tip =
   | too_near
   | honked_at
   | home
+  | on_to_lake
+  | at_lake
+  | asleep
 
 // From farther back than this, a gap in the next lane goes by before she can reach it.
 const ready_distance = 1200
 
 pub fn tip_for(outing: Outing) -> Tip {
-  if outing.walk is none { tip(outing.crossing) } else { careful_tip(outing.crossing) }
+  if outing.walk is none { return tip(outing.crossing) }
+  if outing.is_asleep() { return :asleep }
+  match careful_tip(outing.crossing) {
+    :lead_on if outing.road() == road_count => :on_to_lake
+    :home if outing.is_at_lake() => :at_lake
+    advice => advice
+  }
 }
 
 pub fn tip(crossing: Crossing) -> Tip {

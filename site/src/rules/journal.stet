@@ -37,6 +37,7 @@ pub type Journal {
   lost: Int = 0,
   tick: Int = 0,
   interval: Int = 6,
+  is_waiting_for_jam: Bool = true,
 }
 
 // On a long walk, the road's clock may have been running since an earlier try.
@@ -54,6 +55,9 @@ pub fn Journal.record(edit self, crossing: Crossing, events: [Event]) {
   if @tick % @interval == 0 { @take_snapshot(crossing) }
   @tick += 1
 }
+
+// A walk can end before any driver has braked, and its chart still needs a stretch of time to show.
+pub fn Journal.stop_waiting_for_jam(edit self) { @is_waiting_for_jam = false }
 
 pub fn Journal.drivers_slowed(self) -> Int { @slowed.size }
 
@@ -88,7 +92,7 @@ fn Journal.take_snapshot(edit self, crossing: Crossing) {
     marks: marks_on(crossing.highway),
   })
 
-  if @lost == 0 and @snapshots.size > lead_in { _ = @snapshots.remove(0) }
+  if @is_waiting_for_jam and @lost == 0 and @snapshots.size > lead_in { _ = @snapshots.remove(0) }
   if @snapshots.size > most_snapshots {
     interval = 2 * @interval
     @snapshots.retain(snapshot => snapshot.tick % interval == 0)

@@ -93,6 +93,10 @@ pub fn Outing.road(self) -> RoadNumber? {
 
 pub fn Outing.unfinished_walk(self) -> Unfinished? { Unfinished.of(copy try @walk) }
 
+pub fn Outing.has_ended(self) -> Bool { @walk is some(walk) and walk.is_over() }
+
+pub fn Outing.is_at_lake(self) -> Bool { @walk is some(walk) and walk.is_at_lake() }
+
 pub fn Outing.is_worn_out(self) -> Bool { @walk is some(walk) and walk.is_worn_out() }
 
 pub fn Outing.is_asleep(self) -> Bool { @is_worn_out() and @crossing.phase != :fluttering }
@@ -111,8 +115,7 @@ pub fn Outing.flap(edit self) -> Bool {
 
   claim if old @walk is some(before) and before.is_over() { @walk == before }
 
-  if @walk is some(walk) and walk.is_over() { return false }
-  if not @crossing.flap() { return false }
+  if @has_ended() or not @crossing.flap() { return false }
   if edit @walk is some(walk) { walk.follow(@crossing) }
   true
 }
@@ -128,7 +131,7 @@ pub fn Outing.advance(edit self, way: Offset) -> List<Event> {
     }
   }
 
-  if @walk is some(walk) and (walk.is_over() or @crossing.phase == :arrived) {
+  if @walk is not none and (@has_ended() or @crossing.phase == :arrived) {
     return @crossing.advance(Offset {})
   }
 

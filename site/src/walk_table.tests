@@ -1,0 +1,50 @@
+import test_tabs { BrowserTab, css, role, wait }
+
+import ./helpers { land, open_menu, progress, score, tip, wear_out_on_second_road }
+
+with test_tabs
+
+fn line(tab: BrowserTab, road: Int) -> List<Text> {
+  tab.texts(css(".walk-table tbody tr:nth-child({road}) td"))
+}
+
+test "after the last feather, the brood lands and sleeps, and the last screen has each road" {
+  set_time_limit(4m)
+  tab = open_menu()
+  wear_out_on_second_road(tab)
+  final_score = score(tab)
+
+  // Nothing reopens the walk, or counts any more.
+  tab.press("r")
+  tab.press("escape")
+  expect tab.texts(css("dialog button")) == ["Resume", "All roads"]
+  tab.press("escape")
+  expect tip(tab).ends_with("flying back.")
+  land(tab)
+  tab.press("space")
+  tab.key_down("up")
+  wait(2s)
+  expect tip(tab) == "That was the last feather. Time to sleep." and score(tab) == final_score
+
+  wait(1200ms)
+  expect tab.texts(css("dialog h2")) == ["Out of feathers, and fast asleep"]
+  expect tab.is_visible("Walk 7: 1 road in 0:15") and not tab.screen().contains("home")
+  expect progress(tab) == "Road 2 of 9, 0 feathers"
+  expect tab.texts(css(".walk-table th"))
+    == ["Road", "Lanes", "Weather", "Time", "Flaps", "Close calls", "Stars"]
+  expect tab.count(css(".walk-table tbody tr")) == 2
+  expect line(tab, 1) == ["1", "2", "clear", "0:15", "3", "0", ""]
+  expect line(tab, 2) == ["2", "2", "clear", final_score[0], "0", "3", "Not crossed"]
+  expect tab.name_of(css(".walk-table .stars")) == "2 of 3 stars"
+
+  // Road 1's chart would have flaps on it.
+  expect tab.is_visible("The waves you caused on road 2") and tab.is_visible(css("#waves"))
+  expect tab.texts(css(".plot .time")) == ["0:05", "0:10", "0:15"]
+  for lane in ["Lane 1", "Lane 2"] {
+    tab.click(role(:tab, lane))
+    expect tab.count(css(".plot .flap-mark")) == 0
+  }
+
+  tab.click("All roads")
+  expect tab.is_visible("Start") and tab.count(css(".roads .earned")) == 0
+}
