@@ -12,8 +12,10 @@ import ./rules/crossing { Event }
 import ./rules/journal { Journal }
 import ./rules/level { Level, traffic_seed }
 import ./rules/records { Records, outcome }
+import ./rules/route { WalkNumber }
 import ./rules/units { Offset, ticks_per_second }
 import ./rules/walk { Outing, Unfinished }
+import ./saved_walks
 import ./sound
 
 // How long the ducks are left to swim after they have arrived, or to sleep, before the report.
@@ -35,6 +37,9 @@ var ticks_at_rest = 0
 live saved = storage.slot("records", Records {})
 pub live records = @saved.value
 
+// Whether the menu is showing because another tab took over the walk.
+pub var was_overtaken = false
+
 // The part of a tick that has passed since the last whole one.
 var spare_ticks = 0.0
 
@@ -45,6 +50,7 @@ fn set_up(take next: Outing, theme: Theme, next_screen: Screen) {
   @ticks_at_rest = 0
   @spare_ticks = 0.0
   @screen = next_screen
+  if next_screen != :menu { @was_overtaken = false }
   controls.let_go()
 }
 
@@ -55,11 +61,17 @@ pub fn start(chosen: Level) {
 }
 
 // Puts the brood on the near bank of the walk's first uncrossed road.
-pub fn set_out(walk: Unfinished) {
+fn set_out(walk: Unfinished) {
   sound.wake()
   next = Outing.on_walk(walk)
   theme = theme_in(next.crossing.layout.weather)
   set_up(next, theme, :playing)
+}
+
+pub fn begin_walk(number: WalkNumber) { set_out(saved_walks.begin(number)) }
+
+pub fn continue_walk() {
+  if saved_walks.take_up() is some(walk) { set_out(walk) }
 }
 
 // This does nothing once the walk has ended.
@@ -87,7 +99,7 @@ pub fn resume() {
 }
 
 pub fn flap() {
-  if not @outing.flap() { return }
+  if not @outing.flap() or not keep_walk() { return }
   @scene.show_flap()
   if @screen == :playing { sound.quack() }
 }
@@ -115,6 +127,7 @@ fn play() {
 
   way = controls.steer(@crossing.mother(), camera())
   events = advance(way)
+  if not keep_walk() { return }
   @journal.record(@crossing, events)
   for event in events { sound.play(event) }
   if events.has(:reached_home) and @outing.is_at_lake() {
@@ -123,14 +136,25 @@ fn play() {
   }
 
   if events.any(event => event is :close_call(_) | :horn | :reached_home) { controls.let_go() }
-  if events.has(:reached_home) and @outing.walk is none { save_result() }
+  if events.has(:reached_home) { save_result() }
   if @ticks_at_rest > closing_ticks {
     @journal.record_aftermath(@crossing)
     @screen = :report
   }
 }
 
+// Call this after every flap and tick, so that a reload can undo none of them. It returns false if
+// it had to leave the walk.
+fn keep_walk() -> Bool {
+  walk = @outing.walk else return true
+  if saved_walks.keep(walk) { return true }
+  show_menu(@level)
+  @was_overtaken = true
+  false
+}
+
 fn save_result() {
+  if @outing.walk is some(walk) { return saved_walks.add_result(walk) }
   crossed = @level
   latest = outcome(@crossing) else return
   @saved.change(it => it.add(crossed, latest))

@@ -28,6 +28,20 @@ pub fn progress(tab: BrowserTab) -> Text {
   "{tab.texts(css("{within} .progress strong")).join("")}, {feathers}"
 }
 
+// Saves a walk that has crossed that many roads, each in 20 seconds and with two flaps.
+pub fn store_walk(tab: BrowserTab, number: Int, roads: Int, feathers: Int) {
+  crossed = List.filled(roads, `{"ticks":600,"flaps":2,"close_calls":0}`).join(",")
+  current = `{"ticks":0,"flaps":0,"close_calls":0}`
+  fields =
+    "\"number\":{number},\"feathers\":{feathers},\"crossed\":[{crossed}],\"current\":{current}"
+  tab.store(:local, "walk", `{"walk":{` + fields + "}}")
+}
+
+pub fn best_shown(tab: BrowserTab, number: Int) -> Text {
+  tab.type("Walk number", "{number}")
+  tab.texts(css(".best")).join("")
+}
+
 pub fn step_into_traffic(tab: BrowserTab) {
   tab.key_down("up")
   expect becomes_true(3s, () => tip(tab).contains("too near"))
@@ -64,14 +78,15 @@ pub fn wear_out_on_second_road(tab: BrowserTab) {
 pub type Move = wait | flap | walk
 
 // Plays by doing just what the page says.
-pub fn follow_tips(tab: BrowserTab) -> List<Move> {
+pub fn follow_tips(tab: BrowserTab, most_flaps: Int? = none) -> List<Move> {
   var moves = List<Move>()
   while not tip(tab).contains("All nine are") {
     expect moves.size < 600
     said = tip(tab)
     is_walking =
       said.ends_with("Go!") or said.starts_with("Step up") or said.starts_with("On to the")
-    move: Move = if said.ends_with("Flap!") { :flap } else if is_walking { :walk } else { :wait }
+    is_flapping = said.ends_with("Flap!") and moves.count(it => it == :flap) != most_flaps
+    move: Move = if is_flapping { :flap } else if is_walking { :walk } else { :wait }
     if move == :flap { tab.press("space") }
     if move == :walk and moves.last() != :walk { tab.key_down("up") }
     if move != :walk and moves.last() == :walk { tab.key_up("up") }

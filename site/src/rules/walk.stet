@@ -5,7 +5,7 @@ import ./crossing { Crossing, Event }
 import ./level { Level }
 import ./route { RoadNumber, WalkNumber, layout_of, road_count, seed_of }
 import ./score { Score, no_score }
-import ./units { Offset }
+import ./units { Offset, ticks_per_second }
 
 pub const most_feathers = 5
 
@@ -45,6 +45,34 @@ pub fn Walk.next_road(self) -> RoadNumber {
   require not @is_at_lake()
 
   @crossed.size + 1
+}
+
+// What the browser keeps of the latest walk.
+pub data Bookmark { walk: Unfinished? = none }
+Bookmark is Json
+
+// The time is rounded down, so that there's something new to save only once a second.
+pub fn Walk.bookmark(self) -> Bookmark {
+  // A walk that has ended can't be continued. Any other loses nothing but part of a second.
+  claim (result.walk is none) == @is_over()
+  claim if result.walk is some(kept) {
+    (kept.number, kept.feathers, kept.crossed) == (@number, @feathers, @crossed)
+      and (kept.current.flaps, kept.current.close_calls) == (@current.flaps, @current.close_calls)
+      and @current.ticks - 30 < kept.current.ticks <= @current.ticks
+  }
+
+  ticks = @current.ticks - @current.ticks % ticks_per_second
+  Bookmark { walk: Unfinished.of(Walk { ..self, current: Score { ..@current, ticks } }) }
+}
+
+// Returns false if the bookmark isn't where the caller left it, as when another tab has moved it.
+pub fn Bookmark.move(edit self, from: Bookmark, to: Bookmark) -> Bool {
+  claim result == (old self == from)
+  claim self == (if result { to } else { old self })
+
+  if self != from { return false }
+  self = to
+  true
 }
 
 // Catches up with a flap or a tick on the first uncrossed road.
