@@ -1,6 +1,6 @@
 import test_tabs { BrowserTab, css, wait }
 
-import ./helpers { open_game, open_menu, score, tip }
+import ./helpers { open_game, open_menu, score, store_walk, tip }
 import ./rules/crossing { Crossing }
 import ./rules/level { Level }
 import ./rules/units { Offset }
@@ -68,6 +68,17 @@ test "the night is dark, and the fog is pale" {
   wait(200ms)
   fog = tab.color_at(css("#stage"), 990.0, 590.0)
   expect fog.r + fog.g + fog.b > 450
+}
+
+test "night and fog look the same on a walk" {
+  (roads, is_night) = each((2, true), (4, false))
+  tab = open_menu()
+  store_walk(tab, 7, roads, 3)
+  tab.click(css(".unfinished"))
+  wait(200ms)
+  color = tab.color_at(css("#stage"), 990.0, 590.0)
+  brightness = color.r + color.g + color.b
+  expect if is_night { brightness < 250 } else { brightness > 450 }
 }
 
 // The eye's badge is yellow, and this row of pixels runs through its top in the near lane.

@@ -1,6 +1,9 @@
 import test_tabs { BrowserTab, css, role, wait }
 
-import ./helpers { land, open_menu, progress, score, tip, wear_out_on_second_road }
+import ./helpers {
+  best_shown, follow_tips, land, open_menu, progress, score, store_walk, tip,
+  wear_out_on_second_road,
+}
 
 with test_tabs
 
@@ -47,4 +50,34 @@ test "after the last feather, the brood lands and sleeps, and the last screen ha
 
   tab.click("All roads")
   expect tab.is_visible("Start") and tab.count(css(".roads .earned")) == 0
+}
+
+test "crossing road 9 ends the walk at the lake, with a line for all nine roads" {
+  set_time_limit(4m)
+  tab = open_menu()
+  store_walk(tab, 7, 8, 4)
+  tab.click(css(".unfinished"))
+  tab.resize(400, 300)
+  _ = follow_tips(tab)
+  expect tip(tab) == "The lake! All nine are home."
+  [time, flaps, close_calls] = score(tab) else panic("the score is missing")
+  tab.resize(1000, 600)
+  tab.press("r")
+  wait(3200ms)
+
+  seconds = 160 + (time[2..].to_int() else 0)
+  result = "9 roads in {seconds / 60}:{(seconds % 60).zero_pad(2)}"
+  expect tab.texts(css("dialog h2")) == ["All nine are home at the lake!"]
+  expect tab.is_visible("Walk 7: {result}") and tab.count(css(".parade span")) == 9
+  expect tab.texts(css(".walk-table td:nth-child(2)")).join(" ") == "2 2 3 3 2+2 2+3 4 3+2 3+3"
+  expect tab.texts(css(".walk-table td:nth-child(3)")).join(" ")
+    == "clear clear night clear fog clear night fog night"
+  expect line(tab, 9) == ["9", "3+3", "night", time, flaps, close_calls, ""]
+  expect tab.count(css(".walk-table .stars")) == 9 and tab.count(role(:tab)) == 6
+
+  tab.resize(360, 640)
+  table = tab.bounding_box(css(".walk-table table"))
+  expect table.x + table.width <= 352.0 and not tab.overflows_horizontally(css(".report"))
+  tab.press("escape")
+  expect not tab.is_visible(css(".unfinished")) and best_shown(tab, 7) == "Best: {result}"
 }
