@@ -86,7 +86,16 @@ pub fn follow_tips(tab: BrowserTab, most_flaps: Int? = none) -> List<Move> {
     is_walking =
       said.ends_with("Go!") or said.starts_with("Step up") or said.starts_with("On to the")
     is_flapping = said.ends_with("Flap!") and moves.count(it => it == :flap) != most_flaps
-    move: Move = if is_flapping { :flap } else if is_walking { :walk } else if said.starts_with("Walk along") { :gather } else { :wait }
+    move: Move = if is_flapping {
+      :flap
+    } else if is_walking {
+      :walk
+    } else if said.starts_with("Walk along") {
+      :gather
+    } else {
+      :wait
+    }
+
     if move == :flap { tab.press("space") }
     if move == :walk and moves.last() != :walk { tab.key_down("up") }
     if move != :walk and moves.last() == :walk { tab.key_up("up") }

@@ -402,6 +402,7 @@ fn Crossing.take_stock(edit self, edit events: List<Event>) {
 
   if @brood.is_beyond(@highway.far_edge()) {
     @phase = :arrived
+    @fright = none
     events.push(:reached_home)
   }
 }

@@ -9,6 +9,14 @@ pub type Cause = too_near | horn
 pub data Fright { cause: Cause, heading: Heading, id: Int }
 
 pub fn from_horn(highway: Highway) -> Fright? {
+  claim (result is not none) == highway.is_honking()
+  claim if result is some(fright) {
+    fright.cause == :horn and any road in highway.roads {
+      road.plan.heading == fright.heading
+        and any vehicle in road.vehicles { vehicle.id == fright.id and vehicle.is_honking() }
+    }
+  }
+
   for road in highway.roads {
     vehicle = road.vehicles.first_where(it => it.is_honking()) else continue
     return Fright { cause: :horn, heading: road.plan.heading, id: vehicle.id }
@@ -19,6 +27,16 @@ pub fn from_horn(highway: Highway) -> Fright? {
 
 // A duck may be at one vehicle's tail as another bears down on it, and then the faster is blamed.
 pub fn at_spot(highway: Highway, spot: Spot) -> Fright? {
+  claim (result is none) == highway.is_clear(spot, takeoff_ticks)
+  claim if result is some(fright) {
+    fright.cause == :too_near and any road in highway.roads {
+      road.plan.heading == fright.heading and any vehicle in road.vehicles {
+        vehicle.id == fright.id
+          and vehicle.could_reach(fright.heading.along(spot.x), spot.y, takeoff_ticks)
+      }
+    }
+  }
+
   for road in highway.roads {
     x = road.plan.heading.along(spot.x)
     near = road.vehicles.filter(it => it.could_reach(x, spot.y, takeoff_ticks))

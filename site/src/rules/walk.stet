@@ -17,7 +17,7 @@ pub type Walk {
   // Every try at the first uncrossed road adds to this.
   pub readonly current: Score,
 }
-  claim not (@is_at_lake() and @is_worn_out())
+  claim @crossed.size < road_count or @feathers > 0
 
 pub Walk is Json
 
@@ -65,6 +65,10 @@ pub fn Walk.bookmark(self) -> Bookmark {
   Bookmark { walk: Unfinished.of(Walk { ..self, current: Score { ..@current, ticks } }) }
 }
 
+pub proof fn bookmark_reads_back(bookmark: Bookmark) {
+  claim json.try_decode<Bookmark>(json.encode(bookmark)) == bookmark
+}
+
 // Returns false if the bookmark isn't where the caller left it, as when another tab has moved it.
 pub fn Bookmark.move(edit self, from: Bookmark, to: Bookmark) -> Bool {
   claim result == (old self == from)
@@ -77,6 +81,9 @@ pub fn Bookmark.move(edit self, from: Bookmark, to: Bookmark) -> Bool {
 
 // Catches up with a flap or a tick on the first uncrossed road.
 fn Walk.follow(edit self, crossing: Crossing) {
+  proved require not @is_over()
+  proved require crossing.phase != :arrived or crossing.close_calls == @current.close_calls
+
   @feathers -= crossing.close_calls - @current.close_calls
   @current = crossing.score()
   if crossing.phase != :arrived { return }
@@ -92,9 +99,30 @@ pub type Outing { pub readonly crossing: Crossing, pub readonly walk: Walk? }
     @crossing.layout == layout_of(walk.number, walk.next_road())
       and @crossing.score() == walk.current
   }
+  claim every method {
+    if old @walk is some(before) { @walk is some(after) and undoes_nothing(before, after) }
+  }
+
+// This is the harm to rule out, whatever is done on a walk. No road or close call is forgotten, no
+// feather comes without a road, and a walk that has ended stays as it was.
+spec fn undoes_nothing(before: Walk, after: Walk) -> Bool {
+  after.number == before.number
+    and after.crossed.size >= before.crossed.size
+    and after.crossed[..before.crossed.size] == before.crossed
+    and if before.feathers == 0 or before.crossed.size == 9 {
+      after == before
+    } else if after.crossed.size == before.crossed.size {
+      after.feathers <= before.feathers
+        and after.feathers + after.current.close_calls
+          == before.feathers + before.current.close_calls
+    } else {
+      after.feathers <= before.feathers + 1
+    }
+}
 
 pub fn Outing.new(level: Level, seed: Int) -> Outing {
-  claim result.walk is none and result.crossing.score() == no_score
+  claim result.walk is none
+  claim (result.crossing.ticks, result.crossing.flaps, result.crossing.close_calls) == (0, 0, 0)
 
   Outing { crossing: Crossing(level.layout(), seed), walk: none }
 }
