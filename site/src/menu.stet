@@ -78,13 +78,13 @@ pub view PauseDialog() {
   <Dialog aria-label="Paused" on.close={game.resume()} on.keydown={keys.ignore_repeat(event)}>
     <div class="stack">
       <h2>"Paused"</h2>
+      <HowToPlay/>
+      <shortcuts.Sheet commands={keys.commands}/>
       if game.outing.walk is some(walk) {
         <div class="row">
           <Progress/><p>"Walk {walk.number}: {describe(game.crossing.layout)}"</p>
         </div>
       }
-      <HowToPlay/>
-      <shortcuts.Sheet commands={keys.commands}/>
       <div class="row">
         <button class="primary" autofocus on.click={game.resume()}>"Resume"</button>
         if not game.outing.has_ended() {

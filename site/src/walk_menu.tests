@@ -55,3 +55,12 @@ test "on a phone, today's walk is in view, and then so are the road and the feat
   expect tab.is_visible("Road 1 of 9") and tab.is_visible(css(".feathers"))
   expect shown.x + shown.width <= counts.x and counts.x + counts.width <= F64(width)
 }
+
+test "in a low window, the pause dialog opens with the feathers in view" {
+  tab = open_menu()
+  start_walk(tab, 7)
+  tab.resize(667, 375)
+  tab.press("escape")
+  shown = tab.bounding_box(css("dialog .progress"))
+  expect shown.y > 0.0 and shown.y + shown.height < 375.0
+}
