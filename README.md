@@ -62,6 +62,9 @@ plain digits. The number alone settles each road's layout, weather and starting 
   fog. Par is one flap a lane.
 - The brood sets out with three feathers. Each close call costs one, and a three-star crossing earns
   one, up to five.
+- Since a close call costs so much, the tips are more careful than on the five roads. They have her
+  get her breath back before she sets out, wait for a driver who has room to stop, and flap a lane
+  ahead.
 - The walk ends when road 9 is crossed, or when the last feather goes. Then the clock stops, and the
   brood flies back, lands and sleeps. Start over does nothing once a walk has ended.
 - A result is the roads crossed, and the time spent on those roads. More roads is better, and then
@@ -74,11 +77,14 @@ plain digits. The number alone settles each road's layout, weather and starting 
   with its starting traffic. The feathers are kept, and so are that road's flaps, close calls and
   time, to within a second. The chart shows only the latest try, by the road's clock.
 - If a walk goes on in a second tab, the first tab can't play its older copy, and goes to the menu.
+- A browser that's out of room says that it couldn't save, and one that's killed may lose its last
+  minute of saves. The walk then continues from the last save that it has.
 
 ## The rules that it keeps
 
-These are **proved**, for each of the five roads, with any traffic and any moves. The proofs are about
-the rules, tick by tick, and not about what the page draws. They say nothing of a tick that panics.
+These are **proved**, for the five roads and every road of every walk, with any traffic and any moves.
+The proofs are about the rules, tick by tick, and not about what the page draws or when it saves. They
+say nothing of a tick that panics.
 
 - **No duck is ever hurt.** Unless a duck is at its full flying height, which the game takes to be
   above every vehicle, it's more than 25 cm from all of them. It always has time to climb that high,
@@ -91,6 +97,8 @@ the rules, tick by tick, and not about what the page draws. They say nothing of 
   without a horn, or a vehicle that could reach somewhere within a step of a duck. They fly to the
   last grass that they had all reached, which is the near bank again if they all walked back to it.
   They can't walk on or arrive until all ten have landed there. That they do land is only tested.
+  For just as long as they fly, one vehicle is blamed. It was sounding its horn if the horn is named,
+  and otherwise could reach somewhere within a step of a duck.
 - **Drivers react only to the vehicle ahead and to ducks they can see.** In every tick, each driver's
   speed and mood, which sounds the horn, are worked out from their own state, the nearest vehicle
   ahead, and the ducks in sight. Drivers take turns, so the vehicle ahead may have moved already.
@@ -112,11 +120,23 @@ the rules, tick by tick, and not about what the page draws. They say nothing of 
 - No two vehicles on a carriageway overlap, and none strays off its side, or comes or goes except at
   the ends. The proof rests on an instant stop as a last resort. Tests of random play check that nobody
   needs it.
-- The score starts at nothing, and counts every flap and every tick until the brood arrives.
+- The score starts at nothing, or on a walk at what earlier tries at that road ran up. It counts every
+  flap and every tick until the brood arrives.
 - A crossing earns a star for arriving, one for no close calls, and one for keeping to par. Adding it
   to the records never loses a road's record, makes it worse, or makes one up.
+- **A walk's roads depend on its number alone.** Their lanes, weather, kinds of vehicle and par are as
+  given above, and each try begins with the traffic that the number and the road settle.
+- **On a walk, every close call costs exactly one feather, and only a three-star crossing earns one,**
+  up to five. No flap or tick changes a walk that has ended, and none of its roads can be begun.
+- **Starting over changes nothing in a walk.** What there is to save of one has its feathers, roads,
+  flaps and close calls, and its time to within a second, and reads back the same. Of one that has
+  ended there's nothing to continue. That the page saves it in time is only tested.
+- A walk's result is its crossed roads and their time, and it has a line for each road played, with
+  no stars for one that wasn't crossed. Adding a result that has a road keeps the better of it and that
+  number's best, and never loses a best or makes one up.
 
-These are **only tested**.
+These are **only tested**. Where one is tested on each of the five roads, it's tested in the same way
+on each of the 18 kinds of road that a walk can have. That's a sample of the walks' traffic.
 
 - Left alone, the traffic leaves no gap, and the brood can't just walk over.
 - The next driver stops in time for a duckling that stands on the green, even in fog.
@@ -126,24 +146,35 @@ These are **only tested**.
   both carriageways.
 - A scripted player who takes the tips a fifth of a second late gets over every road. So does one who
   keeps to the edge of the next lane without being told. Each is tried from ten starting moments, and
-  has two minutes.
+  has two minutes. The first also gets over generated roads of other walks, and to the lake on four
+  whole walks.
+  - The tips are no promise. In a trial of 1,000 days' walks, that player needed over two minutes on
+    5 of the 9,000 roads, all in fog, and would have run out of feathers on about one walk in 15.
 - Every star can be earned, by a player like that second one who is never late and picks their moment.
-- The page itself: keys, pointer and touch, pausing, saving, and the score, hints, strip and chart
-  that it draws. The report is compared with a replay of the same moves on the rules, on Mill Lane.
+  That's also tried on generated roads of other walks.
+- Different walks begin with different traffic, and a number's roads are the same as in this release.
+- A walk leaves the five roads' records alone. Start over, the menu, a reload and a second tab bring
+  back no feather and no walk that has ended, and a damaged save takes no records with it.
+- The page itself: keys, pointer and touch, pausing, saving, and the score, hints, ring, strip, chart
+  and last screen that it draws. The report is compared with a replay of the same moves on the rules, on Mill Lane.
   The chart is also compared in all four lanes of Marsh Causeway, at a sample of its pixels, after a
   crossing that's long enough to be thinned.
 
-Nothing checks how the sounds sound, and the difficulty was tuned with a scripted player, not people.
+Nothing checks how the sounds sound. The confetti and the sleeping ducks were only looked at. The
+difficulty was tuned with a scripted player, not people.
 
 ## The code
 
 - `site/src/rules/` is the game, in whole millimeters and ticks, with no vars or views. Start at
   `crossing.stet`. `road`, `driver`, `sight` and `lane_change` are the traffic, `brood` is the ducks,
   and `journal` is the chart's data. `highway_code` states the drivers' rules for the claims.
+  `route` lays out a long walk, `walk` has its feathers, and `results` its results.
 - `site/src/draw/` paints the canvases. `scene.stet` puts the picture together.
-- `site/src/game.stet` holds the state and runs the clock, and the files beside it are the views.
+- `site/src/game.stet` holds the state and runs the clock, and `saved_walks.stet` keeps the walks. The
+  files beside them are the views.
 
-It uses Stet's look, icons, dialog, tabs and shortcuts. The walking keys don't go through shortcuts,
-which reports presses and not keys that are held. extra/gestures is left out because it turns a pointer
-into pans and zooms, and here a pointer is a place to walk to. extra/data_table is left out because the
-list of roads is five buttons, with nothing to sort.
+It uses Stet's look, icons, dialog, tabs and shortcuts, and extra/data_table for a walk's roads. The
+walking keys don't go through shortcuts, which reports presses and not keys that are held. Giving up a
+walk is asked in an AlertDialog and not by `dialog.confirm`, which can't be told to ignore a key that's
+still held. extra/gestures is left out because it turns a pointer into pans and zooms, and here a
+pointer is a place to walk to.
