@@ -146,8 +146,8 @@ on each of the 18 kinds of road that a walk can have. That's a sample of the wal
   both carriageways.
 - A scripted player who takes the tips a fifth of a second late gets over every road. So does one who
   keeps to the edge of the next lane without being told. Each is tried from ten starting moments, and
-  has two minutes. The first also gets over generated roads of other walks, and to the lake on four
-  whole walks.
+  has two minutes. The first also gets over generated roads of other walks, in five minutes, and to
+  the lake on four whole walks.
   - The tips are no promise. In a trial of 1,000 days' walks, that player needed over two minutes on
     5 of the 9,000 roads, all in fog, and would have run out of feathers on about one walk in 15.
 - Every star can be earned, by a player like that second one who is never late and picks their moment.

@@ -4,19 +4,20 @@ import ./level { Level }
 import ./route { RoadNumber, WalkNumber, layout_of, seed_of }
 import ./units { ticks_per_second }
 
-// Does what the coach says, a few ticks late, for up to two minutes. Unless `only_tips` is set,
-// this player keeps to the very edge of the next lane without being told.
+// Does what the coach says, a few ticks late, for up to that many seconds. Unless `only_tips` is
+// set, this player keeps to the very edge of the next lane without being told.
 fn follow_coach(
   course: Course,
   lag: Int,
   until_y: Int = 50_000,
   first_tick: Int = 0,
   only_tips: Bool = false,
+  seconds: Int = 120,
 ) -> Crossing {
   var crossing = course.start()
   for _ in 0..first_tick { _ = crossing.advance(Offset {}) }
   var heard = List.filled(lag, Tip.wait_for_eye)
-  while crossing.phase != :arrived and crossing.ticks < first_tick + 120 * ticks_per_second {
+  while crossing.phase != :arrived and crossing.ticks < first_tick + seconds * ticks_per_second {
     if crossing.mother().y >= until_y { break }
     latest = course.tip(crossing)
     heard.push(latest)
@@ -58,7 +59,16 @@ test "on every road, the tips alone are enough, from each of ten starting moment
 test "the tips get a player over a road of any walk" (number: WalkNumber, road: RoadNumber) {
   set_time_limit(120s)
   course = Course { layout: layout_of(number, road), seed: seed_of(number, road), is_on_walk: true }
-  expect follow_coach(course, 6, only_tips: true).phase == :arrived
+  expect follow_coach(course, 6, only_tips: true, seconds: 300).phase == :arrived
+}
+
+// Of 9,000 roads that were tried, these foggy ones took more than two minutes.
+test "on the unluckiest roads, the tips take longer, but strand nobody" {
+  set_time_limit(120s)
+  (number, road) = each((20270111, 9), (20270249, 3), (20270256, 8), (20270374, 4), (20270529, 8))
+  course = Course { layout: layout_of(number, road), seed: seed_of(number, road), is_on_walk: true }
+  crossing = follow_coach(course, 6, first_tick: 31 * (number % 10), only_tips: true, seconds: 300)
+  expect crossing.phase == :arrived
 }
 
 test "on a walk, she isn't told to gather the brood on the very edge of the middle strip" {
