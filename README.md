@@ -13,10 +13,9 @@ It's written in Stet, whose pages are experimental. It has been tried only in Ch
 
 ## Open questions for the owner
 
-- **May road 3 of a walk be clear?** Road 2 always is, and the weather is "never the same twice
-  running", so here road 3 always has fog or night.
-- **Is a walk that crossed no road a result worth keeping?** Here its last screen says "0 roads in
-  0:00", and the menu goes on saying that no road has been crossed on that number.
+- **Should a big flap reach a driver who can't see her?** Its ticket names the nearest driver in each
+  lane, and the brief says that drivers react only to ducks they can see. Here the brief wins: it's the
+  nearest who can see her, and a lane where nobody can flows on. So it's weaker in fog and behind trucks.
 
 ## Playing
 
@@ -24,12 +23,21 @@ It's written in Stet, whose pages are experimental. It has been tried only in Ch
 |-|-|
 | Waddle | The arrow keys or WASD, or tap or drag where to go |
 | Flap | Space, or the Flap button |
+| Big flap | F, or the Big flap button |
 | Pause, start over, mute | Escape, R, M |
 
-- WASD means the keys in those places on any layout. If R or M is among them, it only walks.
+- WASD means the keys in those places on any layout. If F, R or M is among them, it only walks.
 - An eye marks the driver whom a flap would catch. That's someone who can see her, in the nearest
   lane that's still flowing. If they lose sight of her just then, she flaps on for a moment. She has
   breath for three flaps, and it comes back only on grass.
+- A big flap catches a driver in every lane ahead of her that's still flowing, as far as the next
+  grass. Each is the nearest who is coming toward her, is at least 7 m away and can see her. They brake
+  in the same tick, as for an ordinary flap, and the chart marks it in each one's lane.
+  - It takes the breath of two flaps and counts as two, even if it stops nobody. With less breath, or
+    whenever she couldn't flap, it does nothing and its button is dimmed. Holding F gives only one.
+  - If nobody sees it, she flaps on for a moment. Once anybody has, it's over, even for a lane whose
+    driver lost sight of her just then.
+  - The eye and the tips are about the ordinary flap alone.
 - Green marks where the next driver could stop in time. It's a guide, since a car may still cut in.
 - A vehicle that comes too near is a close call, and so is the horn of a driver who has waited too
   long. Either sends the whole brood back to the last grass that they all reached, even ducks who
@@ -58,8 +66,8 @@ plain digits. The number alone settles each road's layout, weather and starting 
 | Lanes (a plus is the middle strip) | 2 | 3 | 2+2 | 2+3 or 3+2 | 4 | 2+3 or 3+2 | 3+3 |
 
 - Roads 1 and 2 are clear, with cars and vans. Trucks join from road 3, and taxis from road 5. From
-  road 3 the weather is clear, fog or night, never the same as on the road before, and road 7 has no
-  fog. Par is one flap a lane.
+  road 3 the weather is clear, fog or night, never the same as on the road before. So road 3 is never
+  clear. Road 7 has no fog. Par is one flap a lane.
 - The brood sets out with three feathers. Each close call costs one, and a three-star crossing earns
   one, up to five.
 - Since a close call costs so much, the tips are more careful than on the five roads. They have her
@@ -69,8 +77,8 @@ plain digits. The number alone settles each road's layout, weather and starting 
   brood flies back, lands and sleeps. Start over does nothing once a walk has ended.
 - A result is the roads crossed, and the time spent on those roads. More roads is better, and then
   less time. The best for each number is kept as each road is crossed, so a walk that's given up
-  counts too. The menu shows it for today's number, the one that's typed and the unfinished walk's.
-  A walk leaves the five roads' records alone.
+  counts too, and one that crossed no road leaves no best. The menu shows it for today's number, the one
+  that's typed and the unfinished walk's. A walk leaves the five roads' records alone.
 - One unfinished walk is kept in the browser, for any later day. Starting another asks first, even
   with the same number. A saved walk that can't be read is dropped, and all the records are kept.
 - After Start over, the menu or a reload, the brood is on the near bank of the first uncrossed road,
