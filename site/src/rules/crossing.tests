@@ -2,7 +2,7 @@ import random
 
 import ./coach
 import ./driver { hardest_braking, tap_ticks }
-import ./helpers { courses, wait_for_target }
+import ./helpers { Course, courses, wait_for_target }
 import ./level { Level }
 import ./vehicle { Vehicle }
 
@@ -247,4 +247,44 @@ test "without a flap, there's no moment at which the brood can just walk over" {
     while rash.phase == :walking { _ = rash.advance(north) }
     expect rash.phase == :fluttering and rash.mother().y < lane_width
   }
+}
+
+// Plays 40 seconds of tips and stray flaps, and boils every tick's ducks, traffic and events down
+// to one number.
+fn fingerprint(course: Course) -> u32 {
+  var rng = random.new(course.seed), crossing = course.start(), digest: u32 = 0
+  for _ in 0..40 * ticks_per_second {
+    if course.tip(crossing) == :flap or rng.chance(0.01) { _ = crossing.flap() }
+    way = coach.way(crossing)
+    events = crossing.advance(way)
+    var numbers: List<Int> = [
+      crossing.breath,
+      crossing.flapping,
+      crossing.flaps,
+      crossing.close_calls,
+      events.size,
+    ]
+    for event in events {
+      if event is :caught_eye(lane) { numbers.push(lane) }
+    }
+
+    for duck in crossing.brood.ducks { numbers.extend([duck.spot.x, duck.spot.y, duck.height]) }
+    for it in all_vehicles(crossing) {
+      numbers.extend([it.front, it.y, it.speed, it.mood.surprise])
+    }
+
+    for number in numbers { digest = digest *% 31 +% u32.wrap(number) }
+  }
+
+  digest
+}
+
+// These numbers were taken from the game as it was before it had a big flap.
+test "a game with no big flap plays exactly as it always has" {
+  set_time_limit(120s)
+  expect courses.map(fingerprint) == [
+    3614034554, 3553958505, 335012797, 2306378254, 143402839, 2596112935, 4215672157, 2751451888,
+    913874983, 245302563, 4032299447, 3785546029, 700967521, 1359448490, 2679210040, 2979666989,
+    1941086615, 3609432673, 1146468111, 1036927145, 3796609309, 2591391897, 4013826876,
+  ]
 }
