@@ -1,7 +1,7 @@
 // Whose eye a flap would catch.
 import ./highway { Highway }
 import ./road { Road }
-import ./sight { Figure, can_see }
+import ./sight { Figure, can_see, eye_of }
 import ./units { Lane, Spot, lane_width, meter }
 import ./vehicle { Vehicle }
 
@@ -43,7 +43,7 @@ fn nearest_watcher(highway: Highway, road: Road, lane: Lane, mother: Spot) -> Ve
   oncoming = highway.oncoming(road.plan.heading)
   x = road.plan.heading.along(mother.x)
   watchers = road.vehicles.filter(vehicle => {
-    flap = Figure { x, y: mother.y, pose: :flapping_at(vehicle.id, vehicle.lane) }
+    flap = Figure { x, y: mother.y, pose: :flapping_at([eye_of(vehicle)]) }
     vehicle.lane == lane
       and vehicle.front <= x - nearest_glance
       and can_see(vehicle, flap, road.vehicles, oncoming, road.plan.visibility)

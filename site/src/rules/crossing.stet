@@ -6,7 +6,7 @@ import ./highway { Highway }
 import ./highway_code { coming_toward, is_fair_on_each_road }
 import ./layout { Layout }
 import ./score { Count, Score, no_score }
-import ./sight { Figure, Pose }
+import ./sight { Figure, Pose, eye_of }
 import ./units { Lane, Offset, Spot, lane_width, meter, takeoff_ticks, ticks_per_second }
 import ./vehicle { patience }
 
@@ -295,20 +295,22 @@ pub fn Crossing.advance(edit self, way: Offset) -> List<Event> {
 }
 
 fn Crossing.mothers_pose(self) -> Pose {
-  claim result == :mother or (result is :flapping_at(_, _) and @flapping > 0)
+  claim result == :mother or (result is :flapping_at(_) and @flapping > 0)
 
   if not @is_seeking_eye() { return :mother }
   (_, driver) = aim.target(@highway, @mother()) else return :mother
-  :flapping_at(driver.id, driver.lane)
+  :flapping_at([eye_of(driver)])
 }
 
 // A van may have come between them before the driver looked, and then the flap has to go on.
 fn Crossing.catch_eye(edit self, pose: Pose, edit events: List<Event>) {
   claim @phase == old @phase
 
-  if pose is :flapping_at(_, lane) and @highway.has_startled_driver() {
+  :flapping_at(eyes) = pose else return
+  for eye in eyes {
+    if not @highway.has_startled_driver_in(eye.lane) { continue }
     @was_noticed = true
-    events.push(:caught_eye(lane))
+    events.push(:caught_eye(eye.lane))
   }
 }
 

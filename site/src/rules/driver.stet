@@ -28,7 +28,7 @@ pub fn react(driver: Vehicle, outlook: Outlook) -> (Speed, Mood) {
   }
 
   // Only a flap that's aimed at this driver startles them, and one that they see always does.
-  spec sees_flap = any duck in outlook.ducks { duck.pose == :flapping_at(driver.id, driver.lane) }
+  spec sees_flap = any duck in outlook.ducks { duck.pose.is_aimed_at(driver) }
   claim if sees_flap {
     result.1.surprise == tap_ticks and (result.0 < driver.speed or result.0 == 0)
   } else {
@@ -50,7 +50,7 @@ pub fn react(driver: Vehicle, outlook: Outlook) -> (Speed, Mood) {
       and any duck in outlook.ducks { driver.heads_for(duck.y) }
   }
 
-  is_flapped_at = outlook.ducks.any(duck => duck.pose == :flapping_at(driver.id, driver.lane))
+  is_flapped_at = outlook.ducks.any(duck => duck.pose.is_aimed_at(driver))
   surprise = if is_flapped_at { tap_ticks } else { max(driver.mood.surprise - 1, 0) }
   for_traffic = min(speed_behind(driver, outlook.ahead), speed_behind(driver, outlook.also_ahead))
   for_ducks = if surprise > 0 { 0 } else { speed_for_ducks(driver, outlook) }

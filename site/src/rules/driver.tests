@@ -1,5 +1,5 @@
 import ./helpers { vehicle_at }
-import ./sight { Figure }
+import ./sight { Figure, eye_of }
 
 // Where the driver is after ten seconds with the same outlook.
 fn after_a_while(start: Vehicle, outlook: Outlook) -> Vehicle {
@@ -43,7 +43,7 @@ test "a driver stops short of a duck in the lane, and drives past one on the gra
 
 test "only the driver who is flapped at taps the brakes" {
   driver = vehicle_at(0, speed: 12_500)
-  flap = Figure { x: 20_000, y: -500, pose: :flapping_at(driver.id, driver.lane) }
+  flap = Figure { x: 20_000, y: -500, pose: :flapping_at([eye_of(driver)]) }
   expect react(driver, Outlook { ducks: [flap] }).0 == 12_300
   expect react(Vehicle { ..driver, id: 7 }, Outlook { ducks: [flap] }).0 == 12_500
   expect react(driver.placed_in(3), Outlook { ducks: [flap] }).0 == 12_500

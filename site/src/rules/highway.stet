@@ -63,9 +63,9 @@ pub fn Highway.is_honking(self) -> Bool {
   @roads.any(road => road.vehicles.any(vehicle => vehicle.is_honking()))
 }
 
-// Whether a driver saw a flap in the last tick.
-pub fn Highway.has_startled_driver(self) -> Bool {
-  @roads.any(road => road.vehicles.any(vehicle => vehicle.mood.surprise == tap_ticks))
+// Whether a driver in that lane saw a flap in the last tick.
+pub fn Highway.has_startled_driver_in(self, lane: Lane) -> Bool {
+  @roads.any(road => road.vehicles.any(it => it.lane == lane and it.mood.surprise == tap_ticks))
 }
 
 // The lanes that have traffic, from the near bank to the far one.

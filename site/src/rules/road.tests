@@ -13,7 +13,7 @@ test "left alone, every lane stays full and nobody slows down" {
 }
 
 fn flap_at(driver: Vehicle) -> Figure {
-  Figure { x: 0, y: -500, pose: :flapping_at(driver.id, driver.lane) }
+  Figure { x: 0, y: -500, pose: :flapping_at([sight.eye_of(driver)]) }
 }
 
 // A flap from the bank at a driver in the near lane, or nothing if none of them can see it.

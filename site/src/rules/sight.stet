@@ -5,9 +5,21 @@ import ./vehicle { Vehicle }
 // How far the weather lets a driver see.
 pub type Visibility = Int where 0 <= it <= 100 * meter
 
-// A flap is aimed at one driver. Each carriageway numbers its own vehicles, so an id alone could be
-// someone's on the other side too.
-pub type Pose = duckling | mother | flapping_at(id: Int, lane: Lane)
+// A driver whom a flap is aimed at. Each carriageway numbers its own vehicles, so an id alone could
+// be someone's on the other side too.
+pub data Eye { id: Int, lane: Lane }
+
+pub fn eye_of(driver: Vehicle) -> Eye { Eye { id: driver.id, lane: driver.lane } }
+
+pub type Pose = duckling | mother | flapping_at(List<Eye>)
+
+pub fn Pose.is_aimed_at(self, driver: Vehicle) -> Bool {
+  claim result
+    == (self is :flapping_at(eyes)
+      and any eye in eyes { eye.id == driver.id and eye.lane == driver.lane })
+
+  self is :flapping_at(eyes) and eyes.has(eye_of(driver))
+}
 
 // A duck, as it looks from a road.
 pub data Figure { x: Along, y: Across, pose: Pose }
@@ -136,7 +148,7 @@ fn oncoming_hides(other: Vehicle, viewer: Vehicle, duck: Figure) -> Bool {
 // stretches from `near` to `far` along the driver's road.
 fn is_in_line(other: Vehicle, near: Int, far: Int, viewer: Vehicle, duck: Figure) -> Bool {
   // A flapping duck leaps high enough to be seen over a car.
-  if duck.pose is :flapping_at(_, _) and not other.kind.is_tall { return false }
+  if duck.pose is :flapping_at(_) and not other.kind.is_tall { return false }
 
   eye = viewer.front - seat
   (from, to) = (max(near, eye), min(far, duck.x))

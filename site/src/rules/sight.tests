@@ -16,14 +16,16 @@ test "a driver sees ahead, but not behind, far to the side or past the weather" 
 
 test "a car hides a duck until she flaps, and a van hides her even then" {
   expect not sees(20_000, -500, :mother, others: [vehicle_at(14_000)])
-  expect sees(20_000, -500, :flapping_at(1, 1), others: [vehicle_at(14_000)])
-  expect not sees(20_000, -500, :flapping_at(1, 1), others: [vehicle_at(14_000, kind: :van)])
+  expect sees(20_000, -500, :flapping_at([eye_of(viewer)]), others: [vehicle_at(14_000)])
+  expect not sees(20_000, -500, :flapping_at([eye_of(viewer)]), others: [
+    vehicle_at(14_000, kind: :van),
+  ])
   expect sees(20_000, -500, :mother, others: [vehicle_at(5000, kind: :van)])
 }
 
 // The line from the seat to the duck crosses lane 0 about 9 m along the viewer's road.
 test "an oncoming van hides a flap only where it really is, and an oncoming car doesn't" {
-  flap = Figure { x: 20_000, y: -1800, pose: :flapping_at(1, 1) }
+  flap = Figure { x: 20_000, y: -1800, pose: :flapping_at([eye_of(viewer)]) }
   expect not can_see(viewer, flap, [viewer], [vehicle_at(-8000, kind: :van)], 30_000)
   expect can_see(viewer, flap, [viewer], [vehicle_at(12_000, kind: :van)], 30_000)
   expect can_see(viewer, flap, [viewer], [vehicle_at(-8000)], 30_000)
