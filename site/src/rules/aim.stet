@@ -22,6 +22,18 @@ pub fn target(highway: Highway, mother: Spot) -> (Int, Vehicle)? {
   none
 }
 
+// A big flap picks a driver in that way from every flowing lane between her and the next grass.
+pub fn big_targets(highway: Highway, mother: Spot) -> List<Vehicle> {
+  road = highway.roads.first_where(it => mother.y < it.plan.end()) else return []
+  var drivers = List<Vehicle>()
+  for lane in road.plan.first_lane..=road.plan.last_lane {
+    if not is_ahead(lane, mother) or not is_flowing(road, lane, mother) { continue }
+    if nearest_watcher(highway, road, lane, mother) is some(driver) { drivers.push(driver) }
+  }
+
+  drivers
+}
+
 pub fn is_ahead(lane: Lane, mother: Spot) -> Bool { mother.y < lane * lane_width + meter / 4 }
 
 pub fn is_flowing_at(highway: Highway, lane: Lane, mother: Spot) -> Bool {

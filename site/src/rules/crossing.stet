@@ -17,6 +17,12 @@ pub const flap_ticks = 18
 pub const flap_breath = 2 * ticks_per_second
 pub const full_breath = 3 * flap_breath
 
+// A big flap counts as two, in breath and on the score.
+pub table FlapSize | cost: Int {
+  ordinary         | 1
+  big              | 2
+}
+
 // How far the ducks can wander from the road on the near side, and how far the river is on the
 // other.
 const near_bank = 3 * meter
@@ -42,8 +48,9 @@ pub type Crossing {
   // Where a close call sends the brood: the last grass that they have all reached.
   pub readonly refuge: Spot = start,
   pub readonly breath: Int = full_breath,
-  // How much longer the mother is flapping, and whether she has been noticed.
+  // How much longer the mother is flapping, how hard, and whether she has been noticed.
   pub readonly flapping: Int = 0,
+  pub readonly flap_size: FlapSize = :ordinary,
   was_noticed: Bool = false,
   // These three stop counting once the brood has arrived.
   pub readonly ticks: Count = 0,
@@ -149,31 +156,48 @@ pub fn Crossing.score(self) -> Score {
 
 pub fn Crossing.has_breath(self) -> Bool { @breath >= flap_breath }
 
-pub fn Crossing.can_flap(self) -> Bool {
-  @phase == :walking and @has_breath() and not @is_seeking_eye()
+pub fn Crossing.can_flap(self, size: FlapSize = :ordinary) -> Bool {
+  @phase == :walking and @breath >= size.cost * flap_breath and not @is_seeking_eye()
 }
 
 fn Crossing.is_seeking_eye(self) -> Bool { @flapping > 0 and not @was_noticed }
 
 // Returns false if she can't flap just now.
-pub fn Crossing.flap(edit self) -> Bool {
+pub fn Crossing.flap(edit self, size: FlapSize = :ordinary) -> Bool {
   // A flap moves nobody. It reaches a driver only by being seen, in a later tick.
   claim self == Crossing {
     ..old self,
     breath: @breath,
     flapping: @flapping,
+    flap_size: @flap_size,
     was_noticed: @was_noticed,
     flaps: @flaps,
   }
 
-  // Every flap is counted, and one that's refused changes nothing.
-  claim if result { old @phase == :walking and @flaps == old @flaps + 1 } else { self == old self }
+  // Every flap is paid for in breath and counted, a big one as two. One that's refused changes
+  // nothing.
+  spec count = if size == :big { 2 } else { 1 }
+  claim if result {
+    @flaps == old @flaps + count
+      and @breath == old @breath - count * flap_breath
+      and @flap_size == size
+  } else {
+    self == old self
+  }
 
-  if not @can_flap() { return false }
-  @breath -= flap_breath
+  // It's refused only if she isn't walking, is short of breath, or is in a flap that nobody has
+  // seen.
+  claim result
+    == (old @phase == :walking
+      and old @breath >= count * flap_breath
+      and (old @flapping <= 0 or old @was_noticed))
+
+  if not @can_flap(size: size) { return false }
+  @breath -= size.cost * flap_breath
   @flapping = flap_ticks
+  @flap_size = size
   @was_noticed = false
-  @flaps += 1
+  @flaps += size.cost
   true
 }
 
@@ -298,11 +322,17 @@ fn Crossing.mothers_pose(self) -> Pose {
   claim result == :mother or (result is :flapping_at(_) and @flapping > 0)
 
   if not @is_seeking_eye() { return :mother }
+  if @flap_size == :big {
+    drivers = aim.big_targets(@highway, @mother())
+    return if drivers.is_empty() { :mother } else { :flapping_at(drivers.map(eye_of)) }
+  }
+
   (_, driver) = aim.target(@highway, @mother()) else return :mother
   :flapping_at([eye_of(driver)])
 }
 
-// A van may have come between them before the driver looked, and then the flap has to go on.
+// A van may have come between them before the driver looked, and then the flap has to go on. A big
+// one ends as soon as anybody sees it, so that all who brake for it do so at once.
 fn Crossing.catch_eye(edit self, pose: Pose, edit events: List<Event>) {
   claim @phase == old @phase
 

@@ -1,7 +1,7 @@
 // A long walk: how far the brood has come, and the feathers that it has left.
 import json { Json }
 
-import ./crossing { Crossing, Event }
+import ./crossing { Crossing, Event, FlapSize, flap_breath }
 import ./level { Level }
 import ./route { RoadNumber, WalkNumber, layout_of, road_count, seed_of }
 import ./score { Score, no_score }
@@ -162,16 +162,24 @@ pub fn Outing.score(self) -> Score {
   if @walk is some(walk) and walk.is_worn_out() { walk.current } else { @crossing.score() }
 }
 
+pub fn Outing.can_flap(self, size: FlapSize) -> Bool {
+  not @has_ended() and @crossing.can_flap(size: size)
+}
+
 // Returns false if she can't flap just now.
-pub fn Outing.flap(edit self) -> Bool {
+pub fn Outing.flap(edit self, size: FlapSize = :ordinary) -> Bool {
+  spec count = if not result { 0 } else if size == :big { 2 } else { 1 }
+  claim result == (old self).can_flap(size)
+  claim @crossing.flaps == old @crossing.flaps + count
+    and @crossing.breath == old @crossing.breath - count * flap_breath
   claim @walk == (old @walk).map(before => {
-    flaps = before.current.flaps + (if result { 1 } else { 0 })
+    flaps = before.current.flaps + count
     Walk { ..before, current: Score { ..before.current, flaps } }
   })
 
   claim if old @walk is some(before) and before.is_over() { @walk == before }
 
-  if @has_ended() or not @crossing.flap() { return false }
+  if @has_ended() or not @crossing.flap(size: size) { return false }
   if edit @walk is some(walk) { walk.follow(@crossing) }
   true
 }

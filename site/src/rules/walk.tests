@@ -110,6 +110,19 @@ test "starting over brings back the traffic, but no feather, flap or star" {
   expect outing.score().stars(outing.crossing.layout) == 2 and outing.feathers() == 2
 }
 
+test "a big flap is two toward a walk's par, even after starting over" {
+  var outing = Outing.on_walk(Walk(7))
+  expect outing.flap(size: :big)
+  var again = copy outing
+  outing.cross(flaps: 2)
+  expect outing.feathers() == 4
+
+  again.set_out()
+  expect again.flap(size: :big)
+  again.cross(flaps: 4)
+  expect again.feathers() == 3
+}
+
 test "after the last feather, the brood flies back and sleeps, and nothing more counts" {
   var outing = Outing.on_walk(Walk(7))
   for _ in 0..3 {
@@ -123,6 +136,7 @@ test "after the last feather, the brood flies back and sleeps, and nothing more 
   outing.land()
   for _ in 0..20 * ticks_per_second {
     expect outing.is_asleep() and not outing.flap() and outing.advance(north).is_empty()
+    expect not outing.can_flap(:big) and not outing.flap(size: :big)
   }
 
   expect outing.walk == ended and outing.score() == score and outing.road() == 1
