@@ -6,6 +6,7 @@
   --paper: #fffaf0;
   --ink: #26303a;
   --duckling: #ffd23d;
+  --big-flap: #ffa53d;
   --lifted: 0 3px 14px rgb(15 25 35 / 0.25);
   --font-sans: ui-rounded, "Nunito", "Trebuchet MS", system-ui, sans-serif;
   --font-heading: "Cooper Black", Georgia, "Liberation Serif", serif;

@@ -55,7 +55,7 @@ view LanePlot(journal: Journal, highway: Highway, lane: Lane) {
         if x == @origin { "Ducks" } else { "{(x - @origin).abs() / meter} m" }
       </span>
     }
-    for flap in journal.flaps key flap.tick {
+    for flap in journal.flaps key (flap.tick, flap.lane) {
       if flap.lane != lane { continue }
       <span
         class="flap-mark"

@@ -1,6 +1,6 @@
 import test_tabs { BrowserTab, css, wait }
 
-import ./helpers { follow_tips, open_game, score, tip }
+import ./helpers { follow_tips, land, open_game, score, step_into_traffic, tip }
 
 with test_tabs
 
@@ -116,4 +116,117 @@ test "one finger leads her while another flaps, and a canceled touch stops leadi
   expect score(tab)[1] == "1"
   wait(4s)
   expect is_duck_at(tab, 1.0) and not is_duck_at(tab, -0.5)
+}
+
+fn open_at_three_seconds() -> BrowserTab {
+  tab = open_game()
+  wait(2800ms)
+  tab
+}
+
+fn is_big_flap_dimmed(tab: BrowserTab) -> Bool { tab.count(css(".flap.big.spent")) == 1 }
+
+test "a flap and then a big one count as three, and leave no breath" {
+  tab = open_at_three_seconds()
+  tab.press("space")
+  wait(100ms)
+  tab.press("f")
+  expect score(tab) == ["0:03", "3", "0"]
+  wait(100ms)
+  tab.press("space")
+  expect score(tab) == ["0:03", "3", "0"]
+}
+
+test "Big flap is dimmed until she has the breath again, and holding F gives only one" {
+  is_held = each(false, true)
+  tab = open_at_three_seconds()
+  expect not is_big_flap_dimmed(tab)
+  tab.key_down("f")
+  if not is_held { tab.key_up("f") }
+  wait(1s)
+  if is_held { tab.key_repeat("f") } else { tab.press("f") }
+  tab.click("Big flap")
+  expect is_big_flap_dimmed(tab) and score(tab) == ["0:04", "2", "0"]
+  expect tab.count(css(".flap.spent")) == 1
+
+  wait(2s)
+  if is_held { tab.key_repeat("f") }
+  expect not is_big_flap_dimmed(tab) and score(tab) == ["0:06", "2", "0"]
+  tab.click("Big flap")
+  expect score(tab)[1] == "4"
+}
+
+test "there's no big flap while the game is paused or the brood is flying back, or from Ctrl+F" {
+  tab = open_game()
+  tab.press("ctrl+f")
+  tab.press("escape")
+  tab.press("f")
+  expect is_big_flap_dimmed(tab)
+  tab.press("escape")
+  expect not is_big_flap_dimmed(tab) and score(tab)[1] == "0"
+
+  step_into_traffic(tab)
+  tab.press("f")
+  tab.click("Big flap")
+  expect is_big_flap_dimmed(tab) and score(tab)[1] == "0"
+  land(tab)
+  expect not is_big_flap_dimmed(tab)
+}
+
+// Each of these is in the window, and clear of the others.
+fn check_in_view(tab: BrowserTab, targets: [Str], width: Int, height: Int) {
+  boxes = targets.map(target => tab.bounding_box(target))
+  for index, a in boxes {
+    expect a.x >= 0.0
+      and a.x + a.width <= F64(width)
+      and a.y >= 0.0
+      and a.y + a.height <= F64(height)
+    expect not tab.overflows_horizontally(targets[index])
+    for b in boxes[..index] {
+      expect a.x + a.width <= b.x
+        or b.x + b.width <= a.x
+        or a.y + a.height <= b.y
+        or b.y + b.height <= a.y
+    }
+  }
+}
+
+test "on a small screen, both buttons and the whole of a long tip are in view" {
+  (width, height) = each((390, 800), (740, 360), (320, 568), (568, 320), (561, 800))
+  tab = open_game()
+  step_into_traffic(tab)
+  tab.resize(width, height)
+  expect tip(tab) == too_close
+  check_in_view(tab, ["Flap", "Big flap", css(".tip")], width, height)
+  (words, dock) = (tab.bounding_box(css(".tip")), tab.bounding_box(css(".dock")))
+  expect words.y >= dock.y and words.y + words.height <= dock.y + dock.height
+}
+
+// A startled driver has a red badge, and these rows of pixels run through its top in each lane.
+fn startled_lanes(tab: BrowserTab) -> List<Bool> {
+  [326.0, 251.0].map(y => {
+    46.any_below(step => {
+      color = tab.color_at(css("#stage"), 300.0 + 8.0 * F64(step), y)
+      (color.r, color.g, color.b) == (229, 65, 45)
+    })
+  })
+}
+
+test "on a phone, a tap on Big flap startles a driver in each lane, and doesn't send her walking" {
+  set_time_limit(120s)
+  (width, height) = each((390, 800), (740, 360))
+  tab = open_at_three_seconds()
+  expect startled_lanes(tab) == [false, false]
+  tab.resize(width, height)
+  tab.tap("Big flap")
+  wait(500ms)
+
+  // By now it's dimmed.
+  tab.tap("Big flap")
+  wait(500ms)
+  tab.resize(1000, 600)
+  wait(100ms)
+  expect startled_lanes(tab) == [true, true]
+  wait(2s)
+  expect score(tab) == ["0:06", "2", "0"] and is_duck_at(tab, 6.0)
 }

@@ -8,7 +8,7 @@ import ./draw/scene { Scene }
 import ./draw/shapes { Pen }
 import ./draw/theme { Theme, theme_in, theme_of }
 import ./rules/coach
-import ./rules/crossing { Event }
+import ./rules/crossing { Event, FlapSize }
 import ./rules/journal { Journal }
 import ./rules/level { Level, traffic_seed }
 import ./rules/records { Records, outcome }
@@ -98,8 +98,8 @@ pub fn resume() {
   if @screen == :paused { @screen = :playing }
 }
 
-pub fn flap() {
-  if not @outing.flap() or not keep_walk() { return }
+pub fn flap(size: FlapSize = :ordinary) {
+  if not @outing.flap(size: size) or not keep_walk() { return }
   @scene.show_flap()
   if @screen == :playing { sound.quack() }
 }

@@ -78,6 +78,8 @@ canvas { width: 100%; height: 48px; min-height: 0; border-radius: 8px }
   touch-action: none;
 }
 
+.flap.big { background: var(--big-flap) }
+.flap small { font-size: 0.75rem; line-height: 8px }
 .flap:active { box-shadow: inset 0 3px 0 rgb(0 0 0 / 0.14) }
 .flap.spent { background: #e4ddc9 }
 
@@ -91,14 +93,27 @@ canvas { width: 100%; height: 48px; min-height: 0; border-radius: 8px }
   .brood { display: none }
 }
 
+@media (max-width: 760px) {
+  .tip { font-size: 0.85rem }
+  .flap.big { width: 92px; font-size: 1rem }
+}
+
 @media (max-width: 560px) {
   .road h1 { display: none }
   .score { gap: 14px }
   .score div { flex-direction: column; align-items: center; gap: 0; line-height: 1.15 }
   .score dt { font-size: 0.7rem }
-  .tip { font-size: 0.85rem }
-  canvas { height: 36px }
   .flap { width: 92px }
+}
+
+/* Two buttons leave no room beside them for the tip, so it goes above. */
+@media (max-width: 560px) and (min-height: 481px) {
+  .dock { display: grid; grid-template: minmax(33px, auto) 54px / minmax(0, 1fr) auto auto; gap: 4px 8px; height: auto; padding: 8px 10px 10px }
+  .briefing { display: contents }
+  .tip { grid-column: 1 / 4; align-self: center; padding-left: 4px }
+  canvas { align-self: center; height: 36px }
+  .flap { gap: 2px }
+  .flap.big { width: 84px; gap: 4px }
 }
 
 /* A walk's road and feathers have to fit beside the score. */
@@ -113,10 +128,11 @@ canvas { width: 100%; height: 48px; min-height: 0; border-radius: 8px }
   .score dt { font-size: 0.6rem }
 }
 
-/* In a low window the road needs the room, so the dock keeps only its words and its button. */
+/* In a low window the road needs the room, so the dock keeps only its words and its buttons. */
 @media (max-height: 480px) {
   .dock { bottom: 6px; align-items: end; height: auto; padding: 0; background: none; box-shadow: none; pointer-events: none }
   .tip { align-self: start; padding: 6px 14px; border-radius: 16px; background: var(--paper); font-size: 0.85rem }
   canvas { display: none }
   .flap { width: 96px; height: 64px; pointer-events: auto }
+  .flap.big { width: 96px; font-size: 1rem }
 }

@@ -8,7 +8,7 @@ import ./game
 import ./progress { Progress }
 import ./rules/brood { duckling_count }
 import ./rules/coach
-import ./rules/crossing { flap_breath, full_breath }
+import ./rules/crossing { FlapSize, flap_breath, full_breath }
 import ./sound
 import ./words { clock, tip_text }
 
@@ -45,13 +45,18 @@ pub view TopBar() {
 
 pub view Dock() {
   live tip = coach.tip_for(game.outing)
+  live is_spent = not game.crossing.has_breath() or game.outing.is_worn_out()
+  live can_flap_big = game.screen == :playing and game.outing.can_flap(:big)
 
   <footer class="dock">
     <div class="briefing">
       <p class="tip" data-tip={@tip.name}>{tip_text(@tip)}</p>
       <LongView/>
     </div>
-    <FlapButton/>
+    <FlapButton size={:big} label="Big flap" is_dimmed={not @can_flap_big}>
+      <small>"2 flaps"</small>
+    </FlapButton>
+    <FlapButton size={:ordinary} label="Flap" is_dimmed={@is_spent}><Breath/></FlapButton>
   </footer>
 }
 
@@ -74,24 +79,29 @@ view LongView() {
   ></canvas>
 }
 
+view Breath() {
+  <span class="breath">
+    for place in 0..full_breath / flap_breath {
+      filled = (game.crossing.breath - place * flap_breath).clamp(0, flap_breath)
+      <span class.full={filled == flap_breath}>
+        <span style.width="{filled * 100 / flap_breath}%"></span>
+      </span>
+    }
+  </span>
+}
+
 // A second finger never makes a click, so this listens for the press. A click with a count of zero
 // comes from the keyboard.
-view FlapButton() {
+view FlapButton(size: FlapSize, label: Str, is_dimmed: Bool, children: view()) {
   <button
     class="flap plain"
-    class.spent={not game.crossing.has_breath() or game.outing.is_worn_out()}
-    aria-label="Flap"
-    on.pointerdown={if event.button == 0 { game.flap() }}
-    on.click={if event.click_count == 0 { game.flap() }}
+    class.big={size == :big}
+    class.spent={is_dimmed}
+    aria-label={label}
+    on.pointerdown={if event.button == 0 { game.flap(size: size) }}
+    on.click={if event.click_count == 0 { game.flap(size: size) }}
   >
-    <strong>"Flap"</strong>
-    <span class="breath">
-      for place in 0..full_breath / flap_breath {
-        filled = (game.crossing.breath - place * flap_breath).clamp(0, flap_breath)
-        <span class.full={filled == flap_breath}>
-          <span style.width="{filled * 100 / flap_breath}%"></span>
-        </span>
-      }
-    </span>
+    <strong>{label}</strong>
+    children()
   </button>
 }

@@ -5,10 +5,11 @@ import ./controls
 import ./game
 import ./sound
 
-pub type Action = flap | pause | restart | mute
+pub type Action = flap | big_flap | pause | restart | mute
 
 pub const commands: List<Command<Action>> = [
   Command { id: Action.flap, label: "Flap", keys: "space" },
+  Command { id: Action.big_flap, label: "Big flap", keys: "f" },
   Command { id: Action.pause, label: "Pause", keys: "escape" },
   Command { id: Action.restart, label: "Start over", keys: "r" },
   Command { id: Action.mute, label: "Sound on or off", keys: "m" },
@@ -22,6 +23,7 @@ pub fn press(event: KeyEvent) {
   action = action_for(event, edit @listener) else return
   match action {
     :flap => game.flap()
+    :big_flap => game.flap(size: :big)
     :pause => game.pause()
     :restart => game.start_over()
     :mute => sound.toggle()

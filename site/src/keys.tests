@@ -17,4 +17,5 @@ test "whatever a walking key types, it runs no command" {
 test "the other keys go by what they type, wherever they are" {
   code = each("KeyR", "KeyO", "KeyM", "Semicolon")
   expect action_of("r", code) == :restart and action_of("m", code) == :mute
+  expect action_of("f", code) == :big_flap
 }

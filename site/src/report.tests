@@ -168,3 +168,19 @@ test "between a walk's roads, the report has the feathers and the next road, but
   expect progress(tab) == "Road 2 of 9, 4 feathers" and score(tab) == ["0:00", "0", "0"]
   expect tab.stored(:local, "records") is none
 }
+
+test "one big flap is par on two lanes, and the chart marks it in both" {
+  set_time_limit(4m)
+  tab = open_menu()
+  start_walk(tab, 7)
+  tab.press("f")
+  _ = follow_tips(tab, most_flaps: 0)
+  wait(3200ms)
+  expect tab.texts(css(".awards li")) == ["Everyone across", "No close calls", "2 flaps, par 2"]
+  expect tab.count(css(".awards .earned")) == 3 and progress(tab) == "Road 1 of 9, 4 feathers"
+  for lane in ["Lane 1", "Lane 2"] {
+    tab.click(lane)
+    expect tab.count(css(".plot .flap-mark")) == 1
+    expect tab.name_of(css(".plot .flap-mark")) == "Flap at 0:00"
+  }
+}

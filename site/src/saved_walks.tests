@@ -64,6 +64,16 @@ test "no way of stopping undoes a flap or a close call, however soon it comes" {
   }
 }
 
+test "a reload keeps a big flap that was made before the first tick" {
+  tab = open_menu()
+  start_walk(tab, 7)
+  tab.press("f")
+  expect score(tab) == ["0:00", "2", "0"] and tab.count(css(".breath .full")) == 1
+  reload(tab)
+  continue_walk(tab)
+  expect progress(tab) == "Road 1 of 9, 3 feathers" and score(tab) == ["0:00", "2", "0"]
+}
+
 test "a reload during the last flight leaves no walk to continue, and keeps its result" {
   set_time_limit(4m)
   tab = open_menu()
