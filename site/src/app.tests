@@ -169,3 +169,20 @@ test "a driver who is kept waiting is ringed, and the tip names the horn" {
   said = "That driver sounded the horn! All are safe, and flying back."
   check_ring_until_landed(tab, edit crossing, driver.id, said)
 }
+
+// Whether a white ring crosses the meadow more than 6 m to her left.
+fn is_ring_far_out(tab: BrowserTab) -> Bool {
+  70.any_below(step => {
+    color = tab.color_at(css("#stage"), 540.0 - 3.0 * F64(step), 396.0)
+    color.r > 240 and color.b > 240
+  })
+}
+
+test "a big flap's rings go out farther than an ordinary one's" {
+  set_time_limit(120s)
+  key = each("space", "f")
+  tab = open_game()
+  tab.press(key)
+  wait(300ms)
+  expect is_ring_far_out(tab) == (key == "f")
+}

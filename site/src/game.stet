@@ -100,8 +100,8 @@ pub fn resume() {
 
 pub fn flap(size: FlapSize = :ordinary) {
   if not @outing.flap(size: size) or not keep_walk() { return }
-  @scene.show_flap()
-  if @screen == :playing { sound.quack() }
+  @scene.show_flap(size)
+  if @screen == :playing { sound.quack(size) }
 }
 
 pub fn pass_time(milliseconds: F64) {

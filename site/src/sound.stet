@@ -2,7 +2,7 @@
 import browser
 import storage
 
-import ./rules/crossing { Event }
+import ./rules/crossing { Event, FlapSize }
 
 live muted = storage.slot("muted", false)
 pub live is_muted = @muted.value
@@ -16,8 +16,13 @@ pub fn wake() {
 
 pub fn toggle() { @muted.set(not @is_muted) }
 
-pub fn quack() {
+pub fn quack(size: FlapSize) {
   for delay in [0.0, 0.17] { tone(:sawtooth, 430.0, 290.0, 0.14, 0.2, delay: delay) }
+  if size == :ordinary { return }
+
+  // A big flap has a deeper voice under those two, and ends on a long quack in both.
+  for delay in [0.0, 0.17] { tone(:sawtooth, 215.0, 145.0, 0.14, 0.2, delay: delay) }
+  for pitch in [480.0, 240.0] { tone(:sawtooth, pitch, pitch * 0.55, 0.45, 0.22, delay: 0.34) }
 }
 
 pub fn play(event: Event) {

@@ -31,20 +31,14 @@ pub fn Puppet.turn_to(edit self, angle: F64, seconds: F64) {
   @facing += ((angle - @facing + pi).floor_mod(tau) - pi) * easing(14.0, seconds)
 }
 
-// `shore` is where the water begins. The mother is drawn last, so that she's never covered.
-pub fn draw(
-  pen: Pen,
-  puppets: [Puppet],
-  is_flapping: Bool,
-  drowsiness: F64,
-  shore: F64,
-  time: F64,
-) {
+// `leap` is how high a flap lifts the mother, and `shore` is where the water begins. She's drawn
+// last, so that she's never covered.
+pub fn draw(pen: Pen, puppets: [Puppet], leap: F64, drowsiness: F64, shore: F64, time: F64) {
   for place, puppet in reverse puppets {
     is_mother = place == 0
     size = if is_mother { 1.0 } else { 0.46 }
     is_afloat = puppet.at.y > shore and puppet.lift < 0.1
-    lift = max(puppet.lift, if is_mother and is_flapping { 0.45 } else { 0.0 })
+    lift = max(puppet.lift, if is_mother { leap } else { 0.0 })
     own_time = time + F64(place) * 0.37
     draw_footing(pen, puppet.at, size, lift, is_afloat, own_time)
 

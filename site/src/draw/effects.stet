@@ -6,7 +6,7 @@ import ./camera { Camera }
 import ./point { Point }
 import ./shapes { Pen, label, oval, ring }
 
-type Look = feather(color: Text) | ring | word(Text)
+type Look = feather(color: Text) | ring(spread: F64, width: F64) | word(Text)
 
 pub type Effect { look: Look, at: Point, drift: Point = Point {}, age: F64 = 0.0, life: F64 }
 
@@ -28,7 +28,12 @@ pub fn confetti(at: Point) -> List<Effect> {
   })
 }
 
-pub fn quack(at: Point) -> Effect { Effect { look: :ring, at, life: 0.5 } }
+pub fn quack(at: Point) -> Effect { Effect { look: :ring(4.0, 4.0), at, life: 0.5 } }
+
+// These rings go out over all the lanes.
+pub fn big_quack(at: Point) -> List<Effect> {
+  [8.0, 12.0, 16.0].map(spread => Effect { look: :ring(spread, 9.0), at, life: 0.8 })
+}
 
 pub fn word(text: Str, at: Point) -> Effect { Effect { look: :word(text), at, life: 1.6 } }
 
@@ -50,8 +55,14 @@ pub fn draw(pen: Pen, camera: Camera, effect: Effect) {
       turn = effect.drift.x + 1.2 * (effect.age * 6.0).sin()
       oval(pen, at.x, at.y, 0.24 * camera.scale, 0.08 * camera.scale, color, turn: turn)
     }
-    :ring =>
-      ring(pen, at.x, at.y, (1.0 + 4.0 * spent.sqrt()) * camera.scale, 4.0 * (1.0 - spent), "white")
+    :ring(spread, width) => ring(
+      pen,
+      at.x,
+      at.y,
+      (1.0 + spread * spent.sqrt()) * camera.scale,
+      width * (1.0 - spent),
+      "white",
+    )
     :word(text) =>
       label(pen, text, at - Point { y: 34.0 + 22.0 * spent }, 26.0, "white", outline: 6.0)
   }

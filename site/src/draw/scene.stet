@@ -1,7 +1,7 @@
 // The picture of a crossing, and the state that only the picture needs.
 import browser
 
-import ../rules/crossing { Crossing, Event }
+import ../rules/crossing { Crossing, Event, FlapSize }
 import ./camera { Camera }
 import ./ducks { Puppet }
 import ./effects { Effect }
@@ -61,10 +61,11 @@ pub fn Scene.animate(edit self, crossing: Crossing, seconds: F64, is_asleep: Boo
   effects.age(edit @effects, seconds)
 }
 
-pub fn Scene.show_flap(edit self) {
+pub fn Scene.show_flap(edit self, size: FlapSize) {
   mother = @puppets[0].at
   @effects.push(effects.quack(mother))
-  @effects.append(effects.feathers(mother, 4, "#fffdf6"))
+  if size == :big { @effects.append(effects.big_quack(mother)) }
+  @effects.append(effects.feathers(mother, if size == :big { 14 } else { 4 }, "#fffdf6"))
 }
 
 pub fn Scene.show(edit self, event: Event) {
@@ -120,5 +121,6 @@ fn Scene.draw_world(self, pen: Pen, crossing: Crossing, camera: Camera, sprites:
   for sprite in sprites { traffic.draw_lamps(pen, sprite, @time) }
   hints.draw_blame(pen, crossing, sprites)
   shore = scenery.shore_of(crossing.highway)
-  ducks.draw(pen, @puppets, crossing.flapping > 0, @drowsiness, shore, @time)
+  leap = if crossing.flapping == 0 { 0.0 } else if crossing.flap_size == :big { 1.2 } else { 0.45 }
+  ducks.draw(pen, @puppets, leap, @drowsiness, shore, @time)
 }
