@@ -27,6 +27,7 @@ header p { font-size: 0.85rem; font-weight: 700 }
 
 .sign { display: grid; flex: none; place-items: center; width: 34px; height: 34px; border-radius: 50%; font-size: 18px }
 .eye { background: var(--duckling) }
+.big { background: var(--big-flap) }
 .gap { background: #7fe0a4 }
 .horn { background: #ffb3a3 }
 
@@ -87,7 +88,7 @@ header p { font-size: 0.85rem; font-weight: 700 }
 }
 
 @media (max-height: 480px) and (min-width: 561px) {
-  .menu { grid-template-columns: 1fr 1fr; gap: 6px 20px; width: min(780px, 100% - 48px); padding-top: 14px }
+  .menu { grid-template: auto auto 1fr auto / 1fr 1fr; gap: 6px 20px; width: min(780px, 100% - 48px); padding-top: 14px }
   h1 { font-size: 1.5rem }
   .roads { grid-area: 1 / 2 / 3 }
   .menu .how { grid-area: 2 / 1 / 4; align-content: start }

@@ -60,6 +60,14 @@ view HowToPlay() {
       </span>
     </li>
     <li>
+      <span class="sign big"><Icon name={icons.wind}/></span>
+      <span>
+        <b>"Big flap"</b>
+        " at each lane that can see her."
+        <small>"F, or its button. It counts as two flaps."</small>
+      </span>
+    </li>
+    <li>
       <span class="sign gap"><Icon name={icons.footprints}/></span>
       <span>
         <b>"Waddle"</b>

@@ -24,6 +24,15 @@ test "the Space that starts the game isn't a flap too" {
   expect score(tab)[1] == "1"
 }
 
+test "the menu and the pause dialog both name the big flap" {
+  tab = open_menu()
+  expect tab.texts(css(".how b")).has("Big flap")
+  tab.click("Start")
+  tab.press("escape")
+  expect tab.texts(css("dialog .how b")).has("Big flap")
+  expect tab.texts(css("dialog dt")).has("Big flap") and tab.texts(css("dialog kbd")).has("F")
+}
+
 test "pausing stops the clock, and lets go of the keys" {
   tab = open_game()
   wait(1s)
