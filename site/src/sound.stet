@@ -22,7 +22,9 @@ pub fn quack(size: FlapSize) {
 
   // A big flap has a deeper voice under those two, and ends on a long quack in both.
   for delay in [0.0, 0.17] { tone(:sawtooth, 215.0, 145.0, 0.14, 0.2, delay: delay) }
-  for pitch in [480.0, 240.0] { tone(:sawtooth, pitch, pitch * 0.55, 0.45, 0.22, delay: 0.34) }
+  for pitch in [480.0, 240.0] {
+    tone(:sawtooth, pitch, pitch * 0.55, 0.45, 0.22, delay: 0.34)
+  }
 }
 
 pub fn play(event: Event) {

@@ -24,6 +24,12 @@ pub fn target(highway: Highway, mother: Spot) -> (Int, Vehicle)? {
 
 // A big flap picks a driver in that way from every flowing lane between her and the next grass.
 pub fn big_targets(highway: Highway, mother: Spot) -> List<Vehicle> {
+  claim every i, a in result {
+    every j, b in result { i == j or a.lane != b.lane }
+  }
+
+  claim every driver in result { is_before_next_grass(driver.lane, mother, highway) }
+
   road = highway.roads.first_where(it => mother.y < it.plan.end()) else return []
   var drivers = List<Vehicle>()
   for lane in road.plan.first_lane..=road.plan.last_lane {
@@ -32,6 +38,12 @@ pub fn big_targets(highway: Highway, mother: Spot) -> List<Vehicle> {
   }
 
   drivers
+}
+
+// She has yet to step into the lane, and needn't leave the first carriageway to get to it.
+pub spec fn is_before_next_grass(lane: Lane, mother: Spot, highway: Highway) -> Bool {
+  mother.y < lane * 3600 + 250
+    and (mother.y >= highway.roads[0].plan.end() or lane <= highway.roads[0].plan.last_lane)
 }
 
 pub fn is_ahead(lane: Lane, mother: Spot) -> Bool { mother.y < lane * lane_width + meter / 4 }

@@ -3,7 +3,7 @@ import ./aim
 import ./brood { Brood, is_a_step_away, is_in_danger_nearby, is_one_step_on, waddle }
 import ./fright { Fright }
 import ./highway { Highway }
-import ./highway_code { coming_toward, is_fair_on_each_road }
+import ./highway_code { coming_toward, is_fair_on_each_road, is_startled }
 import ./layout { Layout }
 import ./score { Count, Score, no_score }
 import ./sight { Figure, Pose, eye_of }
@@ -59,6 +59,8 @@ pub type Crossing {
 }
   claim not @highway.roads.is_empty()
   claim is_laid_out(@highway, @layout)
+  // She never spends breath that she hasn't got.
+  claim 0 <= @breath <= full_breath
   // The refuge is on grass, and short of the far bank.
   claim every road in @highway.roads { not road.plan.start() < @refuge.y < road.plan.end() }
   claim @refuge.y == start.y or is_on_middle_strip(@refuge.y, @highway)
@@ -250,6 +252,25 @@ spec fn standing_ducks(brood: Brood, mothers_pose: Pose) -> [Figure] {
   })
 }
 
+// All that a flap does to the drivers in a tick. It's over once anybody has seen it, so it startles
+// them all at once, and no two in one lane. A big one startles nobody beyond the next grass.
+spec fn is_fair_flap(before: Crossing, after: Crossing) -> Bool {
+  every road in after.highway.roads {
+    every i, driver in road.vehicles {
+      if is_startled(driver) {
+        before.flapping > 0
+          and not before.was_noticed
+          and after.was_noticed
+          and (before.flap_size != :big
+            or aim.is_before_next_grass(driver.lane, before.mother(), before.highway))
+          and every j, other in road.vehicles {
+            i == j or other.lane != driver.lane or not is_startled(other)
+          }
+      }
+    }
+  }
+}
+
 // Plays one tick, in which the player leads the mother that way.
 pub fn Crossing.advance(edit self, way: Offset) -> List<Event> {
   // A crossing counts when the whole brood has arrived, and no sooner.
@@ -264,6 +285,12 @@ pub fn Crossing.advance(edit self, way: Offset) -> List<Event> {
   // Until then, the clock counts every tick. No tick starts a flap, or takes one off the score.
   claim if old @phase != :arrived { @ticks == old @ticks + 1 }
   claim @flaps == old @flaps and (@flapping == 0 or @flapping < old @flapping)
+
+  // Nor does one take more breath for a flap, change its size, or have it go on once it's been
+  // seen.
+  claim old @breath <= @breath <= old @breath + 1
+  claim @flap_size == old @flap_size and (@was_noticed or not old @was_noticed)
+  claim is_fair_flap(old self, self)
 
   claim result.has(:reached_home) == (@phase == :arrived and old @phase != :arrived)
 
@@ -319,7 +346,13 @@ pub fn Crossing.advance(edit self, way: Offset) -> List<Event> {
 }
 
 fn Crossing.mothers_pose(self) -> Pose {
-  claim result == :mother or (result is :flapping_at(_) and @flapping > 0)
+  claim result == :mother or (result is :flapping_at(_) and @flapping > 0 and not @was_noticed)
+  claim if result is :flapping_at(eyes) {
+    every a in eyes {
+      (@flap_size != :big or aim.is_before_next_grass(a.lane, @mother(), @highway))
+        and every b in eyes { a.lane != b.lane or a.id == b.id }
+    }
+  }
 
   if not @is_seeking_eye() { return :mother }
   if @flap_size == :big {
@@ -334,7 +367,11 @@ fn Crossing.mothers_pose(self) -> Pose {
 // A van may have come between them before the driver looked, and then the flap has to go on. A big
 // one ends as soon as anybody sees it, so that all who brake for it do so at once.
 fn Crossing.catch_eye(edit self, pose: Pose, edit events: List<Event>) {
-  claim @phase == old @phase
+  claim self == Crossing { ..old self, was_noticed: @was_noticed }
+  claim @was_noticed
+    == (old @was_noticed
+      or (pose is :flapping_at(eyes)
+        and eyes.any(eye => @highway.has_startled_driver_in(eye.lane))))
 
   :flapping_at(eyes) = pose else return
   for eye in eyes {
@@ -374,6 +411,10 @@ fn Crossing.move(edit self, pose: Pose, step: Offset, edit events: List<Event>) 
 
   claim (@phase == :arrived) == (old @phase == :arrived)
   claim is_fair_on_each_road(old @highway.roads, @highway.roads, standing_ducks(old @brood, pose))
+
+  claim every road in @highway.roads {
+    every driver in road.vehicles { not is_startled(driver) or pose.is_aimed_at(driver) }
+  }
 
   // Whenever a close call is counted, the brood is sent back.
   claim if @close_calls != old @close_calls { @phase == :fluttering }

@@ -1,6 +1,8 @@
 // The whole road as the ducks meet it: one carriageway, or two with grass between them.
 import ./driver { tap_ticks }
-import ./highway_code { as_met_from, coming_toward, is_fair_on_each_road, is_fair_tick }
+import ./highway_code {
+  as_met_from, coming_toward, is_fair_on_each_road, is_fair_tick, is_startled_only_if_aimed_at,
+}
 import ./road { Heading, Plan, Road }
 import ./sight { Figure }
 import ./units { Lane, Lead, Spot }
@@ -41,6 +43,10 @@ pub fn Highway.oncoming(self, heading: Heading) -> List<Vehicle> {
 // The figures are placed as they are on the map, and each road turns them to face its own way.
 pub fn Highway.advance(edit self, ducks: [Figure]) {
   claim is_fair_on_each_road(old @roads, @roads, ducks)
+  claim every road in @roads {
+    every vehicle in road.vehicles { is_startled_only_if_aimed_at(vehicle, ducks) }
+  }
+
   claim every spot: Spot {
     every ticks: Lead {
       if ticks > 0 and (old self).is_clear(spot, ticks) { @is_clear(spot, ticks - 1) }

@@ -1,5 +1,5 @@
 // The brief's rules for drivers, as claims state them. Nothing here runs.
-import ./driver
+import ./driver { tap_ticks }
 import ./lane_change
 import ./road { Heading, Plan, Road, entrance, exit }
 import ./sight { Figure, Outlook }
@@ -114,6 +114,13 @@ pub spec fn steers_only_by(
   moved = Vehicle { ..after, lane: before.lane }
   around = traffic.map(other => if other.id == before.id { moved } else { other })
   after.lane == lane_change.choose_lane(moved, seen, around, plan.first_lane, plan.last_lane)
+}
+
+// Whether the driver saw a flap in the last tick.
+pub spec fn is_startled(vehicle: Vehicle) -> Bool { vehicle.mood.surprise == tap_ticks }
+
+pub spec fn is_startled_only_if_aimed_at(vehicle: Vehicle, ducks: [Figure]) -> Bool {
+  not is_startled(vehicle) or any duck in ducks { duck.pose.is_aimed_at(vehicle) }
 }
 
 // This shares nothing with lane_change.stet, so that a slip there can't change it too.

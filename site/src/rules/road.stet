@@ -2,7 +2,10 @@
 import random
 
 import ./driver
-import ./highway_code { is_fair_round, is_fair_tick, is_fair_turn, is_newcomer, only_come_and_go }
+import ./highway_code {
+  is_fair_round, is_fair_tick, is_fair_turn, is_newcomer, is_startled_only_if_aimed_at,
+  only_come_and_go,
+}
 import ./lane_change
 import ./sight { Figure, Outlook, Visibility }
 import ./units {
@@ -59,6 +62,8 @@ pub type Road {
   }
   // Nobody is content to crawl, and whoever stands still has a reason.
   claim every vehicle in @vehicles { vehicle.cruise >= slow_lane_speed }
+  // Nobody brakes for a flap for longer than one tap.
+  claim every vehicle in @vehicles { vehicle.mood.surprise <= driver.tap_ticks }
   // Nobody leaves the road.
   claim every vehicle in @vehicles {
     @plan.first_lane <= vehicle.lane <= @plan.last_lane
@@ -104,6 +109,7 @@ pub fn Road.has_obstacle_at(self, spot: Spot) -> Bool {
 pub fn Road.advance(edit self, oncoming: [Vehicle], ducks: [Figure]) {
   claim @plan == old @plan
   claim is_fair_tick(old @vehicles, @vehicles, oncoming, ducks, @plan)
+  claim every vehicle in @vehicles { is_startled_only_if_aimed_at(vehicle, ducks) }
 
   // Danger never comes closer by more than one tick at a time.
   claim every spot: Spot {
@@ -128,6 +134,7 @@ fn Road.drive_all(edit self, oncoming: [Vehicle], ducks: [Figure]) {
   claim @plan == old @plan and @vehicles.size == old @vehicles.size
   claim every i in 0..@vehicles.size { is_one_tick_on(old @vehicles[i], @vehicles[i]) }
   claim is_fair_round(old @vehicles, @vehicles, oncoming, ducks, @plan)
+  claim every vehicle in @vehicles { is_startled_only_if_aimed_at(vehicle, ducks) }
 
   for index in 0..@vehicles.size {
     invariant every i in index..@vehicles.size { @vehicles[i] == old @vehicles[i] }
@@ -142,10 +149,12 @@ fn Road.drive(edit self, index: Int, oncoming: [Vehicle], ducks: [Figure]) {
   claim is_one_tick_on(old @vehicles[index], @vehicles[index])
   claim every i in 0..@vehicles.size { i == index or @vehicles[i] == old @vehicles[i] }
   claim is_fair_turn(old @vehicles[index], @vehicles[index], old @vehicles, oncoming, ducks, @plan)
+  claim is_startled_only_if_aimed_at(@vehicles[index], ducks)
 
   vehicle = @vehicles[index]
   outlook = sight.look(vehicle, @vehicles, oncoming, ducks, @plan.visibility)
   (speed, mood) = driver.react(vehicle, outlook)
+  prove mood.surprise < driver.tap_ticks or any duck in ducks { duck.pose.is_aimed_at(vehicle) }
   front = vehicle.front + stride(speed)
   @vehicles[index] = Vehicle { ..vehicle, front, y: lane_change.drifted(vehicle), speed, mood }
   spec moved = @vehicles[index]
