@@ -130,6 +130,12 @@ say nothing of a tick that panics.
   needs it.
 - The score starts at nothing, or on a walk at what earlier tries at that road ran up. It counts every
   flap and every tick until the brood arrives.
+- **A big flap costs exactly two flaps, in breath and on the score,** and one that's refused costs
+  nothing. It's refused only if she's short of breath, isn't walking, is still in a flap that nobody has
+  seen, or is on a walk that has ended. She never spends breath that she hasn't got.
+- **A big flap startles at most one driver in a lane, and none beyond the next grass** or in a lane that
+  she has stepped into. All whom it startles see it in the same tick. That it does startle anyone, and
+  which driver, are only tested.
 - A crossing earns a star for arriving, one for no close calls, and one for keeping to par. Adding it
   to the records never loses a road's record, makes it worse, or makes one up.
 - **A walk's roads depend on its number alone.** Their lanes, weather, kinds of vehicle and par are as
@@ -149,9 +155,12 @@ on each of the 18 kinds of road that a walk can have. That's a sample of the wal
 - Left alone, the traffic leaves no gap, and the brood can't just walk over.
 - The next driver stops in time for a duckling that stands on the green, even in fog.
 - One tap grows into a jam that travels backward, and lane changes open holes in the next lane.
-- A flap startles no more than one driver, and counts as noticed only if it does.
+- An ordinary flap startles no more than one driver, and counts as noticed only if it does.
 - A flap is aimed at the nearest driver in its lane who has a clear view, past the vans and trucks on
-  both carriageways.
+  both carriageways. A big flap does that in each flowing lane up to the next grass, and leaves the
+  other lanes alone.
+- A game with no big flap plays as it did before there was one. Forty seconds of each road are compared
+  with a fingerprint from that release, which covers every tick.
 - A scripted player who takes the tips a fifth of a second late gets over every road. So does one who
   keeps to the edge of the next lane without being told. Each is tried from ten starting moments, and
   has two minutes. The first also gets over generated roads of other walks, in five minutes, and to
@@ -163,13 +172,13 @@ on each of the 18 kinds of road that a walk can have. That's a sample of the wal
 - Different walks begin with different traffic, and a number's roads are the same as in this release.
 - A walk leaves the five roads' records alone. Start over, the menu, a reload and a second tab bring
   back no feather and no walk that has ended, and a damaged save takes no records with it.
-- The page itself: keys, pointer and touch, pausing, saving, and the score, hints, ring, strip, chart
-  and last screen that it draws. The report is compared with a replay of the same moves on the rules, on Mill Lane.
+- The page itself: keys, pointer and touch, pausing, saving, and the score, buttons, hints, rings,
+  strip, chart and last screen that it draws. The report is compared with a replay of the same moves on the rules, on Mill Lane.
   The chart is also compared in all four lanes of Marsh Causeway, at a sample of its pixels, after a
   crossing that's long enough to be thinned.
 
-Nothing checks how the sounds sound. The confetti and the sleeping ducks were only looked at. The
-difficulty was tuned with a scripted player, not people.
+Nothing checks how the sounds sound. The confetti, the sleeping ducks and a big flap's leap were only
+looked at. The difficulty was tuned with a scripted player who makes no big flaps, and not with people.
 
 ## The code
 
