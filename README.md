@@ -134,8 +134,8 @@ say nothing of a tick that panics.
   nothing. It's refused only if she's short of breath, isn't walking, is still in a flap that nobody has
   seen, or is on a walk that has ended. She never spends breath that she hasn't got.
 - **A big flap startles at most one driver in a lane, and none beyond the next grass** or in a lane that
-  she has stepped into. All whom it startles see it in the same tick. That it does startle anyone, and
-  which driver, are only tested.
+  she's 25 cm or more into. All whom it startles see it in the same tick. That it does startle anyone,
+  and which driver, are only tested.
 - A crossing earns a star for arriving, one for no close calls, and one for keeping to par. Adding it
   to the records never loses a road's record, makes it worse, or makes one up.
 - **A walk's roads depend on its number alone.** Their lanes, weather, kinds of vehicle and par are as

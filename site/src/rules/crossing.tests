@@ -320,6 +320,37 @@ test "on Night Freeway, a big flap startles three drivers, and nobody beyond the
   expect play(edit crossing, 2).is_empty()
 }
 
+test "a big flap reaches the far lanes from the middle strip, and not from the lane before it" {
+  var crossing = Crossing(Level.night_freeway.layout(), 1), tries = 0
+  while not crossing.is_past_island() {
+    expect crossing.ticks < 120 * ticks_per_second
+    if 2 * lane_width + 250 <= crossing.mother().y < 3 * lane_width {
+      expect aim.big_targets(crossing.highway, crossing.mother()).is_empty()
+      tries += 1
+    }
+
+    if coach.tip(crossing) == :flap { _ = crossing.flap() }
+    way = coach.way(crossing)
+    _ = crossing.advance(way)
+  }
+
+  _ = play(edit crossing, 20)
+  expect tries > 0
+
+  // Vans and trucks hide her from some lanes at some moments.
+  var has_caught_all = false
+  for _ in 0..5 * ticks_per_second {
+    var trial = copy crossing
+    expect trial.flap(size: :big)
+    events = trial.advance(Offset {})
+    check_big_flap(crossing, trial, events)
+    if events == [:caught_eye(4), :caught_eye(5), :caught_eye(6)] { has_caught_all = true }
+    _ = crossing.advance(Offset {})
+  }
+
+  expect has_caught_all
+}
+
 test "a big flap passes over a lane that's already braking, and still costs two" {
   var crossing = Crossing(Level.mill_lane.layout(), 1)
   _ = play(edit crossing, 3)
