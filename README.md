@@ -91,63 +91,74 @@ plain digits. The number alone settles each road's layout, weather and starting 
 ## The rules that it keeps
 
 These are **proved**, for the five roads and every road of every walk, with any traffic and any moves.
-The proofs are about the rules, tick by tick, and not about what the page draws or when it saves. They
-say nothing of a tick that panics.
+The proofs are about the rules, tick by tick, and say nothing of a tick that panics. They leave out two
+things, which are only tested:
 
-- **No duck is ever hurt.** Unless a duck is at its full flying height, which the game takes to be
-  above every vehicle, it's more than 25 cm from all of them. It always has time to climb that high,
-  however a driver speeds up or swerves.
+- The page: how a key or a click becomes a move, what's drawn, and when the game is saved.
+- That a road's traffic follows its description, so that fog and night shorten the drivers' sight, and
+  the kinds of vehicle are the ones listed.
+
+The ducks:
+
+- **No duck is ever hurt.** Each is more than 25 cm from every vehicle, or else at its full flying height,
+  which the game takes to be above them all. It always has time to climb that high, however a driver
+  speeds up or swerves.
 - **A crossing counts only when the whole brood has arrived,** and as soon as it has: the mother and
   all nine ducklings are on their feet beyond the last lane. They then stay there, and the score
   stands still.
-- **Any close call sends them fluttering back.** The brood walks on only while no horn is sounding and
-  no vehicle is about to reach a duck. Otherwise one close call is counted, and none is counted
-  without a horn, or a vehicle that could reach somewhere within a step of a duck. They fly to the
-  last grass that they had all reached, which is the near bank again if they all walked back to it.
-  They can't walk on or arrive until all ten have landed there. That they do land is only tested.
-  For just as long as they fly, one vehicle is blamed. It was sounding its horn if the horn is named,
-  and otherwise could reach somewhere within a step of a duck.
-- **Drivers react only to the vehicle ahead and to ducks they can see.** In every tick, each driver's
-  speed and mood, which sounds the horn, are worked out from their own state, the nearest vehicle
-  ahead, and the ducks in sight. Drivers take turns, so the vehicle ahead may have moved already.
-  - While changing lanes, they may mind a second vehicle, which is the nearest ahead in its own lane.
-    That they do mind it is only tested. They choose a lane from the same sight of the ducks, and from
-    the traffic on their carriageway.
-  - The ducks that they could see are just the real ones that are on their feet, in their real places,
-    whichever way the road runs. None is in sight if it's behind the bumper, past the weather's limit
-    or found to be hidden by a vehicle on either carriageway. One in the driver's lane is seen from
-    3.2 m out to that limit, if no vehicle on their own carriageway is in between or alongside. The
-    rest of the lines of sight are only tested.
-  - A driver slows for a duck that they see in their way, once it's as near as they can stop. They lose
-    patience only while they stand and see one in their way, and are startled only by seeing a flap
-    that's aimed at them. That they stop in time, and whom she aims at, are only tested.
+- **Any close call sends them fluttering back,** to the last grass that they had all reached. They can't
+  walk on or arrive until all ten have landed there. That they do land is only tested.
+- **While they walk, a horn or a vehicle that comes too near is one close call,** and nothing else is. A
+  vehicle that did so is blamed until they land. One that's about to reach a duck always counts as too
+  near, but it's only tested that one well short of them doesn't.
+
+The traffic:
+
+- **Drivers react only to the vehicle ahead and to ducks they can see.** Nothing else outside the vehicle
+  affects its speed or its horn, except that a driver between two lanes may mind the vehicle ahead in
+  each. They choose a lane from the ducks in sight and the traffic on their carriageway.
+- **Drivers see only real ducks that are on their feet,** where they really are, and none behind the
+  bumper or beyond the limit of their sight. They always see one in their own lane from 3.2 m out to that
+  limit, unless a vehicle on their carriageway is in between or alongside. They see no duck that the game
+  finds to be hidden, but working out which are hidden is only tested.
+- **A driver slows for a duck that they see in their way,** once it's as near as they can stop. That they
+  stop in time is only tested. They lose patience only while they stand and see one in their way.
 - **A car changes lanes only when there's room.** When it starts to, it's at least 1.2 m clear of
   every vehicle in the new lane, even one that's leaving but still in the way, and would be if both
   braked firmly to a stop. No duck that the driver can see is within 1.5 m of that lane's middle. It
-  only ever moves sideways toward its lane. That cars do change lanes is only tested.
-- No two vehicles on a carriageway overlap, and none strays off its side, or comes or goes except at
+  only ever moves sideways toward its lane.
+- **No two vehicles on a carriageway overlap,** and none strays off its side, or comes or goes except at
   the ends. The proof rests on an instant stop as a last resort. Tests of random play check that nobody
   needs it.
-- The score starts at nothing, or on a walk at what earlier tries at that road ran up. It counts every
-  flap and every tick until the brood arrives.
-- **A big flap costs exactly two flaps, in breath and on the score,** and one that's refused costs
-  nothing. It's refused only if she's short of breath, isn't walking, is still in a flap that nobody has
-  seen, or is on a walk that has ended. She never spends breath that she hasn't got.
+
+Flaps and the score:
+
+- **A flap startles only a driver who sees it,** and whom it's aimed at. Whom she aims at, and that a flap
+  does startle anyone, are only tested.
 - **A big flap startles at most one driver in a lane, and none beyond the next grass** or in a lane that
-  she's 25 cm or more into. All whom it startles see it in the same tick. That it does startle anyone,
-  and which driver, are only tested.
-- A crossing earns a star for arriving, one for no close calls, and one for keeping to par. Adding it
-  to the records never loses a road's record, makes it worse, or makes one up.
-- **A walk's roads depend on its number alone.** Their lanes, weather, kinds of vehicle and par are as
-  given above, and each try begins with the traffic that the number and the road settle.
-- **On a walk, every close call costs exactly one feather, and only a three-star crossing earns one,**
-  up to five. No flap or tick changes a walk that has ended, and none of its roads can be begun.
-- **Starting over changes nothing in a walk.** What there is to save of one has its feathers, roads,
-  flaps and close calls, and its time to within a second, and reads back the same. Of one that has
-  ended there's nothing to continue. That the page saves it in time is only tested.
-- A walk's result is its crossed roads and their time, and it has a line for each road played, with
-  no stars for one that wasn't crossed. Adding a result that has a road keeps the better of it and that
-  number's best, and never loses a best or makes one up.
+  she's 25 cm or more into. All whom it startles see it in the same tick.
+- **A big flap costs exactly two flaps, in breath and on the score,** and one that's refused costs
+  nothing. It's refused only if she's short of breath, is flying back or has arrived, is still in a flap
+  that nobody has seen, or is on a walk that has ended. She never spends breath that she hasn't got.
+- **The score counts every flap and every tick** until the brood arrives. It starts at nothing, or on a
+  walk at what earlier tries at that road ran up.
+- **A crossing earns a star** for arriving, one for no close calls, and one for keeping to par.
+- **Each of the five roads keeps its most stars and its quickest time,** which may come from different
+  crossings. Adding a crossing never loses a record, makes it worse, or makes one up.
+
+The long walk:
+
+- **A walk's roads and their starting traffic depend on its number alone.** The nine are laid out
+  with the lanes, weather, kinds of vehicle and par that are given above.
+- **Every close call costs exactly one feather, and only a three-star crossing earns one,** up to five.
+  No flap or tick changes a walk that has ended, and none of its roads can be begun.
+- **Starting over keeps the walk's feathers, its crossed roads and this road's score.** So does a save,
+  apart from less than a second of this road's time, and it reads back the same. The save of a walk that
+  has ended has nothing to continue.
+- **A walk's result is its crossed roads and their time.** It has a line for each road played, with no
+  stars for one that wasn't crossed.
+- **Each number keeps its best result,** once a road has been crossed. Adding a result never loses a best,
+  makes it worse, or makes one up.
 
 These are **only tested**. Where one is tested on each of the five roads, it's tested in the same way
 on each of the 18 kinds of road that a walk can have. That's a sample of the walks' traffic.
@@ -155,6 +166,7 @@ on each of the 18 kinds of road that a walk can have. That's a sample of the wal
 - Left alone, the traffic leaves no gap, and the brood can't just walk over.
 - The next driver stops in time for a duckling that stands on the green, even in fog.
 - One tap grows into a jam that travels backward, and lane changes open holes in the next lane.
+- Cars do change lanes, and a driver between two lanes does mind the vehicle ahead in each.
 - An ordinary flap startles no more than one driver, and counts as noticed only if it does.
 - A flap is aimed at the nearest driver in its lane who has a clear view, past the vans and trucks on
   both carriageways. A big flap does that in each flowing lane up to the next grass, and leaves the
