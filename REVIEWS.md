@@ -56,3 +56,68 @@ README names each of these gaps, or allows for it, so none is counted as a bug.
   README now says that those parts are only tested.
 
 The sounds, and browsers other than Chromium, weren't tried.
+
+## 9 January 2027, a second review, at d5b2d70
+
+The code is the same as in the review above, so its two bugs still stand. This one looked where that
+one didn't. Each bug was seen on the released site in Chromium, and the first two in page tests as well.
+
+### Bugs
+
+1. **One double click on the road costs two feathers.**
+   - Input: continue walk 7 on road 2, with two feathers. Hold Up for about 0.2 s, to step up to the edge
+     of the road. Double-click the far side, with the presses 0.15 to 0.25 s apart, and touch nothing else.
+   - Right: one close call and one feather left, as after a single click. The player made one move, and
+     the brood had yet to land. A key or a finger that's held through a close call doesn't cause another.
+   - Seen: the second press comes while the tip says "All are safe, and flying back." The mother lands,
+     and walks straight into the traffic again. By 0:02 there are two close calls, the tip says "That was
+     the last feather", and the saved walk is gone.
+   - That's by mouse at 1280 by 800, and by touch at 390 by 800, where Right steps up. From her starting
+     place, a separate tap 0.2 s after the close call does the same. Unlike the first bug above, this
+     happens in the middle of play, with no button pressed.
+2. **On a phone, the menu opens scrolled past "Continue walk" and the game's name.**
+   - Input: have an unfinished walk, such as walk 7 on road 9, and load the page at 390 by 664, 375 by 667
+     or 360 by 640. Set the size before loading, since resizing afterward doesn't show it.
+   - Right: the offer to continue is in view. The long walk's ticket has the menu offer it, and menu.css
+     puts the walks first on a phone "so that there's no need to scroll to choose".
+   - Seen: the card opens at or near its bottom, with "Continue walk 7" out of sight above. Nothing in view
+     says that a walk is waiting, and the top button is "Today's walk", which asks to give it up. Coming
+     back by "All roads" is the same. Scrolling up finds it, so nothing is lost.
+   - With no saved walk, at 360 by 640, "Today's walk" is out of sight in the same way. The name is out of
+     sight at all three sizes and at 390 by 800, and is cut off on a laptop at 1366 by 650.
+3. **The tip says "Go!" for a gap that will be gone before she reaches it.**
+   - Input: on Mill Lane, hold Down for the first second, so that she's 3 m from the road. Press Space
+     halfway through 0:03, and wait there. Hold Up as soon as the tip says "Go!", at 0:07.
+   - Right: the tip stays "Step up to the edge of the next lane". README gives that tip "when a gap would go
+     by before she could reach it".
+   - Seen: "The next lane is green here. Go!" shows for 0.5 s, and she needs 0.9 s to reach the lane. She
+     has a close call in lane 1, unless the player lets go in the 0.45 s after the tip changes back.
+   - On the rules, with a flap at each of 300 ticks, setting out at the first "Go!" ended that way 161
+     times from there. From her starting place it never did on Mill Lane, and did 13 times on Quarry Road.
+
+### For the owner to decide
+
+- **Should F, R and M work on a keyboard that types another alphabet?** With a Russian layout's key events,
+  W still walks, but the keys in the places of F, R and M do nothing. Nor does F in Greek, Hebrew or
+  Korean. README promises any layout only for WASD, and each of the three has a button.
+- **Should leaving the page pause the game?** After going to another page and pressing Back, with no loss
+  of focus in between, a walk was running again at once. Changing tabs does pause it.
+
+### What else was tried, and held
+
+- A double tap on "Today's walk" doesn't answer "Give up your walk?". On a phone that's held sideways the
+  red button does open under the finger, and a second tap 0.4 s later counts.
+- The sounds, by measuring the page's output. A big flap peaks at nearly twice an ordinary one, neither
+  clips, and the menu and a muted game are silent. Nobody listened to them.
+- The tests of `crossing`, `route`, `walk` and `journal` pass as JavaScript too, fingerprints included.
+- On 54 walk roads left alone for five minutes, nobody slowed. After a minute of big flaps, every jam
+  cleared within 24 seconds. On 1,800 roads, the mother's swimming off sideways by herself caused no close
+  call that swimming straight on would have avoided.
+- Today's number under Thai, Persian, Arabic and Japanese locales, and on both sides of the date line.
+- Storage that the browser blocks, which warns and plays on. A menu that's brought back by Back, after
+  another tab began a walk.
+- A drag that ends over the dock, two mouse buttons at once, Caps Lock, and Enter held on Big flap or Resume.
+- Dark mode, the top bar from 320 to 1024 wide, and the report between roads on small screens. With the
+  browser's text at 20 px, Big flap's words spill out of its button on a phone.
+
+Browsers other than Chromium, real phones and screen readers weren't tried.
