@@ -11,12 +11,6 @@ It's written in Stet, whose pages are experimental. It has been tried only in Ch
     stet prove
     stet release        # writes the site to site/dist
 
-## Open questions for the owner
-
-- **Should a big flap reach a driver who can't see her?** Its ticket names the nearest driver in each
-  lane, and the brief says that drivers react only to ducks they can see. Here the brief wins: it's the
-  nearest who can see her, and a lane where nobody can flows on. So it's weaker in fog and behind trucks.
-
 ## Playing
 
 | To | Use |
@@ -26,7 +20,9 @@ It's written in Stet, whose pages are experimental. It has been tried only in Ch
 | Big flap | F, or the Big flap button |
 | Pause, start over, mute | Escape, R, M |
 
-- WASD means the keys in those places on any layout. If F, R or M is among them, it only walks.
+- WASD means the keys in those places on any layout. F, R and M go by their letters, and work only
+  during play. If one of them is in the place of a walking key, it only walks.
+- Losing the focus pauses the game. The browser's Back may not.
 - An eye marks the driver whom a flap would catch. That's someone who can see her, in the nearest
   lane that's still flowing. If they lose sight of her just then, she flaps on for a moment. She has
   breath for three flaps, and it comes back only on grass.
@@ -35,8 +31,10 @@ It's written in Stet, whose pages are experimental. It has been tried only in Ch
   in the same tick, as for an ordinary flap, and the chart marks it in each one's lane.
   - It takes the breath of two flaps and counts as two, even if it stops nobody. With less breath, or
     whenever she couldn't flap, it does nothing and its button is dimmed. Holding F gives only one.
-  - If nobody sees it, she flaps on for a moment. Once anybody has, it's over, even for a lane whose
-    driver lost sight of her just then.
+  - It never reaches a driver who can't see her, so it's weaker in fog and behind trucks. A lane where
+    nobody can see her flows on.
+  - If nobody sees it, she flaps on for a moment. Once anybody has, it's over. It gets no second try at
+    a lane that it missed, even one whose driver lost sight of her just then.
   - The eye and the tips are about the ordinary flap alone.
 - Green marks where the next driver could stop in time. It's a guide, since a car may still cut in.
 - A vehicle that comes too near is a close call, and so is the horn of a driver who has waited too
@@ -86,7 +84,8 @@ plain digits. The number alone settles each road's layout, weather and starting 
   time, to within a second. The chart shows only the latest try, by the road's clock.
 - If a walk goes on in a second tab, the first tab can't play its older copy, and goes to the menu.
 - A browser that's out of room says that it couldn't save, and one that's killed may lose its last
-  minute of saves. The walk then continues from the last save that it has.
+  minute of saves. The walk then continues from the last save that it has. So a save that the browser
+  loses or refuses may bring back a feather, or a walk that has ended.
 
 ## The rules that it keeps
 
