@@ -1,10 +1,22 @@
-import test_tabs { BrowserTab, becomes_true, css, open_tab, wait }
+import test_tabs { BrowserTab, becomes_true, css, open_blank_tab, open_tab, wait }
+
+import ./draw/point { Point }
 
 // A slow frame rate keeps the tests quick, and changes nothing in the rules.
 pub fn open_menu() -> BrowserTab {
   tab = open_tab("/")
   tab.set_frame_rate(10)
   tab.resize(1000, 600)
+  tab
+}
+
+// The window has its size before the page loads. Walk 7 is saved on that road, if one is given.
+pub fn open_at_size(width: Int, height: Int, road: Int? = none, feathers: Int = 1) -> BrowserTab {
+  tab = open_blank_tab()
+  tab.set_frame_rate(10)
+  tab.resize(width, height)
+  if road is some(number) { store_walk(tab, 7, number - 1, feathers) }
+  tab.visit("/")
   tab
 }
 
@@ -50,6 +62,31 @@ pub fn step_into_traffic(tab: BrowserTab) {
 
 pub fn land(tab: BrowserTab) {
   expect becomes_true(4s, () => not tip(tab).contains("flying back"))
+}
+
+pub type Device = mouse | finger
+
+// This scrolls the target into view first.
+pub fn place_of(tab: BrowserTab, target: Str) -> Point {
+  tab.hover(target)
+  box = tab.bounding_box(target)
+  Point { x: box.x + box.width / 2.0, y: box.y + box.height / 2.0 }
+}
+
+// Presses whatever is at that place in the window.
+pub fn Device.press(self, tab: BrowserTab, place: Point) {
+  if self == :finger { return tab.finger_down(css("main"), place.x, place.y) }
+  tab.point_at(css("main"), place.x, place.y)
+  tab.pointer_down()
+}
+
+pub fn Device.lift(self, tab: BrowserTab) {
+  if self == :finger { tab.finger_up() } else { tab.pointer_up() }
+}
+
+pub fn Device.click(self, tab: BrowserTab, place: Point) {
+  @press(tab, place)
+  @lift(tab)
 }
 
 pub fn tip(tab: BrowserTab) -> Text { tab.texts(css(".tip")).join("") }
