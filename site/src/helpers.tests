@@ -11,8 +11,14 @@ pub fn open_menu() -> BrowserTab {
 }
 
 // The window has its size before the page loads. Walk 7 is saved on that road, if one is given.
-pub fn open_at_size(width: Int, height: Int, road: Int? = none, feathers: Int = 1) -> BrowserTab {
-  tab = open_blank_tab()
+pub fn open_at_size(
+  width: Int,
+  height: Int,
+  road: Int? = none,
+  feathers: Int = 1,
+  browser: Str = "tab",
+) -> BrowserTab {
+  tab = open_blank_tab(browser: browser)
   tab.set_frame_rate(10)
   tab.resize(width, height)
   if road is some(number) { store_walk(tab, 7, number - 1, feathers) }
@@ -75,8 +81,11 @@ pub fn place_of(tab: BrowserTab, target: Str) -> Point {
 
 // Presses whatever is at that place in the window.
 pub fn Device.press(self, tab: BrowserTab, place: Point) {
-  if self == :finger { return tab.finger_down(css("main"), place.x, place.y) }
-  tab.point_at(css("main"), place.x, place.y)
+  front = css(if tab.count(css("dialog")) > 0 { "dialog" } else { "main" })
+  box = tab.bounding_box(front)
+  (x, y) = (place.x - box.x, place.y - box.y)
+  if self == :finger { return tab.finger_down(front, x, y) }
+  tab.point_at(front, x, y)
   tab.pointer_down()
 }
 

@@ -1,6 +1,7 @@
-import test_tabs { BrowserTab, css, role, wait }
+import test_tabs { BrowserTab, TestColor, css, wait }
 
-import ./helpers { Device, open_at_size, place_of, progress, score }
+import ./draw/point { Point }
+import ./helpers { Device, follow_tips, open_at_size, place_of, progress, score }
 
 with test_tabs
 
@@ -58,4 +59,104 @@ test "a key, or a press somewhere else, works straight after Start" {
     tab.tap("Flap")
     expect score(tab)[1] == "1"
   }
+}
+
+// Every way to begin or resume play with a pointer.
+type Opening =
+  | start
+  | continue_walk
+  | todays_walk
+  | typed_walk
+  | ask_to_give_up
+  | give_up
+  | resume
+  | click_outside_pause
+  | start_over
+  | next_level
+  | cross_again
+  | next_road
+
+// Opens a page that's ready for that press, and says where to make it.
+fn Opening.prepare(self, width: Int, height: Int, browser: Str) -> (BrowserTab, Point) {
+  has_walk = self is :continue_walk | :ask_to_give_up | :give_up | :next_road
+  tab = open_at_size(1000, 600, road: if has_walk { 1 } else { none }, browser: browser)
+  match self {
+    :start | :continue_walk | :todays_walk | :ask_to_give_up => {}
+    :typed_walk => tab.type("Walk number", "8")
+    :give_up => {
+      tab.type("Walk number", "8")
+      tab.press("enter")
+    }
+    :resume | :click_outside_pause | :start_over => {
+      tab.press("enter")
+      tab.press("escape")
+    }
+    :next_level | :cross_again | :next_road => {
+      if has_walk { tab.click(css(".unfinished")) } else { tab.click("Start") }
+      _ = follow_tips(tab)
+      wait(3200ms)
+    }
+  }
+
+  tab.resize(width, height)
+  target = match self {
+    :start => "Start"
+    :continue_walk => css(".unfinished")
+    :todays_walk | :ask_to_give_up => css(".today")
+    :typed_walk => "Walk it"
+    :give_up => "Start walk 8"
+    :resume => "Resume"
+    :click_outside_pause => return (tab, Point { x: F64(width) - 5.0, y: F64(height) / 2.0 })
+    :start_over => "Start over"
+    :next_level => "Next: Quarry Road"
+    :cross_again => "Cross again"
+    :next_road => "Next: Road 2 of 9"
+  }
+
+  (tab, place_of(tab, target))
+}
+
+// The words, the control that has the focus, and a diagonal of the picture, which follows her.
+fn appearance(tab: BrowserTab) -> (Text, List<Text>, List<TestColor>) {
+  box = tab.bounding_box(css("#stage"))
+  pixels = List.filled_by(19, index => {
+    along = F64(index + 1) / 20.0
+    tab.color_at(css("#stage"), box.width * along, box.height * along)
+  })
+
+  (tab.screen(), tab.texts(css("button:focus")), pixels)
+}
+
+// The later presses stray a little, and the last is held.
+fn check_same_as_one_press(opening: Opening, width: Int, height: Int, device: Device) {
+  (once, place) = opening.prepare(width, height, "once")
+  (again, _) = opening.prepare(width, height, "again")
+  before = once.screen()
+  device.click(once, place)
+  device.click(again, place)
+  expect once.screen() != before
+  for stray in [Point {}, Point { x: -20.0, y: -20.0 }] {
+    wait(200ms)
+    device.click(again, place + stray)
+  }
+
+  wait(90ms)
+  device.press(again, place + Point { y: 10.0 })
+  wait(1s)
+  device.lift(again)
+  expect appearance(again) == appearance(once)
+}
+
+const after_a_crossing: List<Opening> = [:next_level, :cross_again, :next_road]
+
+test "however play is begun or resumed, more presses there within half a second change nothing" {
+  set_time_limit(120s)
+  (width, height, device) = each(screens)
+  opening = each(Opening.all.filter(it => not after_a_crossing.has(it)))
+  check_same_as_one_press(opening, width, height, device)
+}
+
+test "that goes for the report's buttons too" {
+  set_time_limit(4m)
+  check_same_as_one_press(each(after_a_crossing), 740, 360, :finger)
 }
