@@ -5,6 +5,7 @@ import ./hud { Dock, TopBar }
 import ./keys
 import ./menu { Menu, PauseDialog }
 import ./report { Report, WalkEnd }
+import ./second_press { SecondPressGuard }
 import ./stage { Stage }
 
 // A key that's let go in another window is never reported, and the drivers would lose patience.
@@ -23,6 +24,7 @@ view Page() {
       <TopBar/>
       <Dock/>
     }
+    if game.screen == :playing { <SecondPressGuard/> }
     if game.screen == :paused { <PauseDialog/> }
     if game.screen == :report {
       if game.outing.walk is some(walk) and walk.is_over() {

@@ -160,3 +160,22 @@ test "that goes for the report's buttons too" {
   set_time_limit(4m)
   check_same_as_one_press(each(after_a_crossing), 740, 360, :finger)
 }
+
+test "a press leads her if it's later or farther off than that, or if a key began play" {
+  set_time_limit(120s)
+  tab = open_at_size(1280, 800, road: 9, feathers: 3)
+  var place = place_of(tab, css(".unfinished"))
+  Device.mouse.click(tab, place)
+  match each("later", "farther", "key") {
+    "later" => wait(510ms)
+    "farther" => place.x -= 50.0
+    else => {
+      tab.press("escape")
+      tab.press("escape")
+    }
+  }
+
+  Device.mouse.click(tab, place)
+  wait(3s)
+  expect progress(tab) == "Road 9 of 9, 2 feathers"
+}

@@ -7,6 +7,7 @@ import ./keys
 import ./rules/route { WalkNumber, number_on, read_number }
 import ./rules/walk { Walk }
 import ./saved_walks
+import ./second_press { SecondPressGuard }
 import ./words { result_text, road_name }
 
 fn todays_number() -> WalkNumber? { number_on(try locale.local_date(Clock.now())) }
@@ -83,6 +84,7 @@ pub view WalkMenu() {
     if read_number(@typed) is some(number) { <p class="best">{best_text(number)}</p> }
     if @wanted is some(number) and saved_walks.unfinished is some(walk) {
       <GiveUp walk={walk} number={number} on.close={@wanted = none}/>
+      <SecondPressGuard/>
     }
   </section>
 }
