@@ -1,6 +1,9 @@
 import test_tabs { BrowserTab, css, wait }
 
-import ./helpers { follow_tips, land, open_game, score, step_into_traffic, tip }
+import ./draw/point { Point }
+import ./helpers {
+  Device, follow_tips, land, open_at_size, open_game, progress, score, step_into_traffic, tip,
+}
 
 with test_tabs
 
@@ -35,6 +38,32 @@ test "she walks to where the player clicks, and a close call makes her forget it
   tab.pointer_up()
   wait(5s)
   expect score(tab)[2] == "1"
+}
+
+test "a double click on the road costs one feather, and a click after they land leads her again" {
+  set_time_limit(120s)
+  (width, device, key, far_side) = each(
+    (1280, Device.mouse, "up", Point { x: 850.0, y: 200.0 }),
+    (390, Device.finger, "right", Point { x: 330.0, y: 520.0 }),
+  )
+  is_held = each(false, true)
+  tab = open_at_size(width, 800, road: 2, feathers: 2)
+  tab.click(css(".unfinished"))
+  tab.key_down(key)
+  wait(200ms)
+  tab.key_up(key)
+  device.click(tab, far_side)
+  wait(200ms)
+  expect tip(tab) == too_close
+  if is_held { device.press(tab, far_side) } else { device.click(tab, far_side) }
+  wait(3s)
+  expect progress(tab) == "Road 2 of 9, 1 feather" and score(tab) == ["0:03", "0", "1"]
+  expect tip(tab) != too_close
+
+  if is_held { device.lift(tab) }
+  device.click(tab, far_side)
+  wait(3s)
+  expect progress(tab) == "Road 2 of 9, 0 feathers"
 }
 
 test "each press is one flap, from the keys or the button, and takes one breath" {
