@@ -124,6 +124,42 @@ test "she waddles along the edge while a key is held, and stops when it's let go
   expect is_duck_at(tab, -0.9) and not is_duck_at(tab, -2.5)
 }
 
+type Gesture = click | hold | drag
+
+// A flight from the first lane takes a little over half a second.
+test "no press that begins during a flight leads her, over the road or along the grass" {
+  set_time_limit(120s)
+  (device, gesture) = (each(Device.all), each(Gesture.all))
+  (delay, place) = each((0ms, Point { x: 660.0, y: 100.0 }), (400ms, Point { x: 300.0, y: 396.0 }))
+  tab = open_game()
+  step_into_traffic(tab)
+  wait(delay)
+  expect tip(tab) == too_close
+  device.press(tab, place)
+  if gesture == :click { device.lift(tab) }
+  land(tab)
+  if gesture == :drag {
+    if device == :mouse {
+      tab.point_at(css("#stage"), 400.0, 100.0)
+    } else {
+      tab.finger_move(css("#stage"), 400.0, 100.0)
+    }
+  }
+
+  wait(1500ms)
+  expect score(tab)[2] == "1" and is_duck_at(tab, 6.0) and not is_duck_at(tab, 4.0)
+}
+
+test "a walking key that goes down during a flight leads her once they land, despite a click" {
+  tab = open_game()
+  step_into_traffic(tab)
+  tab.key_down("left")
+  Device.mouse.click(tab, Point { x: 660.0, y: 100.0 })
+  land(tab)
+  wait(2s)
+  expect score(tab)[2] == "1" and is_duck_at(tab, -0.9)
+}
+
 test "in a tall window, the road is to her right" {
   tab = open_game()
   tab.resize(390, 800)

@@ -37,6 +37,9 @@ var ticks_at_rest = 0
 live saved = storage.slot("records", Records {})
 pub live records = @saved.value
 
+// Nothing waits to lead her off as she lands, whatever the pointer does during a flight.
+tested claim if @crossing.phase == :fluttering { controls.destination is none }
+
 // Whether the menu is showing because another tab took over the walk.
 pub var was_overtaken = false
 
