@@ -44,7 +44,8 @@ It's written in Stet, whose pages are experimental. It has been tried only in Ch
   long. Either sends the whole brood back to the last grass that they all reached, even ducks who
   were already over. That's the near bank again once they have all walked back to it.
 - While they fly back, the vehicle that caused it is ringed, and the tip says whether it came too
-  near or sounded its horn.
+  near or sounded its horn. A click, tap or drag that begins then leads her nowhere, even if it's
+  still held when they land.
 - On the pedals, a driver minds only the vehicle ahead. To change lanes, they may look at the next
   lanes too, and between two lanes they brake for the vehicle ahead in each.
 - When a gap would go by before she could reach it, the tip is to step up to the next lane.
