@@ -2,7 +2,7 @@ import test_tabs { BrowserTab, css, wait }
 
 import ./draw/point { Point }
 import ./helpers {
-  Device, follow_tips, land, open_at_size, open_game, progress, score, step_into_traffic, tip,
+  Device, check_in_view, follow_tips, land, open_at_size, open_game, progress, score, step_into_traffic, tip,
 }
 
 with test_tabs
@@ -236,24 +236,6 @@ test "there's no big flap while the game is paused or the brood is flying back, 
   expect is_big_flap_dimmed(tab) and score(tab)[1] == "0"
   land(tab)
   expect not is_big_flap_dimmed(tab)
-}
-
-// Each of these is in the window, and clear of the others.
-fn check_in_view(tab: BrowserTab, targets: [Str], width: Int, height: Int) {
-  boxes = targets.map(target => tab.bounding_box(target))
-  for index, a in boxes {
-    expect a.x >= 0.0
-      and a.x + a.width <= F64(width)
-      and a.y >= 0.0
-      and a.y + a.height <= F64(height)
-    expect not tab.overflows_horizontally(targets[index])
-    for b in boxes[..index] {
-      expect a.x + a.width <= b.x
-        or b.x + b.width <= a.x
-        or a.y + a.height <= b.y
-        or b.y + b.height <= a.y
-    }
-  }
 }
 
 test "on a small screen, both buttons and the whole of a long tip are in view" {

@@ -70,6 +70,24 @@ pub fn land(tab: BrowserTab) {
   expect becomes_true(4s, () => not tip(tab).contains("flying back"))
 }
 
+// Each of these is in the window, and clear of the others.
+pub fn check_in_view(tab: BrowserTab, targets: [Str], width: Int, height: Int) {
+  boxes = targets.map(target => tab.bounding_box(target))
+  for index, a in boxes {
+    expect a.x >= 0.0
+      and a.x + a.width <= F64(width)
+      and a.y >= 0.0
+      and a.y + a.height <= F64(height)
+    expect not tab.overflows_horizontally(targets[index])
+    for b in boxes[..index] {
+      expect a.x + a.width <= b.x
+        or b.x + b.width <= a.x
+        or a.y + a.height <= b.y
+        or b.y + b.height <= a.y
+    }
+  }
+}
+
 pub type Device = mouse | finger
 
 // This scrolls the target into view first.

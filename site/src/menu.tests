@@ -1,6 +1,6 @@
-import test_tabs { css, role, wait }
+import test_tabs { BrowserTab, css, role, wait }
 
-import ./helpers { open_game, open_menu, score }
+import ./helpers { check_in_view, open_at_size, open_game, open_menu, score }
 
 with test_tabs
 
@@ -98,6 +98,37 @@ test "the menu and the game fit a phone" {
   tab.click("Start")
   expect not tab.overflows_horizontally(css(".top-bar"))
     and not tab.overflows_horizontally(css(".dock"))
+}
+
+// Whether all of the target is inside the card, and above the footer that lies over it.
+fn is_uncovered(tab: BrowserTab, target: Str) -> Bool {
+  box = tab.bounding_box(target)
+  box.y >= tab.bounding_box(css(".menu")).y
+    and box.y + box.height <= tab.bounding_box(css(".menu footer")).y
+}
+
+test "the menu opens with the name, the walks and Start in view, and scrolls to the rest" {
+  set_time_limit(120s)
+  (width, height) = each((390, 664), (375, 667), (360, 640), (390, 800), (1366, 650))
+  tab = open_at_size(width, height, road: 9)
+  if each(false, true) {
+    tab.press("enter")
+    tab.press("escape")
+    tab.click("All roads")
+  }
+
+  wait(200ms)
+  wanted = [css("h1"), css(".unfinished"), css(".today")]
+  expect wanted.all(target => is_uncovered(tab, target))
+  check_in_view(tab, wanted + ["Start"], width, height)
+
+  var unseen = [css(".how")] + Level.all.map(level => "{level.title}")
+  for _ in 0..8 {
+    unseen.retain(target => not is_uncovered(tab, target))
+    tab.scroll_by(css(".menu"), 0.0, 80.0)
+  }
+
+  expect unseen.is_empty()
 }
 
 test "the game that plays itself behind the menu earns no stars" {
