@@ -1,6 +1,6 @@
 import test_tabs { BrowserTab, css, role, wait }
 
-import ./helpers { check_in_view, open_at_size, open_game, open_menu, score }
+import ./helpers { check_in_view, open_at_size, open_game, open_menu, score, store_walk }
 
 with test_tabs
 
@@ -129,6 +129,41 @@ test "the menu opens with the name, the walks and Start in view, and scrolls to 
   }
 
   expect unseen.is_empty()
+}
+
+type Width = Int where 320 <= it <= 1400
+type Height = Int where 300 <= it <= 900
+type Arrival = load | reload | from_pause | from_another_tab
+
+test "at any size, however it's reached, the menu opens at its top, and Enter presses Start" (
+  width: Width,
+  height: Height,
+  arrival: Arrival,
+) {
+  set_time_limit(120s)
+  tab = open_at_size(width, height, road: 9)
+  if arrival != :load { tab.scroll_by(css(".menu"), 0.0, 2000.0) }
+  match arrival {
+    :load => {}
+    :reload => tab.reload()
+    :from_pause => {
+      tab.press("enter")
+      tab.press("escape")
+      tab.click("All roads")
+    }
+    :from_another_tab => {
+      tab.click(css(".unfinished"))
+      store_walk(tab, 8, 0, 3)
+    }
+  }
+
+  wait(200ms)
+  name = tab.bounding_box(css(".menu h1"))
+  tab.scroll_by(css(".menu"), 0.0, -2000.0)
+  expect tab.bounding_box(css(".menu h1")) == name
+  check_in_view(tab, [css(".menu h1"), "Start"], width, height)
+  tab.press("enter")
+  expect score(tab) == ["0:00", "0", "0"]
 }
 
 test "the game that plays itself behind the menu earns no stars" {
