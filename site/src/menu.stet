@@ -1,4 +1,5 @@
 // The first screen, and the one that shows while the game is paused.
+import browser
 import icons { Icon }
 import widgets/dialog { Dialog }
 import widgets/shortcuts
@@ -44,7 +45,14 @@ pub view Menu() {
     </div>
     <footer>
       <p class="advice">{advice(game.level)}</p>
-      <button class="primary" autofocus on.click={game.start(game.level)}>"Start"</button>
+      // Start is always in view, but autofocus would scroll the card down to clear the footer.
+      <button
+        class="primary"
+        on.mount={element.focus(prevent_scroll: true)}
+        on.click={game.start(game.level)}
+      >
+        "Start"
+      </button>
     </footer>
   </section>
 }

@@ -131,39 +131,34 @@ test "the menu opens with the name, the walks and Start in view, and scrolls to 
   expect unseen.is_empty()
 }
 
-type Width = Int where 320 <= it <= 1400
-type Height = Int where 300 <= it <= 900
-type Arrival = load | reload | from_pause | from_another_tab
-
-test "at any size, however it's reached, the menu opens at its top, and Enter presses Start" (
-  width: Width,
-  height: Height,
-  arrival: Arrival,
-) {
-  set_time_limit(120s)
-  tab = open_at_size(width, height, road: 9)
-  if arrival != :load { tab.scroll_by(css(".menu"), 0.0, 2000.0) }
-  match arrival {
-    :load => {}
-    :reload => tab.reload()
-    :from_pause => {
-      tab.press("enter")
-      tab.press("escape")
-      tab.click("All roads")
-    }
-    :from_another_tab => {
-      tab.click(css(".unfinished"))
-      store_walk(tab, 8, 0, 3)
-    }
-  }
-
-  wait(200ms)
+fn check_opens_at_top(tab: BrowserTab, width: Int, height: Int) {
+  wait(100ms)
   name = tab.bounding_box(css(".menu h1"))
   tab.scroll_by(css(".menu"), 0.0, -2000.0)
-  expect tab.bounding_box(css(".menu h1")) == name
+  expect tab.bounding_box(css(".menu h1")) == name and is_uncovered(tab, css(".menu h1"))
   check_in_view(tab, [css(".menu h1"), "Start"], width, height)
+  expect tab.is_focused("Start")
+  tab.scroll_by(css(".menu"), 0.0, 2000.0)
+}
+
+// These sizes are on both sides of each point where menu.css changes the layout.
+test "at any size, however it's reached, the menu opens at its top, and Enter presses Start" {
+  set_time_limit(120s)
+  (width, height) = (each(320, 560, 561, 819, 820), each(300, 480, 481, 800))
+  tab = open_at_size(width, height, road: 9)
+  check_opens_at_top(tab, width, height)
+  tab.reload()
+  check_opens_at_top(tab, width, height)
+
   tab.press("enter")
-  expect score(tab) == ["0:00", "0", "0"]
+  tab.press("escape")
+  tab.click("All roads")
+  check_opens_at_top(tab, width, height)
+
+  // Another tab takes over the walk.
+  tab.click(css(".unfinished"))
+  store_walk(tab, 8, 0, 3)
+  check_opens_at_top(tab, width, height)
 }
 
 test "the game that plays itself behind the menu earns no stars" {
