@@ -25,7 +25,8 @@ It's written in Stet, whose pages are experimental. It has been tried only in Ch
 - A double click or tap that begins or resumes play, or that opens "Give up your walk?", does just what
   one does. A press is part of the first if it comes within half a second and 48 pixels of it. Keys, and
   presses elsewhere, work at once.
-- The menu opens at its top at any size, with Start in view, and Enter presses Start.
+- The menu opens at its top at any size, with Start in view, and Enter presses Start. On a phone, a
+  walk that's waiting comes before the five roads.
 - Losing the focus pauses the game. The browser's Back may not.
 - An eye marks the driver whom a flap would catch. That's someone who can see her, in the nearest
   lane that's still flowing. If they lose sight of her just then, she flaps on for a moment. She has

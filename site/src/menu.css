@@ -88,11 +88,15 @@ header p { font-size: 0.85rem; font-weight: 700 }
 }
 
 @media (max-height: 480px) and (min-width: 561px) {
-  .menu { grid-template: auto auto 1fr auto / 1fr 1fr; gap: 6px 20px; width: min(780px, 100% - 48px); padding-top: 14px }
+  .menu { grid-template: auto auto minmax(max-content, 1fr) auto / 1fr 1fr; gap: 6px 20px; width: min(780px, 100% - 48px); padding-top: 14px }
   h1 { font-size: 1.5rem }
   .roads { grid-area: 1 / 2 / 3 }
   .menu .how { grid-area: 2 / 1 / 4; align-content: start }
   .long-walk { grid-area: 3 / 2; padding: 0; border: 0 }
   .menu footer { grid-column: 1 / 3; padding-bottom: 12px }
   .parade, .advice { display: none }
+
+  /* Only one of the two fits above Start, and a walk that's waiting mustn't be missed. */
+  .menu:has(:global(.unfinished)) .long-walk { grid-area: 1 / 2 / 3 }
+  .menu:has(:global(.unfinished)) .roads { grid-area: 3 / 2 }
 }

@@ -109,7 +109,8 @@ fn is_uncovered(tab: BrowserTab, target: Str) -> Bool {
 
 test "the menu opens with the name, the walks and Start in view, and scrolls to the rest" {
   set_time_limit(120s)
-  (width, height) = each((390, 664), (375, 667), (360, 640), (390, 800), (1366, 650))
+  (width, height) =
+    each((390, 664), (375, 667), (360, 640), (390, 800), (1366, 650), (740, 360), (568, 320))
   tab = open_at_size(width, height, road: 9)
   if each(false, true) {
     tab.press("enter")
@@ -122,7 +123,8 @@ test "the menu opens with the name, the walks and Start in view, and scrolls to 
   expect wanted.all(target => is_uncovered(tab, target))
   check_in_view(tab, wanted + ["Start"], width, height)
 
-  var unseen = [css(".how")] + Level.all.map(level => "{level.title}")
+  how_to = List.filled_by(4, index => css(".how li:nth-child({index + 1})"))
+  var unseen = how_to + Level.all.map(level => "{level.title}")
   for _ in 0..8 {
     unseen.retain(target => not is_uncovered(tab, target))
     tab.scroll_by(css(".menu"), 0.0, 80.0)
