@@ -2,7 +2,8 @@ import test_tabs { BrowserTab, css, wait }
 
 import ./draw/point { Point }
 import ./helpers {
-  Device, check_in_view, follow_tips, land, open_at_size, open_game, progress, score, step_into_traffic, tip,
+  Device, check_in_view, follow_tips, land, open_at_size, open_game, open_menu, progress, score,
+  step_into_traffic, tip,
 }
 
 with test_tabs
@@ -16,6 +17,24 @@ test "doing what the tips say gets all nine across" {
   _ = follow_tips(tab)
   expect tab.name_of(css(".brood")) == "9 of 9 ducklings across"
   expect tab.count(css(".brood .across")) == 9
+}
+
+test "from 3 m back the tip is to step up, whenever from her starting place it's to go" {
+  set_time_limit(120s)
+  is_far_back = each(true, false)
+  tab = open_menu()
+  tab.click("Start")
+  if is_far_back { tab.key_down("down") }
+  wait(1s)
+  if is_far_back { tab.key_up("down") }
+  wait(2500ms)
+  tab.press("space")
+  for tenth in 36..136 {
+    wait(100ms)
+    is_green = tenth is 69..=74 | 89..=91 | 106 | 107 | 121
+    expect tip(tab).ends_with("Go!") == (is_green and not is_far_back)
+    if is_green and is_far_back { expect tip(tab) == "Step up to the edge of the next lane." }
+  }
 }
 
 test "a key that's held through a close call doesn't cause another" {
