@@ -28,7 +28,18 @@ pub type Tip =
 // From farther back than this, a gap in the next lane goes by before she can reach it.
 const ready_distance = 1200
 
+// She's on a carriageway already, or at most 1.2 m short of one.
+spec fn is_on_or_near_road(crossing: Crossing) -> Bool {
+  any road in crossing.highway.roads {
+    road.plan.start() - 1200 <= crossing.mother().y < road.plan.end()
+  }
+}
+
+// This is the tip that the page shows.
 pub fn tip_for(outing: Outing) -> Tip {
+  // No tip sends her out from far back on the grass.
+  claim if result == :go { is_on_or_near_road(outing.crossing) }
+
   if outing.walk is none { return tip(outing.crossing) }
   if outing.is_asleep() { return :asleep }
   match careful_tip(outing.crossing) {
