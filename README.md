@@ -50,7 +50,8 @@ It's written in Stet, whose pages are experimental. It has been tried only in Ch
   still held when they land.
 - On the pedals, a driver minds only the vehicle ahead. To change lanes, they may look at the next
   lanes too, and between two lanes they brake for the vehicle ahead in each.
-- When a gap would go by before she could reach it, the tip is to step up to the next lane.
+- On any grass, the middle strip too, there's no "Go!" while she's more than 1.2 m from the next lane.
+  The tip is to step up instead, on walks as well. "Go!" is no promise, since a gap can still close.
 - Vans and trucks hide her flap from the lanes beyond, and a truck's driver can't see a duckling just
   in front of the bumper. Fog and night shorten everyone's sight.
 - Each of the five roads has three stars: for arriving, for no close calls, and for keeping to its par

@@ -49,7 +49,18 @@ pub fn tip_for(outing: Outing) -> Tip {
   }
 }
 
-pub fn tip(crossing: Crossing) -> Tip {
+pub fn tip(crossing: Crossing) -> Tip { step_up_before(next_move(crossing), crossing) }
+
+pub fn careful_tip(crossing: Crossing) -> Tip { step_up_before(careful_move(crossing), crossing) }
+
+// A move that can't work from so far back on the grass has to wait until she has stepped up.
+fn step_up_before(move: Tip, crossing: Crossing) -> Tip {
+  y = crossing.mother().y
+  road = crossing.highway.roads.first_where(it => y < it.plan.end()) else return move
+  if move == :go and road.plan.start() - y > ready_distance { :step_up } else { move }
+}
+
+fn next_move(crossing: Crossing) -> Tip {
   if crossing.fright is some(fright) {
     return if fright.cause == :horn { :honked_at } else { :too_near }
   }
@@ -72,8 +83,8 @@ pub fn tip(crossing: Crossing) -> Tip {
 
 // On a long walk a close call costs a feather, so the tips look farther ahead. A wide road has to
 // be crossed before the first driver's patience runs out, and with no breath wasted.
-pub fn careful_tip(crossing: Crossing) -> Tip {
-  usual = tip(crossing)
+fn careful_move(crossing: Crossing) -> Tip {
+  usual = next_move(crossing)
   lane = next_lane(crossing) else return usual
   road = crossing.highway.roads.first_where(it => lane <= it.plan.last_lane) else return usual
   way_to_go = lane * lane_width - crossing.mother().y
@@ -136,6 +147,9 @@ pub fn way(crossing: Crossing) -> Offset {
 
 // The first lane that the mother hasn't yet set foot in.
 pub fn next_lane(crossing: Crossing) -> Lane? {
+  claim result is none
+    or any road in crossing.highway.roads { crossing.mother().y < road.plan.end() }
+
   crossing.highway.lanes().first_where(lane => aim.is_ahead(lane, crossing.mother()))
 }
 

@@ -174,3 +174,38 @@ test "breath doesn't come back on the road" {
   for _ in 0..ticks_per_second { _ = crossing.advance(Offset {}) }
   expect crossing.breath == breath and breath < full_breath
 }
+
+fn walk_to(edit crossing: Crossing, y: Int) {
+  while crossing.mother().y != y {
+    _ = crossing.advance(Offset { y: y - crossing.mother().y })
+    expect crossing.phase == :walking
+  }
+}
+
+fn is_green_ahead(crossing: Crossing) -> Bool {
+  open_gaps(crossing).any(gap => {
+    gap.lane == next_lane(crossing) and gap.from <= crossing.mother().x <= gap.to
+  })
+}
+
+test "on either grass, a green lane means to go from 1.2 m, and to step up from any farther" {
+  set_time_limit(120s)
+  course = Course { ..course_of(:night_freeway, 1), is_on_walk: each(false, true) }
+  (is_on_strip, distance) = (each(false, true), each(1200, 1201, 3000))
+  var crossing = if is_on_strip { follow_coach(course, 6, until_y: 12_600) } else { course.start() }
+  while is_on_strip and not crossing.is_past_island() { _ = crossing.advance(Offset { x: 1000 }) }
+  walk_to(edit crossing, (if is_on_strip { 14_400 } else { 0 }) - distance)
+
+  var said = Set<Tip>()
+  for tick in 0..40 * ticks_per_second {
+    if tick % 300 == 0 { _ = crossing.flap() }
+    _ = crossing.advance(Offset {})
+    if is_green_ahead(crossing) { said.add(course.tip(crossing)) }
+  }
+
+  // On a walk, she may also be told to hold back.
+  expect said.all(
+    it => it is :go | :step_up or (course.is_on_walk and it is :catch_breath | :wait_for_gap)
+  )
+  expect said.has(:go) == (distance == 1200) and said.has(:step_up) == (distance > 1200)
+}

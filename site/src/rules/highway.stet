@@ -76,6 +76,10 @@ pub fn Highway.has_startled_driver_in(self, lane: Lane) -> Bool {
 
 // The lanes that have traffic, from the near bank to the far one.
 pub fn Highway.lanes(self) -> List<Lane> {
+  claim every lane in result {
+    any road in @roads { lane <= road.plan.last_lane }
+  }
+
   var lanes = List<Lane>()
   for road in @roads {
     for lane in road.plan.first_lane..=road.plan.last_lane { lanes.push(lane) }
