@@ -1,3 +1,4 @@
+import ./brood { waddle }
 import ./crossing { Event, full_breath }
 import ./helpers { Course, course_of, courses }
 import ./level { Level }
@@ -208,4 +209,32 @@ test "on either grass, a green lane means to go from 1.2 m, and to step up from 
     it => it is :go | :step_up or (course.is_on_walk and it is :catch_breath | :wait_for_gap)
   )
   expect said.has(:go) == (distance == 1200) and said.has(:step_up) == (distance > 1200)
+}
+
+// Takes the tips over the near lanes, and stops that far onto the middle strip.
+fn stop_on_strip(course: Course, depth: Int, first_tick: Int = 0) -> Crossing {
+  y = course.layout.near_lanes * lane_width + depth
+  var crossing =
+    follow_coach(course, 6, until_y: y - waddle, first_tick: first_tick, only_tips: true)
+  walk_to(edit crossing, y)
+  crossing
+}
+
+// Steps up for as long as the tip says to, and then walks along the grass for up to ten seconds.
+fn gather(course: Course, edit crossing: Crossing, way: Int) {
+  while course.tip(crossing) == :step_up { _ = crossing.advance(Offset { y: 1000 }) }
+  expect course.tip(crossing) == :gather
+  for _ in 0..10 * ticks_per_second {
+    if course.tip(crossing) != :gather { break }
+    _ = crossing.advance(Offset { x: way })
+  }
+}
+
+test "4 cm onto the middle strip, she's told to step up, and then the nine can follow her" {
+  course = course_of(each(Level.marsh_causeway, :night_freeway), 1)
+  var crossing = stop_on_strip(course, 40)
+  close_calls = crossing.close_calls
+  expect tip(crossing) == :step_up
+  gather(course, edit crossing, each(-1000, 1000))
+  expect crossing.is_past_island() and crossing.close_calls == close_calls
 }
