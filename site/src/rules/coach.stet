@@ -35,10 +35,18 @@ spec fn is_on_or_near_road(crossing: Crossing) -> Bool {
   }
 }
 
+spec fn is_well_onto_strip(crossing: Crossing) -> Bool {
+  roads = crossing.highway.roads
+  roads.size == 2 and roads[0].plan.end() + 600 <= crossing.mother().y <= roads[1].plan.start()
+}
+
 // This is the tip that the page shows.
 pub fn tip_for(outing: Outing) -> Tip {
   // No tip sends her out from far back on the grass.
   claim if result == :go { is_on_or_near_road(outing.crossing) }
+
+  // Nor along the middle strip, unless she's 60 cm or more onto it.
+  claim if result == :gather { is_well_onto_strip(outing.crossing) }
 
   if outing.walk is none { return tip(outing.crossing) }
   if outing.is_asleep() { return :asleep }

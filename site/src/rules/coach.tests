@@ -238,3 +238,12 @@ test "4 cm onto the middle strip, she's told to step up, and then the nine can f
   gather(course, edit crossing, each(-1000, 1000))
   expect crossing.is_past_island() and crossing.close_calls == close_calls
 }
+
+test "wherever she stops on any middle strip, the tips bring all nine onto it in ten seconds" {
+  set_time_limit(120s)
+  course = each(courses.filter(it => it.layout.far_lanes > 0))
+  var crossing = stop_on_strip(course, each(0, 100, 599, 600, 1800, lane_width))
+  close_calls = crossing.close_calls
+  gather(course, edit crossing, each(-1000, 1000))
+  expect crossing.is_past_island() and crossing.close_calls == close_calls
+}
