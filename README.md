@@ -52,6 +52,8 @@ It's written in Stet, whose pages are experimental. It has been tried only in Ch
   lanes too, and between two lanes they brake for the vehicle ahead in each.
 - On any grass, the middle strip too, there's no "Go!" while she's more than 1.2 m from the next lane.
   The tip is to step up instead, on walks as well. "Go!" is no promise, since a gap can still close.
+- On the middle strip, the tip is to step up until she's 60 cm onto it, where the brood can follow. Only
+  then is it to walk along the grass.
 - Vans and trucks hide her flap from the lanes beyond, and a truck's driver can't see a duckling just
   in front of the bumper. Fog and night shorten everyone's sight.
 - Each of the five roads has three stars: for arriving, for no close calls, and for keeping to its par

@@ -28,6 +28,9 @@ pub type Tip =
 // From farther back than this, a gap in the next lane goes by before she can reach it.
 const ready_distance = 1200
 
+// From farther back than this she's on the middle strip's very edge, with no room for the brood.
+const gathering_distance = 3 * meter
+
 // She's on a carriageway already, or at most 1.2 m short of one.
 spec fn is_on_or_near_road(crossing: Crossing) -> Bool {
   any road in crossing.highway.roads {
@@ -65,7 +68,12 @@ pub fn careful_tip(crossing: Crossing) -> Tip { step_up_before(careful_move(cros
 fn step_up_before(move: Tip, crossing: Crossing) -> Tip {
   y = crossing.mother().y
   road = crossing.highway.roads.first_where(it => y < it.plan.end()) else return move
-  if move == :go and road.plan.start() - y > ready_distance { :step_up } else { move }
+  way_to_go = road.plan.start() - y
+  match move {
+    :go if way_to_go > ready_distance => :step_up
+    :gather if way_to_go > gathering_distance => :step_up
+    else => move
+  }
 }
 
 fn next_move(crossing: Crossing) -> Tip {
@@ -100,8 +108,8 @@ fn careful_move(crossing: Crossing) -> Tip {
   has_breath_to_finish = crossing.breath >= (road.plan.last_lane - lane) * flap_breath
   match usual {
     :too_near | :honked_at => usual
-    // She gets well onto the middle strip first, since its very edge has no room for the brood.
-    _ if is_setting_out and way_to_go > 3 * meter => :step_up
+    // She gets well onto the middle strip before anything else.
+    _ if is_setting_out and way_to_go > gathering_distance => :step_up
     :go if is_setting_out and not has_breath_to_finish => :catch_breath
     :go if is_setting_out and is_gap_closing(crossing, road, lane) => :wait_for_gap
     :flap if not is_flap_well_timed(crossing, road, lane) => if way_to_go > ready_distance {
@@ -144,11 +152,10 @@ fn is_gathering(crossing: Crossing) -> Bool {
 
 // The way that someone who takes every tip would go. Until there's a gap, they wait near the lane.
 pub fn way(crossing: Crossing) -> Offset {
-  advice = tip(crossing)
-  if advice is :go | :lead_on { return Offset { y: meter } }
+  if tip(crossing) is :go | :lead_on { return Offset { y: meter } }
   lane = next_lane(crossing) else return Offset {}
   Offset {
-    x: if advice == :gather { meter } else { 0 },
+    x: if is_gathering(crossing) { meter } else { 0 },
     y: max(lane * lane_width - meter / 2 - crossing.mother().y, 0),
   }
 }
