@@ -154,6 +154,12 @@ Flaps and the score:
 - **Each of the five roads keeps its most stars and its quickest time,** which may come from different
   crossings. Adding a crossing never loses a record, makes it worse, or makes one up.
 
+The tips:
+
+- **On the grass, there's no "Go!" from more than 1.2 m back,** and no "Walk along the grass" unless she's
+  on the middle strip, 60 cm or more in. That the tip is then to step up, that those two do come, and that
+  60 cm is enough for the brood, are only tested.
+
 The long walk:
 
 - **A walk's roads and their starting traffic depend on its number alone.** The nine are laid out
@@ -187,6 +193,8 @@ on each of the 18 kinds of road that a walk can have. That's a sample of the wal
   the lake on four whole walks.
   - The tips are no promise. In a trial of 1,000 days' walks, that player needed over two minutes on
     5 of the 9,000 roads, all in fog, and would have run out of feathers on about one walk in 15.
+- Wherever she stops on the middle strip, the tips bring all nine onto it within ten seconds, whichever
+  way she walks. On a walk, a car may come too near one that's still on the road first.
 - Every star can be earned, by a player like that second one who is never late and picks their moment.
   That's also tried on generated roads of other walks.
 - Different walks begin with different traffic, and a number's roads are the same as in this release.
@@ -196,6 +204,9 @@ on each of the 18 kinds of road that a walk can have. That's a sample of the wal
   strip, chart and last screen that it draws. The report is compared with a replay of the same moves on the rules, on Mill Lane.
   The chart is also compared in all four lanes of Marsh Causeway, at a sample of its pixels, after a
   crossing that's long enough to be thinned.
+- A double click or tap leaves the page as one does, on each button that begins or resumes play. No press
+  that begins during a flight leads her, and every page test checks that she has nowhere to walk to then.
+- The menu opens at its top, at sizes on both sides of each change in its layout.
 
 Nothing checks how the sounds sound. The confetti, the sleeping ducks and a big flap's leap were only
 looked at. The difficulty was tuned with a scripted player who makes no big flaps, and not with people.
@@ -207,8 +218,8 @@ looked at. The difficulty was tuned with a scripted player who makes no big flap
   and `journal` is the chart's data. `highway_code` states the drivers' rules for the claims.
   `route` lays out a long walk, `walk` has its feathers, and `results` its results.
 - `site/src/draw/` paints the canvases. `scene.stet` puts the picture together.
-- `site/src/game.stet` holds the state and runs the clock, and `saved_walks.stet` keeps the walks. The
-  files beside them are the views.
+- `site/src/game.stet` holds the state and runs the clock, and `saved_walks.stet` keeps the walks.
+  `second_press.stet` drops the rest of a double click. The files beside them are the views.
 
 It uses Stet's look, icons, dialog, tabs and shortcuts, and extra/data_table for a walk's roads. The
 walking keys don't go through shortcuts, which reports presses and not keys that are held. Giving up a

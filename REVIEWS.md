@@ -1,5 +1,7 @@
 # Reviews
 
+The bugs in both reviews of 9 January 2027 have been fixed, and their questions are settled in README.
+
 ## 9 January 2027, at 071ed00
 
 ### Bugs

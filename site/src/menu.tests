@@ -184,3 +184,15 @@ test "clicking about at random breaks nothing" {
   tab.run_random_steps(40)
   expect tab.is_visible(css("#stage"))
 }
+
+test "F, R and M do nothing in the menu, or while the game is paused" {
+  tab = open_menu()
+  for key in ["f", "r", "m"] { tab.press(key) }
+  tab.click("Start")
+  wait(1200ms)
+  expect score(tab) == ["0:01", "0", "0"] and tab.is_visible("Turn sound off")
+  tab.press("escape")
+  for key in ["f", "r", "m"] { tab.press(key) }
+  tab.press("escape")
+  expect score(tab) == ["0:01", "0", "0"] and tab.is_visible("Turn sound off")
+}
