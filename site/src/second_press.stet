@@ -19,7 +19,7 @@ task follow_presses {
 }
 
 // If a click or a tap made this appear, the rest of that double click reaches nothing on the page.
-// Stet drops only its click, and the road and the flap buttons act as the pointer goes down.
+// Stet's own check misses the road and the flap buttons, which act as the pointer goes down.
 pub view SecondPressGuard() {
   var first_press = @last_press
   var is_dropping = false
