@@ -1,6 +1,8 @@
 import test_tabs { BrowserTab, css, role, wait }
 
-import ./helpers { Move, follow_tips, open_game, open_menu, progress, score, start_walk }
+import ./helpers {
+  Move, follow_tips, open_at_size, open_game, open_menu, progress, score, start_walk, tip,
+}
 import ./rules/crossing { Crossing }
 import ./rules/journal { Journal }
 import ./rules/level { Level }
@@ -183,4 +185,35 @@ test "one big flap is par on two lanes, and the chart marks it in both" {
     expect tab.count(css(".plot .flap-mark")) == 1
     expect tab.name_of(css(".plot .flap-mark")) == "Flap at 0:00"
   }
+}
+
+test "road 8 leads to the river and another road, and road 9 to the lake and no other" {
+  set_time_limit(4m)
+  (road, water, arrival, buttons) = each(
+    (8, "river", "All nine are across!", "Next: Road 9 of 9, All roads"),
+    (9, "lake", "The lake! All nine are home.", "All roads"),
+  )
+  tab = open_at_size(1000, 600, road: road, feathers: 3)
+  tab.click(css(".unfinished"))
+  _ = follow_tips(tab, last_tip: "On to the")
+  expect tip(tab) == "On to the {water}, until all nine are over!"
+  _ = follow_tips(tab)
+  expect tip(tab) == arrival
+  wait(3200ms)
+  expect tab.texts(css(".report footer button")).join(", ") == buttons
+  expect tab.is_focused(css(".report footer button:first-of-type"))
+}
+
+test "after the last of the five roads there's no Next, and Enter crosses it again" {
+  set_time_limit(4m)
+  tab = open_menu()
+  tab.click("Night Freeway")
+  tab.click("Start")
+  _ = follow_tips(tab)
+  wait(3200ms)
+  expect tab.texts(css("dialog h2")) == ["All nine are home"]
+  expect tab.texts(css(".report footer button")) == ["Cross again", "All roads"]
+  expect tab.is_focused("Cross again")
+  tab.press("enter")
+  expect tab.texts(css("h1")) == ["Night Freeway"] and score(tab) == ["0:00", "0", "0"]
 }

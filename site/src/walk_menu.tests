@@ -1,7 +1,7 @@
 import clock
 import test_tabs { css, open_blank_tab, role, wait }
 
-import ./helpers { open_menu, progress, score, start_walk }
+import ./helpers { open_at_size, open_menu, progress, score, start_walk }
 
 with test_tabs
 
@@ -63,4 +63,17 @@ test "in a low window, the pause dialog opens with the feathers in view" {
   tab.press("escape")
   shown = tab.bounding_box(css("dialog .progress"))
   expect shown.y > 0.0 and shown.y + shown.height < 375.0
+}
+
+test "typing the unfinished walk's own number asks first, and Escape keeps the walk" {
+  tab = open_at_size(1000, 600, road: 5, feathers: 2)
+  tab.type("Walk number", " 007 ")
+  tab.press("enter")
+  expect tab.texts(css("dialog p"))
+    == ["Walk 7 is on Road 5 of 9, with 2 feathers. Its best result will be kept."]
+  expect tab.texts(css("dialog button")) == ["Keep it", "Start walk 7"]
+  tab.press("escape")
+  expect tab.count(css("dialog")) == 0
+  expect tab.texts(css(".unfinished > *"))[..2]
+    == ["Continue walk 7", "Road 5 of 9, with 2 feathers"]
 }

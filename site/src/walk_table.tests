@@ -1,7 +1,7 @@
 import test_tabs { BrowserTab, css, role, wait }
 
 import ./helpers {
-  best_shown, follow_tips, land, open_menu, progress, score, store_walk, tip,
+  best_shown, follow_tips, land, open_at_size, open_menu, progress, score, store_walk, tip,
   wear_out_on_second_road,
 }
 
@@ -80,4 +80,22 @@ test "crossing road 9 ends the walk at the lake, with a line for all nine roads"
   expect table.x + table.width <= 352.0 and not tab.overflows_horizontally(css(".report"))
   tab.press("escape")
   expect not tab.is_visible(css(".unfinished")) and best_shown(tab, 7) == "Best: {result}"
+}
+
+test "a continued walk's last screen has the roads that were crossed before it was saved" {
+  set_time_limit(120s)
+  tab = open_at_size(1000, 600, road: 3, feathers: 1)
+  tab.click(css(".unfinished"))
+  tab.key_down("up")
+  wait(1s)
+  tab.key_up("up")
+  wait(5s)
+  expect tab.texts(css("dialog h2")) == ["Out of feathers, and fast asleep"]
+  expect tab.is_visible("Walk 7: 2 roads in 0:40")
+  for road in [1, 2] {
+    expect tab.name_of(css(".walk-table tr:nth-child({road}) .stars")) == "3 of 3 stars"
+  }
+
+  expect line(tab, 3) == ["3", "3", "night", "0:00", "0", "1", "Not crossed"]
+  expect tab.texts(css("dialog h3")) == ["The waves you caused on road 3"]
 }
