@@ -29,7 +29,7 @@ pub view Chart(journal: Journal, highway: Highway) {
 }
 
 view LanePlot(journal: Journal, highway: Highway, lane: Lane) {
-  live heading = highway.heading_of(lane)
+  live heading = highway.road_of(lane).plan.heading
   live plot = Plot(journal, @heading)
   live origin = journal.snapshots.first()?.mother.x else 0
 

@@ -1,6 +1,7 @@
 import test_tabs { BrowserTab, css, role, wait }
 
 import ./helpers { open_menu }
+import ./rules/autopilot
 import ./rules/coach
 import ./rules/crossing { Crossing }
 import ./rules/level { Level }
@@ -44,7 +45,7 @@ fn choose_press(crossing: Crossing) -> Press {
   is_resting = crossing.is_past_island() and crossing.ticks < 60 * 30
   if crossing.ticks < 6 or is_resting { return :nothing }
   if coach.tip(crossing) == :flap { return :flap }
-  way = coach.way(crossing)
+  way = autopilot.way(crossing)
   if way.y >= 345 { :up } else if way.x > 0 { :right } else { :nothing }
 }
 

@@ -7,6 +7,7 @@ import ./draw/camera { Camera }
 import ./draw/scene { Scene }
 import ./draw/shapes { Pen }
 import ./draw/theme { Theme, theme_in, theme_of }
+import ./rules/autopilot
 import ./rules/coach
 import ./rules/crossing { Event, FlapSize }
 import ./rules/journal { Journal }
@@ -165,7 +166,7 @@ fn save_result() {
 
 fn demonstrate() {
   if @crossing.ticks > 2 * ticks_per_second and coach.tip(@crossing) == :flap { flap() }
-  _ = advance(coach.way(@crossing))
+  _ = advance(autopilot.way(@crossing))
   if @ticks_at_rest > 2 * closing_ticks { show_menu(@level) }
 }
 

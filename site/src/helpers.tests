@@ -142,7 +142,11 @@ pub fn wear_out_on_second_road(tab: BrowserTab) {
 pub type Move = wait | flap | walk | gather
 
 // Plays by doing just what the page says, until the tip has those words in it.
-pub fn follow_tips(tab: BrowserTab, most_flaps: Int? = none, last_tip: Str = "All nine are") -> List<Move> {
+pub fn follow_tips(
+  tab: BrowserTab,
+  most_flaps: Int? = none,
+  last_tip: Str = "All nine are",
+) -> List<Move> {
   var moves = List<Move>()
   while not tip(tab).contains(last_tip) {
     expect moves.size < 600

@@ -44,7 +44,7 @@ pub view TopBar() {
 }
 
 pub view Dock() {
-  live tip = coach.tip_for(game.outing)
+  live tip = coach.tip_to_show(game.outing)
   live is_spent = not game.crossing.has_breath() or game.outing.is_worn_out()
   live can_flap_big = game.screen == :playing and game.outing.can_flap(:big)
 

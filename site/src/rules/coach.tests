@@ -1,9 +1,10 @@
+import ./autopilot
 import ./brood { waddle }
 import ./crossing { Event, full_breath }
 import ./helpers { Course, course_of, courses }
 import ./level { Level }
 import ./route { RoadNumber, WalkNumber, layout_of, seed_of }
-import ./units { ticks_per_second }
+import ./units { Offset, ticks_per_second }
 
 // Does what the coach says, a few ticks late, for up to that many seconds. Unless `only_tips` is
 // set, this player keeps to the very edge of the next lane without being told.
@@ -75,9 +76,9 @@ test "on the unluckiest roads, the tips take longer, but strand nobody" {
 test "on a walk or off one, she isn't told to gather the brood on the very edge of the middle strip" {
   course = Course { layout: layout_of(7, 5), seed: seed_of(7, 5), is_on_walk: true }
   var crossing = follow_coach(course, 6, until_y: 2 * lane_width)
-  expect tip(crossing) == :step_up and careful_tip(crossing) == :step_up
+  expect tip(crossing) == :step_up and tip(crossing, is_careful: true) == :step_up
   for _ in 0..6 { _ = crossing.advance(Offset { y: 1000 }) }
-  expect tip(crossing) == :gather and careful_tip(crossing) == :gather
+  expect tip(crossing) == :gather and tip(crossing, is_careful: true) == :gather
 }
 
 test "on a walk, she's told to get her breath back before she sets out over four lanes" {
@@ -86,8 +87,8 @@ test "on a walk, she's told to get her breath back before she sets out over four
     if crossing.ticks < 2 * ticks_per_second { _ = crossing.flap() }
     _ = crossing.advance(Offset {})
     if tip(crossing) != :go { continue }
-    said.add(careful_tip(crossing))
-    expect (careful_tip(crossing) == :catch_breath) == (crossing.breath < full_breath)
+    said.add(tip(crossing, is_careful: true))
+    expect (tip(crossing, is_careful: true) == :catch_breath) == (crossing.breath < full_breath)
   }
 
   expect said.has(:catch_breath) and said.has(:go)
@@ -162,7 +163,7 @@ test "the way that the menu's demonstration takes gets across" {
   var crossing = Crossing(Level.mill_lane.layout(), each(0..4))
   for _ in 0..25 * ticks_per_second {
     if tip(crossing) == :flap { _ = crossing.flap() }
-    step = way(crossing)
+    step = autopilot.way(crossing)
     _ = crossing.advance(step)
   }
 

@@ -1,5 +1,6 @@
 import random
 
+import ./autopilot
 import ./coach
 import ./driver { hardest_braking, tap_ticks }
 import ./helpers { Course, courses, wait_for_target }
@@ -55,7 +56,7 @@ test "a flap doesn't startle a second driver on the other carriageway" {
   var crossing = Crossing(Level.night_freeway.layout(), 1)
   for tick in 0..500 {
     if tick >= first_flap and coach.tip(crossing) == :flap { _ = crossing.flap() }
-    way = coach.way(crossing)
+    way = autopilot.way(crossing)
     _ = crossing.advance(way)
     expect just_startled(crossing) <= 1
   }
@@ -69,7 +70,7 @@ test "a flap goes on until a driver has really seen it" {
   var crossing = Crossing(Level.mill_lane.layout(), 1), caught = 0
   for tick in 0..300 {
     if tick >= first_flap and coach.tip(crossing) == :flap { _ = crossing.flap() }
-    way = coach.way(crossing)
+    way = autopilot.way(crossing)
     eyes = crossing.advance(way).count(event => event is :caught_eye(_))
     expect eyes == just_startled(crossing)
     caught += eyes
@@ -158,7 +159,7 @@ test "wherever she flaps from, it's at the nearest driver with a clear view over
 
     // Drivers take turns within a tick, so a view counts as blocked if it is at both ends of one.
     before = copy crossing
-    step = if crossing.ticks > 15 * ticks_per_second { coach.way(crossing) } else { way }
+    step = if crossing.ticks > 15 * ticks_per_second { autopilot.way(crossing) } else { way }
     _ = crossing.advance(step)
     for driver in all_vehicles(crossing) {
       if driver.mood.surprise != tap_ticks { continue }
@@ -261,7 +262,7 @@ fn fingerprint(course: Course) -> u32 {
   var rng = random.new(course.seed), crossing = course.start(), digest: u32 = 0
   for _ in 0..40 * ticks_per_second {
     if course.tip(crossing) == :flap or rng.chance(0.01) { _ = crossing.flap() }
-    way = coach.way(crossing)
+    way = autopilot.way(crossing)
     events = crossing.advance(way)
     var numbers: List<Int> = [
       crossing.breath,
@@ -330,7 +331,7 @@ test "a big flap reaches the far lanes from the middle strip, and not from the l
     }
 
     if coach.tip(crossing) == :flap { _ = crossing.flap() }
-    way = coach.way(crossing)
+    way = autopilot.way(crossing)
     _ = crossing.advance(way)
   }
 
@@ -481,7 +482,7 @@ test "wherever she makes a big flap, the nearest driver who sees it in each flow
     }
 
     if tick > 5 * ticks_per_second and course.tip(crossing) == :flap { _ = crossing.flap() }
-    way = coach.way(crossing)
+    way = autopilot.way(crossing)
     _ = crossing.advance(way)
   }
 

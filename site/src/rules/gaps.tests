@@ -1,4 +1,5 @@
 import ./brood { waddle }
+import ./autopilot
 import ./coach
 import ./crossing { Crossing }
 import ./driver { react }
@@ -98,7 +99,7 @@ test "on every road, the next driver stops in time for a duckling anywhere on th
   var crossing = Crossing(each(courses).layout, each(1, 2)), gaps = 0
   for tick in 0..40 * ticks_per_second {
     if coach.tip(crossing) == :flap { _ = crossing.flap() }
-    way = coach.way(crossing)
+    way = autopilot.way(crossing)
     _ = crossing.advance(way)
     if tick % 60 != 0 { continue }
     for road in crossing.highway.roads {

@@ -30,9 +30,7 @@ pub fn course_of(level: Level, seed: Int) -> Course {
   Course { layout: level.layout(), seed, is_on_walk: false }
 }
 
-pub fn Course.tip(self, crossing: Crossing) -> Tip {
-  if @is_on_walk { coach.careful_tip(crossing) } else { coach.tip(crossing) }
-}
+pub fn Course.tip(self, crossing: Crossing) -> Tip { coach.tip(crossing, is_careful: @is_on_walk) }
 
 pub fn Course.start(self) -> Crossing { Crossing(@layout, @seed) }
 

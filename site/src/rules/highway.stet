@@ -88,9 +88,9 @@ pub fn Highway.lanes(self) -> List<Lane> {
   lanes
 }
 
-pub fn Highway.heading_of(self, lane: Lane) -> Heading {
+pub fn Highway.road_of(self, lane: Lane) -> read Road {
   for road in @roads {
-    if road.plan.first_lane <= lane <= road.plan.last_lane { return road.plan.heading }
+    if road.plan.first_lane <= lane <= road.plan.last_lane { return road }
   }
 
   panic("the highway has no such lane")

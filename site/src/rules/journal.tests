@@ -1,3 +1,4 @@
+import ./autopilot
 import ./coach
 import ./helpers { wait_for_target }
 import ./level { Level }
@@ -69,7 +70,7 @@ test "on a divided road, a thinned journal agrees with a plain record of every t
   var history = List<List<Vehicle>>(), slowed = Set<(Bool, Int)>(), queue = 0, lost = 0.0
   for tick in 0..100 * ticks_per_second {
     if coach.tip(crossing) == :flap { _ = crossing.flap() }
-    way = coach.way(crossing)
+    way = autopilot.way(crossing)
     events = crossing.advance(way)
     journal.record(crossing, events)
 

@@ -1,3 +1,4 @@
+import ./autopilot
 import ./coach
 import ./helpers { courses }
 import ./level { traffic_seed }
@@ -16,7 +17,7 @@ fn cross(extra_flaps: Int, is_rash: Bool) -> Crossing {
   while crossing.phase != :arrived {
     expect outcome(crossing) is none and crossing.ticks < 3000
     if coach.tip(crossing) == :flap { _ = crossing.flap() }
-    way = coach.way(crossing)
+    way = autopilot.way(crossing)
     _ = crossing.advance(way)
   }
 
@@ -44,7 +45,7 @@ test "every road's three stars can be earned, by someone who picks their moment"
   var crossing = Crossing(level.layout(), traffic_seed)
   while crossing.phase != :arrived and crossing.ticks < 60 * ticks_per_second {
     if crossing.ticks >= patience and coach.tip(crossing) == :flap { _ = crossing.flap() }
-    way = coach.way(crossing)
+    way = autopilot.way(crossing)
     _ = crossing.advance(way)
   }
 
@@ -58,7 +59,7 @@ fn can_earn_three_stars(start: Crossing) -> Bool {
     var crossing = copy waiting
     while crossing.phase == :walking and crossing.flaps <= crossing.layout.par() {
       if coach.tip(crossing) == :flap { _ = crossing.flap() }
-      way = coach.way(crossing)
+      way = autopilot.way(crossing)
       _ = crossing.advance(way)
     }
 

@@ -1,3 +1,4 @@
+import ./autopilot
 import ./coach
 import ./units { ticks_per_second }
 import ./vehicle { Vehicle }
@@ -17,7 +18,7 @@ fn Outing.stand(edit self, ticks: Int) {
 
 fn Outing.take_tip(edit self, most_flaps: Int? = none) {
   if coach.tip(@crossing) == :flap and @crossing.flaps != most_flaps { _ = @flap() }
-  way = coach.way(@crossing)
+  way = autopilot.way(@crossing)
   _ = @advance(way)
 }
 
@@ -151,7 +152,7 @@ test "someone who takes the careful tips a fifth of a second late gets to the la
     var heard = List.filled(6, coach.Tip.wait_for_eye)
     while outing.crossing.phase != :arrived {
       expect outing.road() == road and not outing.is_worn_out()
-      latest = coach.careful_tip(outing.crossing)
+      latest = coach.tip(outing.crossing, is_careful: true)
       heard.push(latest)
       advice = heard.remove(0)
       if advice == :flap and latest == :flap { _ = outing.flap() }
