@@ -1,10 +1,10 @@
 import test_tabs { BrowserTab, css, role, wait }
 
 import ./helpers { open_menu }
-import ./rules/autopilot
-import ./rules/coach
 import ./rules/crossing { Crossing }
+import ./rules/helpers as rule_helpers { all_vehicles, north }
 import ./rules/level { Level }
+import ./rules/players { prompt_move }
 import ./rules/units { Offset, Spot }
 
 with test_tabs
@@ -13,7 +13,7 @@ with test_tabs
 table Press | key: Str | way: Offset {
   nothing   | ""       | Offset {}
   flap      | "space"  | Offset {}
-  up        | "up"     | Offset { y: 1000 }
+  up        | "up"     | north
   right     | "right"  | Offset { x: 1000 }
 }
 
@@ -31,8 +31,7 @@ fn Played.pass_tick(edit self, edit crossing: Crossing, way: Offset) {
     if event is :caught_eye(lane) { flapped_lane = lane }
   }
 
-  vehicles = crossing.highway.roads[0].vehicles + crossing.highway.roads[1].vehicles
-  places = vehicles.map(it => {
+  places = all_vehicles(crossing).map(it => {
     middle = it.front - it.kind.length / 2
     Place { lane: it.lane, x: if it.lane < 2 { middle } else { -middle }, speed: it.speed }
   })
@@ -44,9 +43,9 @@ fn Played.pass_tick(edit self, edit crossing: Crossing, way: Offset) {
 fn choose_press(crossing: Crossing) -> Press {
   is_resting = crossing.is_past_island() and crossing.ticks < 60 * 30
   if crossing.ticks < 6 or is_resting { return :nothing }
-  if coach.tip(crossing) == :flap { return :flap }
-  way = autopilot.way(crossing)
-  if way.y >= 345 { :up } else if way.x > 0 { :right } else { :nothing }
+  move = prompt_move(crossing)
+  if move.is_flapping { return :flap }
+  if move.way.y >= 345 { :up } else if move.way.x > 0 { :right } else { :nothing }
 }
 
 fn play_on_rules() -> Played {

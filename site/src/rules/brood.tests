@@ -1,4 +1,4 @@
-import ./helpers { plan_with }
+import ./helpers { north, plan_with }
 import ./road { Plan }
 
 const start = Spot { x: 0, y: -1000 }
@@ -25,8 +25,8 @@ test "a step into fast traffic is a close call, and isn't taken" {
   highway = Highway([plan_with(2)], 1)
   passing = highway.roads[0].vehicles.first_where(it => it.lane == 0 and it.front.abs() < 15_000)
   var brood = Brood(Spot { x: (passing else panic("the lane is empty")).front, y: -100 })
-  for _ in 0..10 { _ = brood.walk(Offset { y: 1000 }, highway) }
-  expect brood.walk(Offset { y: 1000 }, highway) is not none
+  for _ in 0..10 { _ = brood.walk(north, highway) }
+  expect brood.walk(north, highway) is not none
   expect brood.mother().spot.y < 300
 }
 

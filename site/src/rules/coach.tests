@@ -1,67 +1,34 @@
-import ./autopilot
 import ./brood { waddle }
 import ./crossing { Event, full_breath }
-import ./helpers { Course, course_of, courses }
+import ./helpers { Course, course_of, courses, north }
 import ./level { Level }
+import ./players { follow_coach, take_tip }
 import ./route { RoadNumber, WalkNumber, layout_of, seed_of }
 import ./units { Offset, ticks_per_second }
 
-// Does what the coach says, a few ticks late, for up to that many seconds. Unless `only_tips` is
-// set, this player keeps to the very edge of the next lane without being told.
-fn follow_coach(
-  course: Course,
-  lag: Int,
-  until_y: Int = 50_000,
-  first_tick: Int = 0,
-  only_tips: Bool = false,
-  seconds: Int = 120,
-) -> Crossing {
-  var crossing = course.start()
-  for _ in 0..first_tick { _ = crossing.advance(Offset {}) }
-  var heard = List.filled(lag, Tip.wait_for_eye)
-  while crossing.phase != :arrived and crossing.ticks < first_tick + seconds * ticks_per_second {
-    if crossing.mother().y >= until_y { break }
-    latest = course.tip(crossing)
-    heard.push(latest)
-    advice = heard.remove(0)
-    if advice == :flap and latest == :flap { _ = crossing.flap() }
-    curb = (next_lane(crossing) else 7) * lane_width - 400
-    to_curb = if only_tips { 0 } else { max(curb - crossing.mother().y, 0) }
-    forward = if advice is :go | :lead_on or (only_tips and advice == :step_up) {
-      1000
-    } else {
-      to_curb
-    }
-
-    _ = crossing.advance(Offset { x: if advice == :gather { 1000 } else { 0 }, y: forward })
-  }
-
-  crossing
-}
-
 test "someone who takes the tips and waits at each lane's edge gets over every road" {
   set_time_limit(120s)
-  crossing = follow_coach(Course { ..each(courses), seed: each(1, 2) }, 6)
+  crossing = follow_coach(Course { ..each(courses), seed: each(1, 2) })
   expect crossing.phase == :arrived and crossing.ducklings_across() == 9
 }
 
 test "that works from each of ten starting moments, in the traffic that the game has" {
   set_time_limit(120s)
-  crossing = follow_coach(each(courses), 6, first_tick: 31 * each(0..10))
+  crossing = follow_coach(each(courses), first_tick: 31 * each(0..10))
   expect crossing.phase == :arrived and crossing.ducklings_across() == 9
 }
 
 test "on every road, the tips alone are enough, from each of ten starting moments" {
   set_time_limit(120s)
   first_tick = 31 * each(0..10)
-  crossing = follow_coach(each(courses), 6, first_tick: first_tick, only_tips: true)
+  crossing = follow_coach(each(courses), first_tick: first_tick, only_tips: true)
   expect crossing.phase == :arrived and crossing.ducklings_across() == 9
 }
 
 test "the tips get a player over a road of any walk" (number: WalkNumber, road: RoadNumber) {
   set_time_limit(120s)
   course = Course { layout: layout_of(number, road), seed: seed_of(number, road), is_on_walk: true }
-  expect follow_coach(course, 6, only_tips: true, seconds: 300).phase == :arrived
+  expect follow_coach(course, only_tips: true, seconds: 300).phase == :arrived
 }
 
 // Of 9,000 roads that were tried, these foggy ones took more than two minutes.
@@ -69,15 +36,15 @@ test "on the unluckiest roads, the tips take longer, but strand nobody" {
   set_time_limit(120s)
   (number, road) = each((20270111, 9), (20270249, 3), (20270256, 8), (20270374, 4), (20270529, 8))
   course = Course { layout: layout_of(number, road), seed: seed_of(number, road), is_on_walk: true }
-  crossing = follow_coach(course, 6, first_tick: 31 * (number % 10), only_tips: true, seconds: 300)
+  crossing = follow_coach(course, first_tick: 31 * (number % 10), only_tips: true, seconds: 300)
   expect crossing.phase == :arrived
 }
 
 test "on a walk or off one, she isn't told to gather the brood on the very edge of the middle strip" {
   course = Course { layout: layout_of(7, 5), seed: seed_of(7, 5), is_on_walk: true }
-  var crossing = follow_coach(course, 6, until_y: 2 * lane_width)
+  var crossing = follow_coach(course, until_y: 2 * lane_width)
   expect tip(crossing) == :step_up and tip(crossing, is_careful: true) == :step_up
-  for _ in 0..6 { _ = crossing.advance(Offset { y: 1000 }) }
+  for _ in 0..6 { _ = crossing.advance(north) }
   expect tip(crossing) == :gather and tip(crossing, is_careful: true) == :gather
 }
 
@@ -95,12 +62,12 @@ test "on a walk, she's told to get her breath back before she sets out over four
 }
 
 test "on the first road, the coach's way takes two flaps and has no close call" {
-  crossing = follow_coach(course_of(:mill_lane, each(0..6)), 6)
+  crossing = follow_coach(course_of(:mill_lane, each(0..6)))
   expect crossing.phase == :arrived and crossing.flaps == 2 and crossing.close_calls == 0
 }
 
 test "once they have arrived, the ducks stay across and the score stands still" {
-  var crossing = follow_coach(course_of(:mill_lane, 1), 6)
+  var crossing = follow_coach(course_of(:mill_lane, 1))
   ticks = crossing.ticks
   for _ in 0..10 * ticks_per_second {
     expect not crossing.flap()
@@ -112,14 +79,14 @@ test "once they have arrived, the ducks stay across and the score stands still" 
 }
 
 test "the crossing doesn't count while the mother is across and a duckling isn't" {
-  var crossing = follow_coach(course_of(:mill_lane, 1), 6, until_y: 2 * lane_width + 2500)
+  var crossing = follow_coach(course_of(:mill_lane, 1), until_y: 2 * lane_width + 2500)
   for _ in 0..3 * ticks_per_second { _ = crossing.advance(Offset {}) }
   expect crossing.phase == :walking and crossing.ducklings_across() == 2
   expect tip(crossing) == :lead_on
 }
 
 test "a driver who is kept waiting sounds the horn, which sends back even those who were across" {
-  var crossing = follow_coach(course_of(:mill_lane, 1), 6, until_y: 2 * lane_width + 2500)
+  var crossing = follow_coach(course_of(:mill_lane, 1), until_y: 2 * lane_width + 2500)
   var events = List<Event>()
   for _ in 0..16 * ticks_per_second { events.append(crossing.advance(Offset {})) }
   expect events == [:horn] and crossing.close_calls == 1
@@ -127,19 +94,19 @@ test "a driver who is kept waiting sounds the horn, which sends back even those 
 }
 
 test "once the brood has reached the middle strip, a close call sends it back only that far" {
-  var crossing = follow_coach(course_of(:marsh_causeway, 3), 6, until_y: 9000)
+  var crossing = follow_coach(course_of(:marsh_causeway, 3), until_y: 9000)
   expect not crossing.is_past_island() and tip(crossing) == :gather
   for _ in 0..4 * ticks_per_second { _ = crossing.advance(Offset { x: -1000 }) }
   expect crossing.is_past_island() and tip(crossing) != :gather
 
-  while crossing.phase == :walking { _ = crossing.advance(Offset { y: 1000 }) }
+  while crossing.phase == :walking { _ = crossing.advance(north) }
   expect crossing.fright?.heading == :west and tip(crossing) == :too_near
   while crossing.phase == :fluttering { _ = crossing.advance(Offset {}) }
   expect crossing.brood.ducks.all(duck => duck.spot.y == 9000)
 }
 
 test "if the whole brood walks back to the near bank, a close call doesn't fly it over the road" {
-  var crossing = follow_coach(course_of(:marsh_causeway, 0), 6, until_y: 9000)
+  var crossing = follow_coach(course_of(:marsh_causeway, 0), until_y: 9000)
   while not crossing.is_past_island() { _ = crossing.advance(Offset { x: -1000 }) }
   while crossing.brood.ducks.any(duck => duck.spot.y > 0) {
     way = if crossing.mother().y > -1000 { Offset { y: -1000 } } else { Offset { x: -1000 } }
@@ -148,30 +115,26 @@ test "if the whole brood walks back to the near bank, a close call doesn't fly i
   }
 
   for _ in 0..10 * ticks_per_second { _ = crossing.advance(Offset {}) }
-  while crossing.phase == :walking { _ = crossing.advance(Offset { y: 1000 }) }
+  while crossing.phase == :walking { _ = crossing.advance(north) }
   while crossing.phase == :fluttering { _ = crossing.advance(Offset {}) }
   expect crossing.brood.ducks.all(duck => duck.spot.y == -1100)
 }
 
 test "walking straight into the river is enough to bring the last duckling off the road" {
-  var crossing = follow_coach(course_of(:mill_lane, 1), 6, until_y: 2 * lane_width + 4000)
+  var crossing = follow_coach(course_of(:mill_lane, 1), until_y: 2 * lane_width + 4000)
   for _ in 0..4 * ticks_per_second { _ = crossing.advance(Offset {}) }
   expect crossing.phase == :arrived
 }
 
 test "the way that the menu's demonstration takes gets across" {
   var crossing = Crossing(Level.mill_lane.layout(), each(0..4))
-  for _ in 0..25 * ticks_per_second {
-    if tip(crossing) == :flap { _ = crossing.flap() }
-    step = autopilot.way(crossing)
-    _ = crossing.advance(step)
-  }
+  for _ in 0..25 * ticks_per_second { _ = take_tip(edit crossing) }
 
   expect crossing.phase == :arrived
 }
 
 test "breath doesn't come back on the road" {
-  var crossing = follow_coach(course_of(:mill_lane, 1), 6, until_y: lane_width + 1000)
+  var crossing = follow_coach(course_of(:mill_lane, 1), until_y: lane_width + 1000)
   breath = crossing.breath
   for _ in 0..ticks_per_second { _ = crossing.advance(Offset {}) }
   expect crossing.breath == breath and breath < full_breath
@@ -194,7 +157,7 @@ test "on either grass, a green lane means to go from 1.2 m, and to step up from 
   set_time_limit(120s)
   course = Course { ..course_of(:night_freeway, 1), is_on_walk: each(false, true) }
   (is_on_strip, distance) = (each(false, true), each(1200, 1201, 3000))
-  var crossing = if is_on_strip { follow_coach(course, 6, until_y: 12_600) } else { course.start() }
+  var crossing = if is_on_strip { follow_coach(course, until_y: 12_600) } else { course.start() }
   while is_on_strip and not crossing.is_past_island() { _ = crossing.advance(Offset { x: 1000 }) }
   walk_to(edit crossing, (if is_on_strip { 14_400 } else { 0 }) - distance)
 
@@ -215,14 +178,14 @@ test "on either grass, a green lane means to go from 1.2 m, and to step up from 
 // Takes the tips over the near lanes, and stops that far onto the middle strip.
 fn stop_on_strip(course: Course, depth: Int) -> Crossing {
   edge = course.layout.near_lanes * lane_width
-  var crossing = follow_coach(course, 6, until_y: edge - waddle, only_tips: true)
+  var crossing = follow_coach(course, until_y: edge - waddle, only_tips: true)
   walk_to(edit crossing, edge + depth)
   crossing
 }
 
 // Steps up for as long as the tip says to, and then walks along the grass for up to ten seconds.
 fn gather(course: Course, edit crossing: Crossing, way: Int) {
-  while course.tip(crossing) == :step_up { _ = crossing.advance(Offset { y: 1000 }) }
+  while course.tip(crossing) == :step_up { _ = crossing.advance(north) }
   expect course.tip(crossing) == :gather
   for _ in 0..10 * ticks_per_second {
     if course.tip(crossing) != :gather { break }

@@ -1,14 +1,12 @@
 import random
 
 import ./autopilot
-import ./coach
 import ./driver { hardest_braking, tap_ticks }
-import ./helpers { Course, courses, wait_for_target }
+import ./helpers { Course, all_vehicles, courses, north, wait_for_target }
 import ./level { Level }
+import ./players { Move, prompt_move, take_tip }
 import ./route
 import ./vehicle { Kind, Vehicle }
-
-const north = Offset { y: 1000 }
 
 fn play(edit crossing: Crossing, seconds: Int, way: Offset = Offset {}) -> List<Event> {
   var events = List<Event>()
@@ -55,9 +53,7 @@ test "a flap doesn't startle a second driver on the other carriageway" {
   first_flap = each(60, 135)
   var crossing = Crossing(Level.night_freeway.layout(), 1)
   for tick in 0..500 {
-    if tick >= first_flap and coach.tip(crossing) == :flap { _ = crossing.flap() }
-    way = autopilot.way(crossing)
-    _ = crossing.advance(way)
+    _ = take_tip(edit crossing, may_flap: tick >= first_flap)
     expect just_startled(crossing) <= 1
   }
 
@@ -69,9 +65,8 @@ test "a flap goes on until a driver has really seen it" {
   first_flap = each(105, 150)
   var crossing = Crossing(Level.mill_lane.layout(), 1), caught = 0
   for tick in 0..300 {
-    if tick >= first_flap and coach.tip(crossing) == :flap { _ = crossing.flap() }
-    way = autopilot.way(crossing)
-    eyes = crossing.advance(way).count(event => event is :caught_eye(_))
+    events = take_tip(edit crossing, may_flap: tick >= first_flap)
+    eyes = events.count(event => event is :caught_eye(_))
     expect eyes == just_startled(crossing)
     caught += eyes
   }
@@ -82,10 +77,6 @@ test "a flap goes on until a driver has really seen it" {
 // Turns a place along that vehicle's road into one on the map, and also back again.
 fn on_map(crossing: Crossing, vehicle: Vehicle, x: Int) -> Int {
   if vehicle.lane < crossing.layout.near_lanes { x } else { -x }
-}
-
-fn all_vehicles(crossing: Crossing) -> List<Vehicle> {
-  crossing.highway.roads.flat_map(road => copy road.vehicles)
 }
 
 // Walks over the map from the driver's seat to the mother, to see whether any van or truck is in
@@ -261,9 +252,8 @@ test "without a flap, there's no moment at which the brood can just walk over" {
 fn fingerprint(course: Course) -> u32 {
   var rng = random.new(course.seed), crossing = course.start(), digest: u32 = 0
   for _ in 0..40 * ticks_per_second {
-    if course.tip(crossing) == :flap or rng.chance(0.01) { _ = crossing.flap() }
-    way = autopilot.way(crossing)
-    events = crossing.advance(way)
+    told = prompt_move(crossing, is_careful: course.is_on_walk)
+    events = Move { ..told, is_flapping: told.is_flapping or rng.chance(0.01) }.make(edit crossing)
     var numbers: List<Int> = [
       crossing.breath,
       crossing.flapping,
@@ -330,9 +320,7 @@ test "a big flap reaches the far lanes from the middle strip, and not from the l
       tries += 1
     }
 
-    if coach.tip(crossing) == :flap { _ = crossing.flap() }
-    way = autopilot.way(crossing)
-    _ = crossing.advance(way)
+    _ = take_tip(edit crossing)
   }
 
   _ = play(edit crossing, 20)
@@ -481,9 +469,9 @@ test "wherever she makes a big flap, the nearest driver who sees it in each flow
       caught += moments
     }
 
-    if tick > 5 * ticks_per_second and course.tip(crossing) == :flap { _ = crossing.flap() }
-    way = autopilot.way(crossing)
-    _ = crossing.advance(way)
+    may_flap = tick > 5 * ticks_per_second
+    move = prompt_move(crossing, may_flap: may_flap, is_careful: course.is_on_walk)
+    _ = move.make(edit crossing)
   }
 
   expect caught >= 10

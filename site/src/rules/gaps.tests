@@ -1,10 +1,10 @@
 import ./brood { waddle }
-import ./autopilot
 import ./coach
 import ./crossing { Crossing }
 import ./driver { react }
 import ./helpers { courses, wait_for_target }
 import ./level { Level }
+import ./players { take_tip }
 import ./sight { Figure, Visibility, look, vehicle_ahead }
 import ./units { Offset, lane_width, stride, takeoff_ticks, ticks_per_second }
 
@@ -98,9 +98,7 @@ test "on every road, the next driver stops in time for a duckling anywhere on th
   set_time_limit(120s)
   var crossing = Crossing(each(courses).layout, each(1, 2)), gaps = 0
   for tick in 0..40 * ticks_per_second {
-    if coach.tip(crossing) == :flap { _ = crossing.flap() }
-    way = autopilot.way(crossing)
-    _ = crossing.advance(way)
+    _ = take_tip(edit crossing)
     if tick % 60 != 0 { continue }
     for road in crossing.highway.roads {
       for lane in road.plan.first_lane..=road.plan.last_lane { gaps += check_green(road, lane) }

@@ -8,6 +8,9 @@ import ./route { layouts, seed_of }
 import ./units { Lane, Offset, Speed, center_of }
 import ./vehicle { Kind, Vehicle }
 
+// Straight over the road, toward the river.
+pub const north = Offset { y: 1000 }
+
 // A road as the game has it, with the seed of its traffic.
 pub data Course { layout: Layout, seed: Int, is_on_walk: Bool }
 
@@ -33,6 +36,10 @@ pub fn course_of(level: Level, seed: Int) -> Course {
 pub fn Course.tip(self, crossing: Crossing) -> Tip { coach.tip(crossing, is_careful: @is_on_walk) }
 
 pub fn Course.start(self) -> Crossing { Crossing(@layout, @seed) }
+
+pub fn all_vehicles(crossing: Crossing) -> List<Vehicle> {
+  crossing.highway.roads.flat_map(road => copy road.vehicles)
+}
 
 pub fn vehicle_at(front: Int, lane: Lane = 0, speed: Speed = 0, kind: Kind = :car) -> Vehicle {
   Vehicle { id: front + lane, kind, front, y: center_of(lane), lane, speed, cruise: 12_500 }

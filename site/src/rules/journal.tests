@@ -1,7 +1,6 @@
-import ./autopilot
-import ./coach
-import ./helpers { wait_for_target }
+import ./helpers { all_vehicles, wait_for_target }
 import ./level { Level }
+import ./players { take_tip }
 import ./vehicle { Vehicle }
 
 fn watch(edit journal: Journal, edit crossing: Crossing, seconds: Int) {
@@ -69,12 +68,10 @@ test "on a divided road, a thinned journal agrees with a plain record of every t
   var crossing = Crossing(Level.marsh_causeway.layout(), 1), journal = Journal()
   var history = List<List<Vehicle>>(), slowed = Set<(Bool, Int)>(), queue = 0, lost = 0.0
   for tick in 0..100 * ticks_per_second {
-    if coach.tip(crossing) == :flap { _ = crossing.flap() }
-    way = autopilot.way(crossing)
-    events = crossing.advance(way)
+    events = take_tip(edit crossing)
     journal.record(crossing, events)
 
-    vehicles = crossing.highway.roads[0].vehicles + crossing.highway.roads[1].vehicles
+    vehicles = all_vehicles(crossing)
     for vehicle in vehicles {
       if vehicle.speed < 9000 { slowed.add((vehicle.lane < 2, vehicle.id)) }
       lost += 1.0 - F64(vehicle.speed) / F64(vehicle.cruise)

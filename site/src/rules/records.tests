@@ -1,14 +1,13 @@
-import ./autopilot
-import ./coach
-import ./helpers { courses }
+import ./helpers { courses, north }
 import ./level { traffic_seed }
+import ./players { take_tip }
 import ./route { RoadNumber, WalkNumber, layout_of, seed_of }
 import ./units { Offset, ticks_per_second }
 
 // Takes every tip, after making that many pointless flaps, and perhaps one rash step.
 fn cross(extra_flaps: Int, is_rash: Bool) -> Crossing {
   var crossing = Crossing(Level.mill_lane.layout(), 1)
-  while is_rash and crossing.close_calls == 0 { _ = crossing.advance(Offset { y: 1000 }) }
+  while is_rash and crossing.close_calls == 0 { _ = crossing.advance(north) }
   while crossing.flaps < extra_flaps {
     _ = crossing.flap()
     _ = crossing.advance(Offset {})
@@ -16,9 +15,7 @@ fn cross(extra_flaps: Int, is_rash: Bool) -> Crossing {
 
   while crossing.phase != :arrived {
     expect outcome(crossing) is none and crossing.ticks < 3000
-    if coach.tip(crossing) == :flap { _ = crossing.flap() }
-    way = autopilot.way(crossing)
-    _ = crossing.advance(way)
+    _ = take_tip(edit crossing)
   }
 
   crossing
@@ -44,9 +41,7 @@ test "every road's three stars can be earned, by someone who picks their moment"
   patience = [2, 4, 7, 12, 3][Int(level)] * ticks_per_second
   var crossing = Crossing(level.layout(), traffic_seed)
   while crossing.phase != :arrived and crossing.ticks < 60 * ticks_per_second {
-    if crossing.ticks >= patience and coach.tip(crossing) == :flap { _ = crossing.flap() }
-    way = autopilot.way(crossing)
-    _ = crossing.advance(way)
+    _ = take_tip(edit crossing, may_flap: crossing.ticks >= patience)
   }
 
   expect outcome(crossing)?.stars == 3
@@ -58,9 +53,7 @@ fn can_earn_three_stars(start: Crossing) -> Bool {
   for _ in 0..60 {
     var crossing = copy waiting
     while crossing.phase == :walking and crossing.flaps <= crossing.layout.par() {
-      if coach.tip(crossing) == :flap { _ = crossing.flap() }
-      way = autopilot.way(crossing)
-      _ = crossing.advance(way)
+      _ = take_tip(edit crossing)
     }
 
     if outcome(crossing)?.stars == 3 { return true }

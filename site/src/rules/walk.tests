@@ -1,9 +1,8 @@
-import ./autopilot
 import ./coach
+import ./helpers { all_vehicles, north }
+import ./players { LatePlayer, Move, prompt_move }
 import ./units { ticks_per_second }
 import ./vehicle { Vehicle }
-
-const north = Offset { y: 1000 }
 
 fn Outing.walk_so_far(self) -> Walk { @walk else panic("it's not a walk") }
 
@@ -16,10 +15,13 @@ fn Outing.stand(edit self, ticks: Int) {
   for _ in 0..ticks { _ = @advance(Offset {}) }
 }
 
+fn Outing.make(edit self, move: Move) {
+  if move.is_flapping { _ = @flap() }
+  _ = @advance(move.way)
+}
+
 fn Outing.take_tip(edit self, most_flaps: Int? = none) {
-  if coach.tip(@crossing) == :flap and @crossing.flaps != most_flaps { _ = @flap() }
-  way = autopilot.way(@crossing)
-  _ = @advance(way)
+  @make(prompt_move(@crossing, may_flap: @crossing.flaps != most_flaps))
 }
 
 fn Outing.step_into_traffic(edit self) {
@@ -52,9 +54,7 @@ fn Outing.cross(edit self, flaps: Int? = none) {
   panic("no moment was right")
 }
 
-fn Outing.traffic(self) -> List<Vehicle> {
-  @crossing.highway.roads.flat_map(road => copy road.vehicles)
-}
+fn Outing.traffic(self) -> List<Vehicle> { all_vehicles(@crossing) }
 
 fn Outing.feathers(self) -> Int { @walk_so_far().feathers }
 
@@ -149,15 +149,10 @@ test "someone who takes the careful tips a fifth of a second late gets to the la
   var outing = Outing.on_walk(Walk(each(7, 8, 20_270_108, 99_999_999)))
   for road in 1..=road_count {
     outing.set_out()
-    var heard = List.filled(6, coach.Tip.wait_for_eye)
+    var player = LatePlayer { is_careful: true, only_tips: true }
     while outing.crossing.phase != :arrived {
       expect outing.road() == road and not outing.is_worn_out()
-      latest = coach.tip(outing.crossing, is_careful: true)
-      heard.push(latest)
-      advice = heard.remove(0)
-      if advice == :flap and latest == :flap { _ = outing.flap() }
-      forward = if advice is :go | :step_up | :lead_on { 1000 } else { 0 }
-      _ = outing.advance(Offset { x: if advice == :gather { 1000 } else { 0 }, y: forward })
+      outing.make(player.choose(outing.crossing))
     }
   }
 
