@@ -1,8 +1,8 @@
 import ./brood { waddle }
-import ./crossing { Event, full_breath }
+import ./crossing { full_breath }
 import ./helpers { Course, course_of, courses, north }
 import ./level { Level }
-import ./players { follow_coach, take_tip }
+import ./players { follow_coach }
 import ./route { RoadNumber, WalkNumber, layout_of, seed_of }
 import ./units { Offset, ticks_per_second }
 
@@ -64,80 +64,6 @@ test "on a walk, she's told to get her breath back before she sets out over four
 test "on the first road, the coach's way takes two flaps and has no close call" {
   crossing = follow_coach(course_of(:mill_lane, each(0..6)))
   expect crossing.phase == :arrived and crossing.flaps == 2 and crossing.close_calls == 0
-}
-
-test "once they have arrived, the ducks stay across and the score stands still" {
-  var crossing = follow_coach(course_of(:mill_lane, 1))
-  ticks = crossing.ticks
-  for _ in 0..10 * ticks_per_second {
-    expect not crossing.flap()
-    expect crossing.advance(Offset { y: -1000 }).is_empty()
-    expect crossing.ducklings_across() == 9
-  }
-
-  expect crossing.ticks == ticks
-}
-
-test "the crossing doesn't count while the mother is across and a duckling isn't" {
-  var crossing = follow_coach(course_of(:mill_lane, 1), until_y: 2 * lane_width + 2500)
-  for _ in 0..3 * ticks_per_second { _ = crossing.advance(Offset {}) }
-  expect crossing.phase == :walking and crossing.ducklings_across() == 2
-  expect tip(crossing) == :lead_on
-}
-
-test "a driver who is kept waiting sounds the horn, which sends back even those who were across" {
-  var crossing = follow_coach(course_of(:mill_lane, 1), until_y: 2 * lane_width + 2500)
-  var events = List<Event>()
-  for _ in 0..16 * ticks_per_second { events.append(crossing.advance(Offset {})) }
-  expect events == [:horn] and crossing.close_calls == 1
-  expect crossing.brood.ducks.all(duck => duck.spot.y < 0)
-}
-
-test "once the brood has reached the middle strip, a close call sends it back only that far" {
-  var crossing = follow_coach(course_of(:marsh_causeway, 3), until_y: 9000)
-  expect not crossing.is_past_island() and tip(crossing) == :gather
-  for _ in 0..4 * ticks_per_second { _ = crossing.advance(Offset { x: -1000 }) }
-  expect crossing.is_past_island() and tip(crossing) != :gather
-
-  while crossing.phase == :walking { _ = crossing.advance(north) }
-  expect crossing.fright?.heading == :west and tip(crossing) == :too_near
-  while crossing.phase == :fluttering { _ = crossing.advance(Offset {}) }
-  expect crossing.brood.ducks.all(duck => duck.spot.y == 9000)
-}
-
-test "if the whole brood walks back to the near bank, a close call doesn't fly it over the road" {
-  var crossing = follow_coach(course_of(:marsh_causeway, 0), until_y: 9000)
-  while not crossing.is_past_island() { _ = crossing.advance(Offset { x: -1000 }) }
-  while crossing.brood.ducks.any(duck => duck.spot.y > 0) {
-    way = if crossing.mother().y > -1000 { Offset { y: -1000 } } else { Offset { x: -1000 } }
-    _ = crossing.advance(way)
-    expect crossing.phase == :walking
-  }
-
-  for _ in 0..10 * ticks_per_second { _ = crossing.advance(Offset {}) }
-  while crossing.phase == :walking { _ = crossing.advance(north) }
-  while crossing.phase == :fluttering { _ = crossing.advance(Offset {}) }
-  expect crossing.brood.ducks.all(duck => duck.spot.y == -1100)
-}
-
-test "walking straight into the river is enough to bring the last duckling off the road" {
-  var crossing = follow_coach(course_of(:mill_lane, 1), until_y: 2 * lane_width + 4000)
-  for _ in 0..4 * ticks_per_second { _ = crossing.advance(Offset {}) }
-  expect crossing.phase == :arrived
-}
-
-test "the way that the menu's demonstration takes gets across" {
-  var crossing = Crossing(Level.mill_lane.layout(), each(0..4))
-  for _ in 0..25 * ticks_per_second { _ = take_tip(edit crossing) }
-
-  expect crossing.phase == :arrived
-}
-
-test "breath doesn't come back on the road" {
-  var crossing = follow_coach(course_of(:mill_lane, 1), until_y: lane_width + 1000)
-  breath = crossing.breath
-  for _ in 0..ticks_per_second { _ = crossing.advance(Offset {}) }
-  expect crossing.breath == breath and breath < full_breath
 }
 
 fn walk_to(edit crossing: Crossing, y: Int) {

@@ -1,11 +1,12 @@
 import ./aim
 import ./coach { Tip }
-import ./crossing { Crossing }
+import ./crossing { Crossing, Event }
+import ./driver { tap_ticks }
 import ./layout { Layout }
 import ./level { Level, traffic_seed }
 import ./road { Plan }
 import ./route { layouts, seed_of }
-import ./units { Lane, Offset, Speed, center_of }
+import ./units { Lane, Offset, Speed, center_of, ticks_per_second }
 import ./vehicle { Kind, Vehicle }
 
 // Straight over the road, toward the river.
@@ -41,6 +42,16 @@ pub fn all_vehicles(crossing: Crossing) -> List<Vehicle> {
   crossing.highway.roads.flat_map(road => copy road.vehicles)
 }
 
+// Turns a place along that vehicle's road into one on the map, and also back again.
+pub fn on_map(crossing: Crossing, vehicle: Vehicle, x: Int) -> Int {
+  if vehicle.lane < crossing.layout.near_lanes { x } else { -x }
+}
+
+// How many drivers saw a flap in the last tick.
+pub fn just_startled(crossing: Crossing) -> Int {
+  crossing.highway.roads.sum(road => road.vehicles.count(it => it.mood.surprise == tap_ticks))
+}
+
 pub fn vehicle_at(front: Int, lane: Lane = 0, speed: Speed = 0, kind: Kind = :car) -> Vehicle {
   Vehicle { id: front + lane, kind, front, y: center_of(lane), lane, speed, cruise: 12_500 }
 }
@@ -57,4 +68,11 @@ pub fn plan_with(lanes: Int) -> Plan {
 
 pub fn wait_for_target(edit crossing: Crossing) {
   while aim.target(crossing.highway, crossing.mother()) is none { _ = crossing.advance(Offset {}) }
+}
+
+// Leads her the same way for that many seconds.
+pub fn play(edit crossing: Crossing, seconds: Int, way: Offset = Offset {}) -> List<Event> {
+  var events = List<Event>()
+  for _ in 0..seconds * ticks_per_second { events.append(crossing.advance(way)) }
+  events
 }
