@@ -1,6 +1,6 @@
 import test_tabs { BrowserTab, css, wait }
 
-import ./helpers { open_game, open_menu, score, store_walk, tip }
+import ./helpers { continue_walk, open_game, open_menu, score, store_walk, tip }
 import ./rules/crossing { Crossing }
 import ./rules/level { Level }
 import ./rules/units { Offset }
@@ -71,10 +71,10 @@ test "the night is dark, and the fog is pale" {
 }
 
 test "night and fog look the same on a walk" {
-  (roads, is_night) = each((2, true), (4, false))
+  (road, is_night) = each((3, true), (5, false))
   tab = open_menu()
-  store_walk(tab, 7, roads, 3)
-  tab.click(css(".unfinished"))
+  store_walk(tab, 7, road: road, feathers: 3)
+  continue_walk(tab)
   wait(200ms)
   color = tab.color_at(css("#stage"), 990.0, 590.0)
   brightness = color.r + color.g + color.b

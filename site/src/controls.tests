@@ -2,7 +2,7 @@ import test_tabs { BrowserTab, css, wait }
 
 import ./draw/point { Point }
 import ./helpers {
-  Device, check_in_view, follow_tips, land, open_at_size, open_game, open_menu, progress, score,
+  Device, check_in_view, continue_walk, follow_tips, land, open_game, open_menu, progress, score,
   step_into_traffic, tip,
 }
 
@@ -66,8 +66,8 @@ test "a double click on the road costs one feather, and a click after they land 
     (390, Device.finger, "right", Point { x: 330.0, y: 520.0 }),
   )
   is_held = each(false, true)
-  tab = open_at_size(width, 800, road: 2, feathers: 2)
-  tab.click(css(".unfinished"))
+  tab = open_menu(width: width, height: 800, road: 2, feathers: 2)
+  continue_walk(tab)
   tab.key_down(key)
   wait(200ms)
   tab.key_up(key)

@@ -1,27 +1,21 @@
-import test_tabs { BrowserTab, becomes_true, css, open_blank_tab, open_tab, wait }
+import test_tabs { BrowserTab, becomes_true, css, open_blank_tab, wait }
 
 import ./draw/point { Point }
 
-// A slow frame rate keeps the tests quick, and changes nothing in the rules.
-pub fn open_menu() -> BrowserTab {
-  tab = open_tab("/")
-  tab.set_frame_rate(10)
-  tab.resize(1000, 600)
-  tab
-}
-
 // The window has its size before the page loads. Walk 7 is saved on that road, if one is given.
-pub fn open_at_size(
-  width: Int,
-  height: Int,
+pub fn open_menu(
+  width: Int = 1000,
+  height: Int = 600,
   road: Int? = none,
   feathers: Int = 1,
   browser: Str = "tab",
 ) -> BrowserTab {
   tab = open_blank_tab(browser: browser)
+
+  // A slow frame rate keeps the tests quick, and changes nothing in the rules.
   tab.set_frame_rate(10)
   tab.resize(width, height)
-  if road is some(number) { store_walk(tab, 7, number - 1, feathers) }
+  if road is some(number) { store_walk(tab, 7, road: number, feathers: feathers) }
   tab.visit("/")
   tab
 }
@@ -38,6 +32,8 @@ pub fn start_walk(tab: BrowserTab, number: Int) {
   tab.click("Walk it")
 }
 
+pub fn continue_walk(tab: BrowserTab) { tab.click(css(".unfinished")) }
+
 // The road and the feathers, from the dialog if one is open.
 pub fn progress(tab: BrowserTab) -> Text {
   within = if tab.count(css("dialog")) > 0 { "dialog" } else { ".top-bar" }
@@ -46,9 +42,9 @@ pub fn progress(tab: BrowserTab) -> Text {
   "{tab.texts(css("{within} .progress strong")).join("")}, {feathers}"
 }
 
-// Saves a walk that has crossed that many roads, each in 20 seconds and with two flaps.
-pub fn store_walk(tab: BrowserTab, number: Int, roads: Int, feathers: Int) {
-  crossed = List.filled(roads, `{"ticks":600,"flaps":2,"close_calls":0}`).join(",")
+// Saves a walk that's to go on from that road. Each road before it took 20 seconds and two flaps.
+pub fn store_walk(tab: BrowserTab, number: Int, road: Int = 1, feathers: Int = 1) {
+  crossed = List.filled(road - 1, `{"ticks":600,"flaps":2,"close_calls":0}`).join(",")
   current = `{"ticks":0,"flaps":0,"close_calls":0}`
   fields =
     "\"number\":{number},\"feathers\":{feathers},\"crossed\":[{crossed}],\"current\":{current}"

@@ -1,6 +1,6 @@
-import test_tabs { BrowserTab, css, wait }
+import test_tabs { BrowserTab, wait }
 
-import ./helpers { open_at_size, open_menu, tip }
+import ./helpers { continue_walk, open_menu, tip }
 
 with test_tabs
 
@@ -15,8 +15,8 @@ fn start_marsh_causeway() -> BrowserTab {
 }
 
 fn continue_on(road: Int) -> BrowserTab {
-  tab = open_at_size(1000, 600, road: road)
-  tab.click(css(".unfinished"))
+  tab = open_menu(road: road)
+  continue_walk(tab)
   tab
 }
 

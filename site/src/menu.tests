@@ -1,6 +1,6 @@
 import test_tabs { BrowserTab, css, role, wait }
 
-import ./helpers { check_in_view, open_at_size, open_game, open_menu, score, store_walk }
+import ./helpers { check_in_view, continue_walk, open_game, open_menu, score, store_walk }
 
 with test_tabs
 
@@ -111,7 +111,7 @@ test "the menu opens with the name, the walks and Start in view, and scrolls to 
   set_time_limit(120s)
   (width, height) =
     each((390, 664), (375, 667), (360, 640), (390, 800), (1366, 650), (740, 360), (568, 320))
-  tab = open_at_size(width, height, road: 9)
+  tab = open_menu(width: width, height: height, road: 9)
   if each(false, true) {
     tab.press("enter")
     tab.press("escape")
@@ -147,7 +147,7 @@ fn check_opens_at_top(tab: BrowserTab, width: Int, height: Int) {
 test "at any size, however it's reached, the menu opens at its top, and Enter presses Start" {
   set_time_limit(120s)
   (width, height) = (each(320, 560, 561, 819, 820), each(300, 480, 481, 800))
-  tab = open_at_size(width, height, road: 9)
+  tab = open_menu(width: width, height: height, road: 9)
   check_opens_at_top(tab, width, height)
   tab.reload()
   check_opens_at_top(tab, width, height)
@@ -158,8 +158,8 @@ test "at any size, however it's reached, the menu opens at its top, and Enter pr
   check_opens_at_top(tab, width, height)
 
   // Another tab takes over the walk.
-  tab.click(css(".unfinished"))
-  store_walk(tab, 8, 0, 3)
+  continue_walk(tab)
+  store_walk(tab, 8, road: 1, feathers: 3)
   check_opens_at_top(tab, width, height)
 }
 

@@ -1,7 +1,7 @@
 import test_tabs { BrowserTab, css, role, wait }
 
 import ./helpers {
-  Move, follow_tips, open_at_size, open_game, open_menu, progress, score, start_walk, tip,
+  Move, continue_walk, follow_tips, open_game, open_menu, progress, score, start_walk, tip,
 }
 import ./rules/crossing { Crossing }
 import ./rules/journal { Journal }
@@ -193,8 +193,8 @@ test "road 8 leads to the river and another road, and road 9 to the lake and no 
     (8, "river", "All nine are across!", "Next: Road 9 of 9, All roads"),
     (9, "lake", "The lake! All nine are home.", "All roads"),
   )
-  tab = open_at_size(1000, 600, road: road, feathers: 3)
-  tab.click(css(".unfinished"))
+  tab = open_menu(road: road, feathers: 3)
+  continue_walk(tab)
   _ = follow_tips(tab, last_tip: "On to the")
   expect tip(tab) == "On to the {water}, until all nine are over!"
   _ = follow_tips(tab)

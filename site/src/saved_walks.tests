@@ -1,8 +1,8 @@
 import test_tabs { BrowserTab, css, role, wait }
 
 import ./helpers {
-  best_shown, follow_tips, land, open_menu, progress, score, start_walk, step_into_traffic,
-  store_walk, tip, wear_out_on_second_road,
+  best_shown, continue_walk, follow_tips, land, open_menu, progress, score, start_walk,
+  step_into_traffic, store_walk, tip, wear_out_on_second_road,
 }
 
 with test_tabs
@@ -13,8 +13,6 @@ fn reload(tab: BrowserTab) {
 }
 
 fn offer(tab: BrowserTab) -> List<Text> { tab.texts(css(".unfinished > *")) }
-
-fn continue_walk(tab: BrowserTab) { tab.click(css(".unfinished")) }
 
 // On this walk's first road, lane changes open the second lane, so one flap can be enough.
 test "a reload keeps the feathers and the road's score, so the stars count every try" {
@@ -89,7 +87,7 @@ test "after a reload at a report, and a close call on Mill Lane, the walk goes o
   tab = open_menu()
   stars = `{"best":{"mill_lane":{"stars":2,"ticks":1950}}}`
   tab.store(:local, "records", stars)
-  store_walk(tab, 7, 2, 2)
+  store_walk(tab, 7, road: 3, feathers: 2)
   continue_walk(tab)
   _ = follow_tips(tab)
   seconds = 40 + (score(tab)[0][2..].to_int() else 0)
@@ -111,7 +109,7 @@ test "after a reload at a report, and a close call on Mill Lane, the walk goes o
 
 test "starting another walk asks first, even if Enter is held, and keeps the old one's best" {
   tab = open_menu()
-  store_walk(tab, 20_270_108, 4, 1)
+  store_walk(tab, 20_270_108, road: 5, feathers: 1)
   tab.store(
     :local,
     "walk_records",
@@ -139,8 +137,8 @@ test "a saved walk that can't be read is dropped, and the records are kept" {
   tab = open_menu()
   tab.store(:local, "records", `{"best":{"mill_lane":{"stars":2,"ticks":1950}}}`)
   tab.store(:local, "walk_records", `{"best":[[7,{"roads":4,"ticks":3900}]]}`)
-  for (number, roads, feathers) in [(0, 1, 3), (7, 9, 3), (7, 10, 3), (7, 1, 0), (7, 1, 6)] {
-    store_walk(tab, number, roads, feathers)
+  for (number, road, feathers) in [(0, 2, 3), (7, 10, 3), (7, 11, 3), (7, 2, 0), (7, 2, 6)] {
+    store_walk(tab, number, road: road, feathers: feathers)
     reload(tab)
     expect offer(tab).is_empty()
   }

@@ -1,7 +1,7 @@
 import test_tabs { BrowserTab, TestColor, css, wait }
 
 import ./draw/point { Point }
-import ./helpers { Device, follow_tips, open_at_size, place_of, progress, score }
+import ./helpers { Device, continue_walk, follow_tips, open_menu, place_of, progress, score }
 
 with test_tabs
 
@@ -19,7 +19,7 @@ fn double_click(tab: BrowserTab, target: Str, device: Device, pause: Duration = 
 test "a double click on Continue keeps the last feather, and the walk" {
   set_time_limit(120s)
   (width, height, device) = each(screens)
-  tab = open_at_size(width, height, road: 9)
+  tab = open_menu(width: width, height: height, road: 9)
   double_click(tab, css(".unfinished"), device)
   wait(3s)
   expect progress(tab) == "Road 9 of 9, 1 feather" and score(tab) == ["0:03", "0", "0"]
@@ -32,7 +32,7 @@ test "a double click that begins a walk leaves three feathers" {
   (width, height, device) = each(screens)
   button = each(css(".today"), "Walk it", "Start walk 8")
   is_giving_up = button == "Start walk 8"
-  tab = open_at_size(width, height, road: if is_giving_up { 9 } else { none })
+  tab = open_menu(width: width, height: height, road: if is_giving_up { 9 } else { none })
   tab.type("Walk number", "8")
   if is_giving_up { tab.press("enter") }
   double_click(tab, button, device)
@@ -41,7 +41,7 @@ test "a double click that begins a walk leaves three feathers" {
 }
 
 test "a double tap on Start spends no big flap, and a tap a second later does" {
-  tab = open_at_size(390, 800)
+  tab = open_menu(width: 390, height: 800)
   double_click(tab, "Start", :finger)
   expect score(tab)[1] == "0" and tab.count(css(".breath .full")) == 3
   wait(1s)
@@ -50,7 +50,7 @@ test "a double tap on Start spends no big flap, and a tap a second later does" {
 }
 
 test "a key, or a press somewhere else, works straight after Start" {
-  tab = open_at_size(390, 800)
+  tab = open_menu(width: 390, height: 800)
   tab.click("Start")
   if each(true, false) {
     tab.press("f")
@@ -79,7 +79,7 @@ type Opening =
 // Opens a page that's ready for that press, and says where to make it.
 fn Opening.prepare(self, width: Int, height: Int, browser: Str) -> (BrowserTab, Point) {
   has_walk = self is :continue_walk | :ask_to_give_up | :give_up | :next_road
-  tab = open_at_size(1000, 600, road: if has_walk { 1 } else { none }, browser: browser)
+  tab = open_menu(road: if has_walk { 1 } else { none }, browser: browser)
   match self {
     :start | :continue_walk | :todays_walk | :ask_to_give_up => {}
     :typed_walk => tab.type("Walk number", "8")
@@ -92,7 +92,7 @@ fn Opening.prepare(self, width: Int, height: Int, browser: Str) -> (BrowserTab, 
       tab.press("escape")
     }
     :next_level | :cross_again | :next_road => {
-      if has_walk { tab.click(css(".unfinished")) } else { tab.click("Start") }
+      if has_walk { continue_walk(tab) } else { tab.click("Start") }
       _ = follow_tips(tab)
       wait(3200ms)
     }
@@ -163,7 +163,7 @@ test "that goes for the report's buttons too" {
 
 test "a press leads her if it's later or farther off than that, or if a key began play" {
   set_time_limit(120s)
-  tab = open_at_size(1280, 800, road: 9, feathers: 3)
+  tab = open_menu(width: 1280, height: 800, road: 9, feathers: 3)
   var place = place_of(tab, css(".unfinished"))
   Device.mouse.click(tab, place)
   match each("later", "farther", "key") {

@@ -1,7 +1,7 @@
 import clock
 import test_tabs { css, open_blank_tab, role, wait }
 
-import ./helpers { open_at_size, open_menu, progress, score, start_walk }
+import ./helpers { open_menu, progress, score, start_walk }
 
 with test_tabs
 
@@ -66,7 +66,7 @@ test "in a low window, the pause dialog opens with the feathers in view" {
 }
 
 test "typing the unfinished walk's own number asks first, and Escape keeps the walk" {
-  tab = open_at_size(1000, 600, road: 5, feathers: 2)
+  tab = open_menu(road: 5, feathers: 2)
   tab.type("Walk number", " 007 ")
   tab.press("enter")
   expect tab.texts(css("dialog p"))

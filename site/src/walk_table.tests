@@ -1,7 +1,7 @@
 import test_tabs { BrowserTab, css, role, wait }
 
 import ./helpers {
-  best_shown, follow_tips, land, open_at_size, open_menu, progress, score, store_walk, tip,
+  best_shown, continue_walk, follow_tips, land, open_menu, progress, score, store_walk, tip,
   wear_out_on_second_road,
 }
 
@@ -55,8 +55,8 @@ test "after the last feather, the brood lands and sleeps, and the last screen ha
 test "crossing road 9 ends the walk at the lake, with a line for all nine roads" {
   set_time_limit(4m)
   tab = open_menu()
-  store_walk(tab, 7, 8, 4)
-  tab.click(css(".unfinished"))
+  store_walk(tab, 7, road: 9, feathers: 4)
+  continue_walk(tab)
   tab.resize(400, 300)
   _ = follow_tips(tab)
   expect tip(tab) == "The lake! All nine are home."
@@ -84,8 +84,8 @@ test "crossing road 9 ends the walk at the lake, with a line for all nine roads"
 
 test "a continued walk's last screen has the roads that were crossed before it was saved" {
   set_time_limit(120s)
-  tab = open_at_size(1000, 600, road: 3, feathers: 1)
-  tab.click(css(".unfinished"))
+  tab = open_menu(road: 3, feathers: 1)
+  continue_walk(tab)
   tab.key_down("up")
   wait(1s)
   tab.key_up("up")
