@@ -1,6 +1,7 @@
 import test_tabs { BrowserTab, css, role, wait }
 
-import ./helpers { open_menu }
+import ./chart_helpers { Axes, color_at, middle_of }
+import ./helpers { clock_text, open_menu }
 import ./rules/crossing { Crossing }
 import ./rules/helpers as rule_helpers { all_vehicles, north }
 import ./rules/level { Level }
@@ -89,25 +90,8 @@ fn play_on_page(presses: [Press]) -> BrowserTab {
   tab
 }
 
-// One lane's chart, which spans 250 m. The 170 m that lead up to the middle of the map are on the
-// side that the traffic comes from.
-data Axes { width: F64, height: F64, left: Int, last_tick: Int }
-
-fn Axes.across(self, x: Int) -> F64 { @width * F64(x - @left) / 250_000.0 }
-fn Axes.down(self, tick: Int) -> F64 { @height * F64(tick) / F64(@last_tick) }
-
-fn color_at(tab: BrowserTab, axes: Axes, x: Int, tick: Int) -> (Int, Int, Int) {
-  color = tab.color_at(css("#waves"), axes.across(x), axes.down(tick))
-  (color.r, color.g, color.b)
-}
-
 const red = (240, 69, 60)
 const cream = (255, 246, 214)
-
-fn middle_of(tab: BrowserTab, target: Str) -> (F64, F64) {
-  (chart, box) = (tab.bounding_box(css("#waves")), tab.bounding_box(target))
-  (box.x + box.width / 2.0 - chart.x, box.y + box.height / 2.0 - chart.y)
-}
 
 fn Played.is_standing(self, lane: Int, x: Int, tick: Int, within: Int) -> Bool {
   @ticks[tick].places.any(it => it.lane == lane and it.speed == 0 and (it.x - x).abs() <= within)
@@ -149,7 +133,7 @@ fn check_flaps(tab: BrowserTab, played: Played, lane: Int, axes: Axes) {
   for tick, it in played.ticks {
     if it.flapped_lane != lane { continue }
     count += 1
-    time = "{tick / 1800}:{(tick / 30 % 60).zero_pad(2)}"
+    time = clock_text(tick)
     (across, down) = middle_of(tab, css(".plot .flap-mark[aria-label='Flap at {time}']"))
     expect across.is_near(axes.across(it.mother.x), 1.5) and down.is_near(axes.down(tick), 1.5)
   }
@@ -184,9 +168,7 @@ test "after a long crossing of a divided road, each lane's chart shows what happ
   for place, lane in [0, 1, 3, 4] {
     tab.click("Lane {place + 1}")
     wait(1500ms)  // The chart unrolls.
-    box = tab.bounding_box(css("#waves"))
-    left = if lane < 2 { -170_000 } else { -80_000 }
-    axes = Axes { width: box.width, height: box.height, left, last_tick }
+    axes = Axes(tab, 0, last_tick, is_eastbound: lane < 2)
 
     expect tab.texts(css(".way")) == [if lane < 2 { "Traffic →" } else { "← Traffic" }]
     expect tab.texts(css(".milestone"))

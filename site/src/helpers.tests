@@ -117,6 +117,9 @@ pub fn tip(tab: BrowserTab) -> Text { tab.texts(css(".tip")).join("") }
 // The time, the flaps and the close calls.
 pub fn score(tab: BrowserTab) -> List<Text> { tab.texts(css(".score dd")) }
 
+// The tests' own way of writing a time, to check the page's.
+pub fn clock_text(ticks: Int) -> Text { "{ticks / 1800}:{(ticks / 30 % 60).zero_pad(2)}" }
+
 // Crosses walk 7's first road in 0:15 with three flaps, and loses every feather on its second. It
 // returns as the last flight begins.
 pub fn wear_out_on_second_road(tab: BrowserTab) {

@@ -1,7 +1,9 @@
 import test_tabs { BrowserTab, css, role, wait }
 
+import ./chart_helpers { Axes, color_at, middle_of }
 import ./helpers {
-  Move, continue_walk, follow_tips, open_game, open_menu, progress, score, start_walk, tip,
+  Move, clock_text, continue_walk, follow_tips, open_game, open_menu, progress, score, start_walk,
+  tip,
 }
 import ./rules/crossing { Crossing }
 import ./rules/journal { Journal }
@@ -28,46 +30,35 @@ fn replay(moves: [Move]) -> (Crossing, Journal) {
   (crossing, journal)
 }
 
-fn minutes(ticks: Int) -> Text { "{ticks / 1800}:{(ticks / 30 % 60).zero_pad(2)}" }
-
-// Where that place and time belong, in pixels from the chart's corner. It spans 250 m, of which 170
-// come before the middle of the map.
-fn pixel_of(tab: BrowserTab, journal: Journal, x: Int, tick: Int) -> (F64, F64) {
-  box = tab.bounding_box(css("#waves"))
-  (first, last) = (journal.snapshots[0].tick, journal.snapshots[journal.snapshots.size - 1].tick)
-  (box.width * F64(x + 170_000) / 250_000.0, box.height * F64(tick - first) / F64(last - first))
+fn axes_of(tab: BrowserTab, journal: Journal) -> Axes {
+  Axes(tab, journal.snapshots[0].tick, journal.snapshots[journal.snapshots.size - 1].tick)
 }
 
-fn middle_of(tab: BrowserTab, label: Str) -> (F64, F64) {
-  (chart, box) = (tab.bounding_box(css("#waves")), tab.bounding_box(label))
-  (box.x + box.width / 2.0 - chart.x, box.y + box.height / 2.0 - chart.y)
-}
-
-fn is_red_at(tab: BrowserTab, journal: Journal, x: Int, tick: Int) -> Bool {
-  (across, down) = pixel_of(tab, journal, x, tick)
-  color = tab.color_at(css("#waves"), across, down)
-  color.r > 220 and color.g < 90
+fn is_red_at(tab: BrowserTab, axes: Axes, x: Int, tick: Int) -> Bool {
+  (red, green, _) = color_at(tab, axes, x, tick)
+  red > 220 and green < 90
 }
 
 fn check_chart(tab: BrowserTab, journal: Journal, lane: Int) {
   tab.click("Lane {lane + 1}")
   wait(2s)
+  axes = axes_of(tab, journal)
   strokes = journal.strokes(lane)
   standing = strokes.filter(stroke => stroke.pace == :stopped and stroke.from_x > -160_000)
   expect standing.size > 100
   for index in 0..standing.size * 3 / 4 by standing.size / 8 {
-    expect is_red_at(tab, journal, standing[index].to_x, standing[index].to_tick)
+    expect is_red_at(tab, axes, standing[index].to_x, standing[index].to_tick)
   }
 
   // Past the ducks, nobody was held up.
-  expect not is_red_at(tab, journal, 50_000, 400)
+  expect not is_red_at(tab, axes, 50_000, 400)
 
   flaps = journal.flaps.filter(flap => flap.lane == lane)
   expect flaps.size == 1 and tab.count(css(".plot .flap-mark")) == 1
-  expect tab.name_of(css(".plot .flap-mark")) == "Flap at {minutes(flaps[0].tick)}"
-  drawn = middle_of(tab, css(".plot .flap-mark"))
-  wanted = pixel_of(tab, journal, flaps[0].x, flaps[0].tick)
-  expect drawn.0.is_near(wanted.0, 1.5) and drawn.1.is_near(wanted.1, 1.5)
+  expect tab.name_of(css(".plot .flap-mark")) == "Flap at {clock_text(flaps[0].tick)}"
+  (across, down) = middle_of(tab, css(".plot .flap-mark"))
+  expect across.is_near(axes.across(flaps[0].x), 1.5)
+  expect down.is_near(axes.down(flaps[0].tick), 1.5)
 }
 
 test "the report's figures and chart are those of the crossing that was played" {
@@ -84,7 +75,7 @@ test "the report's figures and chart are those of the crossing that was played" 
   expect not tab.is_visible(role(:heading, "All nine are home"))
   wait(3200ms)
   expect tab.is_visible(role(:heading, "All nine are home"))
-  expect tab.is_visible("Mill Lane, in {minutes(crossing.ticks)}")
+  expect tab.is_visible("Mill Lane, in {clock_text(crossing.ticks)}")
   expect tab.texts(css(".delays dt"))
     == ["Drivers slowed", "Longest queue", "Time they lost", "Ducklings hurt"]
   expect tab.texts(css(".delays dd")) == [
@@ -98,9 +89,9 @@ test "the report's figures and chart are those of the crossing that was played" 
   expect tab.count(css(".awards .earned")) == 3
   expect tab.texts(role(:tab)) == ["Lane 1", "Lane 2"]
   expect tab.texts(css(".milestone")) == ["150 m", "100 m", "50 m", "Ducks", "50 m"]
-  five_seconds = pixel_of(tab, journal, 6000, 150)
-  expect middle_of(tab, css(".time", text: "0:05")).1.is_near(five_seconds.1, 1.5)
-  expect middle_of(tab, css(".milestone", text: "Ducks")).0.is_near(five_seconds.0, 1.5)
+  axes = axes_of(tab, journal)
+  expect middle_of(tab, css(".time", text: "0:05")).1.is_near(axes.down(150), 1.5)
+  expect middle_of(tab, css(".milestone", text: "Ducks")).0.is_near(axes.across(6000), 1.5)
   check_chart(tab, journal, 0)
   check_chart(tab, journal, 1)
 
@@ -108,7 +99,7 @@ test "the report's figures and chart are those of the crossing that was played" 
   expect tab.texts(css("h1")) == ["Quarry Road"] and score(tab) == ["0:00", "0", "0"]
 
   tab.reload()
-  expect tab.texts(css(".roads time")) == [minutes(crossing.ticks)]
+  expect tab.texts(css(".roads time")) == [clock_text(crossing.ticks)]
   expect tab.count(css("[aria-label='Mill Lane'] .earned")) == 3
 }
 

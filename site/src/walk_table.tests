@@ -1,8 +1,8 @@
 import test_tabs { BrowserTab, css, role, wait }
 
 import ./helpers {
-  best_shown, continue_walk, follow_tips, land, open_menu, progress, score, store_walk, tip,
-  wear_out_on_second_road,
+  best_shown, clock_text, continue_walk, follow_tips, land, open_menu, progress, score, store_walk,
+  tip, wear_out_on_second_road,
 }
 
 with test_tabs
@@ -66,7 +66,7 @@ test "crossing road 9 ends the walk at the lake, with a line for all nine roads"
   wait(3200ms)
 
   seconds = 160 + (time[2..].to_int() else 0)
-  result = "9 roads in {seconds / 60}:{(seconds % 60).zero_pad(2)}"
+  result = "9 roads in {clock_text(30 * seconds)}"
   expect tab.texts(css("dialog h2")) == ["All nine are home at the lake!"]
   expect tab.is_visible("Walk 7: {result}") and tab.count(css(".parade span")) == 9
   expect tab.texts(css(".walk-table td:nth-child(2)")).join(" ") == "2 2 3 3 2+2 2+3 4 3+2 3+3"
