@@ -1,14 +1,17 @@
 // One attempt to get the brood over a highway.
 import ./aim
-import ./brood { Brood, is_a_step_away, is_in_danger_nearby, is_one_step_on, waddle }
+import ./brood { Brood, is_in_danger_nearby, is_one_step_on, waddle }
+import ./crossing_spec {
+  is_at_refuge, is_fair_flap, is_laid_out, is_last_grass_reached, is_on_middle_strip, is_to_blame,
+  is_undisturbed, is_whole_brood_across, standing_ducks,
+}
 import ./fright { Fright }
 import ./highway { Highway }
-import ./highway_code { coming_toward, is_fair_on_each_road, is_startled }
+import ./highway_code { is_fair_on_each_road, is_startled }
 import ./layout { Layout }
 import ./score { Count, Score, no_score }
 import ./sight { Figure, Pose, eye_of }
-import ./units { Lane, Offset, Spot, lane_width, meter, takeoff_ticks, ticks_per_second }
-import ./vehicle { patience }
+import ./units { Lane, Offset, Spot, lane_width, meter, ticks_per_second }
 
 // A flap goes on for this long, unless it catches someone's eye first.
 pub const flap_ticks = 18
@@ -51,7 +54,7 @@ pub type Crossing {
   // How much longer the mother is flapping, how hard, and whether she has been noticed.
   pub readonly flapping: Int = 0,
   pub readonly flap_size: FlapSize = :ordinary,
-  was_noticed: Bool = false,
+  pub readonly was_noticed: Bool = false,
   // These three stop counting once the brood has arrived.
   pub readonly ticks: Count = 0,
   pub readonly flaps: Count = 0,
@@ -73,40 +76,6 @@ pub type Crossing {
   // A brood that has arrived stays across.
   claim if @phase == :arrived { @brood.is_beyond(@highway.far_edge()) }
 
-spec fn is_laid_out(highway: Highway, layout: Layout) -> Bool {
-  roads = highway.roads
-  roads.size == (if layout.far_lanes == 0 { 1 } else { 2 })
-    and roads[0].plan.heading == :east
-    and roads[0].plan.first_lane == 0
-    and roads[0].plan.last_lane == layout.near_lanes - 1
-    and if layout.far_lanes > 0 {
-      roads[1].plan.heading == :west
-        and roads[1].plan.first_lane == layout.near_lanes + 1
-        and roads[1].plan.last_lane == layout.near_lanes + layout.far_lanes
-    }
-}
-
-spec fn is_on_middle_strip(y: Int, highway: Highway) -> Bool {
-  highway.roads.size == 2 and highway.roads[0].plan.end() < y < highway.roads[1].plan.start()
-}
-
-// The refuge moves to a strip of grass once every duck has got that far, and at no other time.
-spec fn is_last_grass_reached(before: Crossing, after: Crossing) -> Bool {
-  (ducks, roads) = (after.brood.ducks, after.highway.roads)
-  if roads.size == 2 and ducks.all(duck => duck.spot.y >= roads[0].plan.end()) {
-    is_on_middle_strip(after.refuge.y, after.highway)
-  } else if ducks.all(duck => duck.spot.y <= roads[0].plan.start()) {
-    after.refuge.y < roads[0].plan.start()
-  } else {
-    after.refuge.y == before.refuge.y
-  }
-}
-
-spec fn is_at_refuge(crossing: Crossing) -> Bool {
-  crossing.mother() == crossing.refuge
-    and every duck in crossing.brood.ducks { duck.height == 0 and duck.spot.y == crossing.refuge.y }
-}
-
 // On a long walk, `so_far` is what earlier tries at this road have run up.
 pub fn Crossing.new(layout: Layout, seed: Int, so_far: Score = no_score) -> Crossing {
   claim result.phase == :walking and result.layout == layout and is_at_refuge(result)
@@ -120,33 +89,6 @@ pub fn Crossing.new(layout: Layout, seed: Int, so_far: Score = no_score) -> Cros
     ticks: so_far.ticks,
     flaps: so_far.flaps,
     close_calls: so_far.close_calls,
-  }
-}
-
-// This is the harm that the claims above rule out, in terms that share nothing with it.
-pub proof fn no_duck_is_hurt(crossing: Crossing) {
-  claim every duck in crossing.brood.ducks {
-    every road in crossing.highway.roads {
-      every vehicle in road.vehicles {
-        x = if road.plan.heading == :east { duck.spot.x } else { -duck.spot.x }
-        duck.height == takeoff_ticks
-          or x > vehicle.front + 250
-          or x < vehicle.front - vehicle.kind.length - 250
-          or (duck.spot.y - vehicle.y).abs() > vehicle.kind.half_width + 250
-      }
-    }
-  }
-}
-
-// Oncoming traffic is always a lane or more to the side, so it hides no duck in a driver's own
-// lane.
-pub proof fn oncoming_traffic_keeps_aside(crossing: Crossing) {
-  claim every road in crossing.highway.roads {
-    every viewer in road.vehicles {
-      every other in coming_toward(road.plan.heading, crossing.highway.roads) {
-        (other.y - viewer.y).abs() >= lane_width
-      }
-    }
   }
 }
 
@@ -206,69 +148,6 @@ pub fn Crossing.flap(edit self, size: FlapSize = :ordinary) -> Bool {
 // How many ducklings are standing on the far bank.
 pub fn Crossing.ducklings_across(self) -> Int {
   @brood.ducks[1..].count(duck => duck.height == 0 and duck.spot.y >= @highway.far_edge())
-}
-
-spec fn is_whole_brood_across(crossing: Crossing) -> Bool {
-  crossing.brood.ducks.size == 10 and every duck in crossing.brood.ducks {
-    duck.height == 0 and every road in crossing.highway.roads { duck.spot.y >= road.plan.end() }
-  }
-}
-
-// No horn is sounding, and no duck is on the stretch that a vehicle will cover in the next 7 ticks,
-// or within 67 cm to the side of it.
-spec fn is_undisturbed(crossing: Crossing) -> Bool {
-  every road in crossing.highway.roads {
-    every vehicle in road.vehicles {
-      vehicle.mood.waited < patience(vehicle.kind) and every duck in crossing.brood.ducks {
-        x = if road.plan.heading == :east { duck.spot.x } else { -duck.spot.x }
-        x > vehicle.front + 250 + 7 * (vehicle.speed / 30)
-          or x < vehicle.front - vehicle.kind.length - 250
-          or (duck.spot.y - vehicle.y).abs() > vehicle.kind.half_width + 670
-      }
-    }
-  }
-}
-
-// The vehicle that's blamed is sounding its horn, or could reach somewhere within a step of a duck.
-spec fn is_to_blame(blamed: Fright, highway: Highway, brood: Brood) -> Bool {
-  any road in highway.roads {
-    road.plan.heading == blamed.heading and any vehicle in road.vehicles {
-      vehicle.id == blamed.id and match blamed.cause {
-        :horn => vehicle.mood.waited >= patience(vehicle.kind)
-        :too_near => any spot: Spot {
-          x = if blamed.heading == :east { spot.x } else { -spot.x }
-          is_a_step_away(brood, spot) and vehicle.could_reach(x, spot.y, takeoff_ticks)
-        }
-      }
-    }
-  }
-}
-
-// What there is for a driver to see: each duck that's on its feet, where it really is.
-spec fn standing_ducks(brood: Brood, mothers_pose: Pose) -> [Figure] {
-  range_list(0, brood.ducks.size).filter(place => brood.ducks[place].height == 0).map(place => {
-    spot = brood.ducks[place].spot
-    Figure { x: spot.x, y: spot.y, pose: if place == 0 { mothers_pose } else { :duckling } }
-  })
-}
-
-// All that a flap does to the drivers in a tick. It's over once anybody has seen it, so it startles
-// them all at once, and no two in one lane. A big one startles nobody beyond the next grass.
-spec fn is_fair_flap(before: Crossing, after: Crossing) -> Bool {
-  every road in after.highway.roads {
-    every i, driver in road.vehicles {
-      if is_startled(driver) {
-        before.flapping > 0
-          and not before.was_noticed
-          and after.was_noticed
-          and (before.flap_size != :big
-            or aim.is_before_next_grass(driver.lane, before.mother(), before.highway))
-          and every j, other in road.vehicles {
-            i == j or other.lane != driver.lane or not is_startled(other)
-          }
-      }
-    }
-  }
 }
 
 // Plays one tick, in which the player leads the mother that way.
