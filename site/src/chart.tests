@@ -42,7 +42,7 @@ fn Played.pass_tick(edit self, edit crossing: Crossing, way: Offset) {
 
 // She crosses to the middle strip, rests there for most of a minute, and then goes on.
 fn choose_press(crossing: Crossing) -> Press {
-  is_resting = crossing.is_past_island() and crossing.ticks < 60 * 30
+  is_resting = crossing.has_reached_strip() and crossing.ticks < 60 * 30
   if crossing.ticks < 6 or is_resting { return :nothing }
   move = prompt_move(crossing)
   if move.is_flapping { return :flap }

@@ -35,7 +35,7 @@ pub fn play(event: Event) {
       for pitch in [349.0, 440.0] { tone(:square, pitch, pitch, 0.6, 0.09) }
       peep()
     }
-    :reached_island => tune([523.0, 659.0])
+    :reached_strip => tune([523.0, 659.0])
     :reached_home => tune([523.0, 659.0, 784.0, 659.0, 784.0, 1047.0])
   }
 }

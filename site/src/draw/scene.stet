@@ -41,7 +41,7 @@ fn wanted_focus(crossing: Crossing) -> F64 {
   meters(crossing.mother().x)
     + (if crossing.phase == :arrived {
       0.0
-    } else if crossing.is_past_island() {
+    } else if crossing.has_reached_strip() {
       8.0
     } else {
       -8.0
@@ -74,7 +74,7 @@ pub fn Scene.show(edit self, event: Event) {
     :caught_eye(_) => {}
     :close_call(spot) => @scatter("Too close!", point_of(spot))
     :horn => @scatter("HONK!", mother)
-    :reached_island => @effects.push(effects.word("Halfway!", mother))
+    :reached_strip => @effects.push(effects.word("Halfway!", mother))
     :reached_home => @effects.push(effects.word("All nine!", mother))
   }
 }

@@ -36,7 +36,7 @@ test "on Night Freeway, a big flap startles three drivers, and nobody beyond the
 
 test "a big flap reaches the far lanes from the middle strip, and not from the lane before it" {
   var crossing = Crossing(Level.night_freeway.layout(), 1), tries = 0
-  while not crossing.is_past_island() {
+  while not crossing.has_reached_strip() {
     expect crossing.ticks < 120 * ticks_per_second
     if 2 * lane_width + 250 <= crossing.mother().y < 3 * lane_width {
       expect aim.big_targets(crossing.highway, crossing.mother()).is_empty()

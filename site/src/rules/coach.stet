@@ -122,7 +122,7 @@ pub fn is_gathering(crossing: Crossing) -> Bool {
   y = crossing.mother().y
   0 < y < crossing.highway.far_edge()
     and crossing.highway.is_grass(y)
-    and not crossing.is_past_island()
+    and not crossing.has_reached_strip()
 }
 
 fn is_past_near_lanes(crossing: Crossing, next: Lane) -> Bool { next > crossing.layout.near_lanes }

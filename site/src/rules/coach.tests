@@ -84,7 +84,10 @@ test "on either grass, a green lane means to go from 1.2 m, and to step up from 
   course = Course { ..course_of(:night_freeway, 1), is_on_walk: each(false, true) }
   (is_on_strip, distance) = (each(false, true), each(1200, 1201, 3000))
   var crossing = if is_on_strip { follow_coach(course, until_y: 12_600) } else { course.start() }
-  while is_on_strip and not crossing.is_past_island() { _ = crossing.advance(Offset { x: 1000 }) }
+  while is_on_strip and not crossing.has_reached_strip() {
+    _ = crossing.advance(Offset { x: 1000 })
+  }
+
   walk_to(edit crossing, (if is_on_strip { 14_400 } else { 0 }) - distance)
 
   var said = Set<Tip>()
@@ -125,7 +128,7 @@ test "4 cm onto the middle strip, she's told to step up, and then the nine can f
   close_calls = crossing.close_calls
   expect tip(crossing) == :step_up
   gather(course, edit crossing, each(-1000, 1000))
-  expect crossing.is_past_island() and crossing.close_calls == close_calls
+  expect crossing.has_reached_strip() and crossing.close_calls == close_calls
 }
 
 test "wherever she stops on any middle strip, the tips leave no duckling waiting on the road" {
@@ -137,5 +140,5 @@ test "wherever she stops on any middle strip, the tips leave no duckling waiting
 
   // In some walks' traffic, a car catches up with a duckling who is still on the road.
   if course.is_on_walk and crossing.fright?.cause == :too_near { return }
-  expect crossing.is_past_island() and crossing.close_calls == close_calls
+  expect crossing.has_reached_strip() and crossing.close_calls == close_calls
 }

@@ -1,4 +1,5 @@
-// One attempt to get the brood over a highway.
+// One attempt to get the brood over a highway. `advance` plays a tick, and its steps follow it in
+// order. The terms that the claims use are in crossing_spec.stet.
 import ./aim
 import ./brood { Brood, is_in_danger_nearby, is_one_step_on, waddle }
 import ./crossing_spec {
@@ -39,7 +40,7 @@ const start = Spot { x: 6 * meter, y: -1100 }
 pub type Phase = walking | fluttering | arrived
 
 // Something that happened in a tick, for the page to show or sound.
-pub type Event = caught_eye(Lane) | close_call(Spot) | horn | reached_island | reached_home
+pub type Event = caught_eye(Lane) | close_call(Spot) | horn | reached_strip | reached_home
 
 pub type Crossing {
   pub readonly layout: Layout,
@@ -90,64 +91,6 @@ pub fn Crossing.new(layout: Layout, seed: Int, so_far: Score = no_score) -> Cros
     flaps: so_far.flaps,
     close_calls: so_far.close_calls,
   }
-}
-
-pub fn Crossing.mother(self) -> Spot { @brood.mother().spot }
-
-pub fn Crossing.score(self) -> Score {
-  Score { ticks: @ticks, flaps: @flaps, close_calls: @close_calls }
-}
-
-pub fn Crossing.has_breath(self) -> Bool { @breath >= flap_breath }
-
-pub fn Crossing.can_flap(self, size: FlapSize = :ordinary) -> Bool {
-  @phase == :walking and @breath >= size.cost * flap_breath and not @is_seeking_eye()
-}
-
-fn Crossing.is_seeking_eye(self) -> Bool { @flapping > 0 and not @was_noticed }
-
-// Returns false if she can't flap just now.
-pub fn Crossing.flap(edit self, size: FlapSize = :ordinary) -> Bool {
-  // A flap moves nobody. It reaches a driver only by being seen, in a later tick.
-  claim self == Crossing {
-    ..old self,
-    breath: @breath,
-    flapping: @flapping,
-    flap_size: @flap_size,
-    was_noticed: @was_noticed,
-    flaps: @flaps,
-  }
-
-  // Every flap is paid for in breath and counted, a big one as two. One that's refused changes
-  // nothing.
-  spec count = if size == :big { 2 } else { 1 }
-  claim if result {
-    @flaps == old @flaps + count
-      and @breath == old @breath - count * flap_breath
-      and @flap_size == size
-  } else {
-    self == old self
-  }
-
-  // It's refused only if she isn't walking, is short of breath, or is in a flap that nobody has
-  // seen.
-  claim result
-    == (old @phase == :walking
-      and old @breath >= count * flap_breath
-      and (old @flapping <= 0 or old @was_noticed))
-
-  if not @can_flap(size: size) { return false }
-  @breath -= size.cost * flap_breath
-  @flapping = flap_ticks
-  @flap_size = size
-  @was_noticed = false
-  @flaps += size.cost
-  true
-}
-
-// How many ducklings are standing on the far bank.
-pub fn Crossing.ducklings_across(self) -> Int {
-  @brood.ducks[1..].count(duck => duck.height == 0 and duck.spot.y >= @highway.far_edge())
 }
 
 // Plays one tick, in which the player leads the mother that way.
@@ -213,14 +156,21 @@ pub fn Crossing.advance(edit self, way: Offset) -> List<Event> {
   spec ducks = standing_ducks(old @brood, (old self).mothers_pose())
   claim is_fair_on_each_road(old @highway.roads, @highway.roads, ducks)
 
+  // The traffic moves, and then the ducks. A driver may catch sight of her flap on the way.
   var events = List<Event>()
   pose = @mothers_pose()
-
-  // She stands still to flap, until there's a driver to flap at.
-  step = if @is_seeking_eye() and pose == :mother { Offset {} } else { @step_for(way) }
-  @move(pose, step, edit events)
+  step = @mothers_step(pose, way)
+  @move_traffic_and_ducks(pose, step, edit events)
   @catch_eye(pose, edit events)
-  @take_stock(edit events)
+  @wind_down_flap()
+  if @phase == :arrived { return events }
+
+  // The rest depends on where the ducks have got to.
+  @ticks += 1
+  @recover_breath()
+  @end_flight_if_landed()
+  if @phase == :walking { @update_refuge(edit events) }
+  @arrive_if_all_across(edit events)
   events
 }
 
@@ -243,30 +193,15 @@ fn Crossing.mothers_pose(self) -> Pose {
   :flapping_at([eye_of(driver)])
 }
 
-// A van may have come between them before the driver looked, and then the flap has to go on. A big
-// one ends as soon as anybody sees it, so that all who brake for it do so at once.
-fn Crossing.catch_eye(edit self, pose: Pose, edit events: List<Event>) {
-  claim self == Crossing { ..old self, was_noticed: @was_noticed }
-  claim @was_noticed
-    == (old @was_noticed
-      or (pose is :flapping_at(eyes)
-        and eyes.any(eye => @highway.has_startled_driver_in(eye.lane))))
-
-  :flapping_at(eyes) = pose else return
-  for eye in eyes {
-    if not @highway.has_startled_driver_in(eye.lane) { continue }
-    @was_noticed = true
-    events.push(:caught_eye(eye.lane))
-  }
-}
-
-// Once the mother is in the river she swims on by herself, which draws the last ducklings off the
-// road.
-fn Crossing.step_for(self, way: Offset) -> Offset {
+fn Crossing.mothers_step(self, pose: Pose, way: Offset) -> Offset {
   claim if @phase == :arrived {
     result.y >= 0 or @mother().y + result.y >= @highway.far_edge()
   }
 
+  // She stands still to flap, until there's a driver to flap at.
+  if @is_seeking_eye() and pose == :mother { return Offset {} }
+
+  // Once she's in the river she swims on by herself, which draws the last ducklings off the road.
   shore = @highway.far_edge() + far_bank
   is_swimming = @mother().y > shore + meter / 2
   wanted = if is_swimming {
@@ -282,8 +217,9 @@ fn Crossing.step_for(self, way: Offset) -> Offset {
   Offset { x: step.x, y: y - @mother().y }
 }
 
-// Moves the traffic, and then the ducks.
-fn Crossing.move(edit self, pose: Pose, step: Offset, edit events: List<Event>) {
+// The two are one step, since the ducks are only safe again once they have answered the traffic's
+// move.
+fn Crossing.move_traffic_and_ducks(edit self, pose: Pose, step: Offset, edit events: List<Event>) {
   proved require if @phase == :arrived {
     step.y >= 0 or @mother().y + step.y >= @highway.far_edge()
   }
@@ -299,29 +235,19 @@ fn Crossing.move(edit self, pose: Pose, step: Offset, edit events: List<Event>) 
   claim if @close_calls != old @close_calls { @phase == :fluttering }
 
   @highway.advance(figures_of(@brood, pose))
-
-  // No vehicle comes onto the far bank, so nothing there can frighten them back.
-  if @phase == :arrived {
-    _ = @brood.walk(step, @highway)
-    return
-  }
-
-  if @phase == :walking {
-    if @highway.is_honking() {
-      @fright = fright.from_horn(@highway)
-      events.push(:horn)
-    } else {
-      spot = @brood.walk(step, @highway) else return
-      @fright = fright.at_spot(@highway, spot)
-      events.push(:close_call(spot))
+  match @phase {
+    :walking => {
+      (cause, close_call) = walk_or_take_fright(edit @brood, step, @highway) else return
+      events.push(close_call)
+      @close_calls += 1
+      @phase = :fluttering
+      @fright = cause
+      @brood.flutter(@refuge, @highway)
     }
-
-    @phase = :fluttering
-    @close_calls += 1
-    @flapping = 0
+    :fluttering => @brood.flutter(@refuge, @highway)
+    // No vehicle comes onto the far bank, so nothing there can frighten them back.
+    :arrived => _ = @brood.walk(step, @highway)
   }
-
-  @brood.flutter(@refuge, @highway)
 }
 
 // Drivers take no notice of a duck that's in the air.
@@ -339,31 +265,52 @@ fn figures_of(brood: Brood, mothers_pose: Pose) -> List<Figure> {
   figures
 }
 
-fn Crossing.take_stock(edit self, edit events: List<Event>) {
-  @flapping = max(@flapping - 1, 0)
-  if @phase == :arrived { return }
+// If a horn or a vehicle stops the brood from taking that step, the result is who is to blame, and
+// what the page is told.
+fn walk_or_take_fright(edit brood: Brood, step: Offset, highway: Highway) -> (Fright?, Event)? {
+  if highway.is_honking() { return (fright.from_horn(highway), :horn) }
+  spot = try brood.walk(step, highway)
+  (fright.at_spot(highway, spot), :close_call(spot))
+}
 
-  @ticks += 1
+// A van may have come between them before the driver looked, and then the flap has to go on. A big
+// one ends as soon as anybody sees it, so that all who brake for it do so at once.
+fn Crossing.catch_eye(edit self, pose: Pose, edit events: List<Event>) {
+  claim self == Crossing { ..old self, was_noticed: @was_noticed }
+  claim @was_noticed
+    == (old @was_noticed
+      or (pose is :flapping_at(eyes)
+        and eyes.any(eye => @highway.has_startled_driver_in(eye.lane))))
+
+  :flapping_at(eyes) = pose else return
+  for eye in eyes {
+    if not @highway.has_startled_driver_in(eye.lane) { continue }
+    @was_noticed = true
+    events.push(:caught_eye(eye.lane))
+  }
+}
+
+// A close call cuts a flap short.
+fn Crossing.wind_down_flap(edit self) {
+  @flapping = if @phase == :fluttering { 0 } else { max(@flapping - 1, 0) }
+}
+
+fn Crossing.recover_breath(edit self) {
   if @highway.is_grass(@mother().y) { @breath = min(@breath + 1, full_breath) }
+}
+
+fn Crossing.end_flight_if_landed(edit self) {
   if @phase == :fluttering and @brood.has_landed_at(@refuge) {
     @phase = :walking
     @fright = none
   }
-
-  if @phase == :walking { @update_refuge(edit events) }
-
-  if @brood.is_beyond(@highway.far_edge()) {
-    @phase = :arrived
-    @fright = none
-    events.push(:reached_home)
-  }
 }
 
 fn Crossing.update_refuge(edit self, edit events: List<Event>) {
-  island = @layout.near_lanes * lane_width
-  if @layout.far_lanes > 0 and not @is_past_island() and @brood.is_beyond(island) {
-    @refuge.y = island + lane_width / 2
-    events.push(:reached_island)
+  strip = @layout.near_lanes * lane_width
+  if @layout.far_lanes > 0 and not @has_reached_strip() and @brood.is_beyond(strip) {
+    @refuge.y = strip + lane_width / 2
+    events.push(:reached_strip)
   }
 
   // If they have all walked back, a close call mustn't fly them over the road for nothing.
@@ -371,4 +318,72 @@ fn Crossing.update_refuge(edit self, edit events: List<Event>) {
   @refuge.x = @mother().x
 }
 
-pub fn Crossing.is_past_island(self) -> Bool { @refuge.y > 0 }
+fn Crossing.arrive_if_all_across(edit self, edit events: List<Event>) {
+  if @brood.is_beyond(@highway.far_edge()) {
+    @phase = :arrived
+    @fright = none
+    events.push(:reached_home)
+  }
+}
+
+pub fn Crossing.has_breath(self) -> Bool { @breath >= flap_breath }
+
+pub fn Crossing.can_flap(self, size: FlapSize = :ordinary) -> Bool {
+  @phase == :walking and @breath >= size.cost * flap_breath and not @is_seeking_eye()
+}
+
+fn Crossing.is_seeking_eye(self) -> Bool { @flapping > 0 and not @was_noticed }
+
+// Returns false if she can't flap just now.
+pub fn Crossing.flap(edit self, size: FlapSize = :ordinary) -> Bool {
+  // A flap moves nobody. It reaches a driver only by being seen, in a later tick.
+  claim self == Crossing {
+    ..old self,
+    breath: @breath,
+    flapping: @flapping,
+    flap_size: @flap_size,
+    was_noticed: @was_noticed,
+    flaps: @flaps,
+  }
+
+  // Every flap is paid for in breath and counted, a big one as two. One that's refused changes
+  // nothing.
+  spec count = if size == :big { 2 } else { 1 }
+  claim if result {
+    @flaps == old @flaps + count
+      and @breath == old @breath - count * flap_breath
+      and @flap_size == size
+  } else {
+    self == old self
+  }
+
+  // It's refused only if she isn't walking, is short of breath, or is in a flap that nobody has
+  // seen.
+  claim result
+    == (old @phase == :walking
+      and old @breath >= count * flap_breath
+      and (old @flapping <= 0 or old @was_noticed))
+
+  if not @can_flap(size: size) { return false }
+  @breath -= size.cost * flap_breath
+  @flapping = flap_ticks
+  @flap_size = size
+  @was_noticed = false
+  @flaps += size.cost
+  true
+}
+
+pub fn Crossing.mother(self) -> Spot { @brood.mother().spot }
+
+pub fn Crossing.score(self) -> Score {
+  Score { ticks: @ticks, flaps: @flaps, close_calls: @close_calls }
+}
+
+// How many ducklings are standing on the far bank.
+pub fn Crossing.ducklings_across(self) -> Int {
+  @brood.ducks[1..].count(duck => duck.height == 0 and duck.spot.y >= @highway.far_edge())
+}
+
+// Whether the middle strip is the last grass that the whole brood reached. The refuge is either
+// there or on the near bank, where y is negative.
+pub fn Crossing.has_reached_strip(self) -> Bool { @refuge.y > 0 }

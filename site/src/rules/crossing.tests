@@ -36,9 +36,9 @@ test "a driver who is kept waiting sounds the horn, which sends back even those 
 
 test "once the brood has reached the middle strip, a close call sends it back only that far" {
   var crossing = follow_coach(course_of(:marsh_causeway, 3), until_y: 9000)
-  expect not crossing.is_past_island() and coach.tip(crossing) == :gather
+  expect not crossing.has_reached_strip() and coach.tip(crossing) == :gather
   for _ in 0..4 * ticks_per_second { _ = crossing.advance(Offset { x: -1000 }) }
-  expect crossing.is_past_island() and coach.tip(crossing) != :gather
+  expect crossing.has_reached_strip() and coach.tip(crossing) != :gather
 
   while crossing.phase == :walking { _ = crossing.advance(north) }
   expect crossing.fright?.heading == :west and coach.tip(crossing) == :too_near
@@ -48,7 +48,7 @@ test "once the brood has reached the middle strip, a close call sends it back on
 
 test "if the whole brood walks back to the near bank, a close call doesn't fly it over the road" {
   var crossing = follow_coach(course_of(:marsh_causeway, 0), until_y: 9000)
-  while not crossing.is_past_island() { _ = crossing.advance(Offset { x: -1000 }) }
+  while not crossing.has_reached_strip() { _ = crossing.advance(Offset { x: -1000 }) }
   while crossing.brood.ducks.any(duck => duck.spot.y > 0) {
     way = if crossing.mother().y > -1000 { Offset { y: -1000 } } else { Offset { x: -1000 } }
     _ = crossing.advance(way)
