@@ -38,9 +38,6 @@ var ticks_at_rest = 0
 live saved = storage.slot("records", Records {})
 pub live records = @saved.value
 
-// Nothing waits to lead her off as she lands, whatever the pointer does during a flight.
-tested claim if @crossing.phase == :fluttering { controls.destination is none }
-
 // Whether the menu is showing because another tab took over the walk.
 pub var was_overtaken = false
 
@@ -103,7 +100,10 @@ pub fn resume() {
 }
 
 pub fn flap(size: FlapSize = :ordinary) {
-  if not @outing.flap(size: size) or not keep_walk() { return }
+  has_flapped = @outing.flap(size: size)
+  if not has_flapped { return }
+  is_still_ours = save_walk()
+  if not is_still_ours { return leave_walk_to_other_tab() }
   @scene.show_flap(size)
   if @screen == :playing { sound.quack(size) }
 }
@@ -123,38 +123,64 @@ pub fn pass_time(milliseconds: F64) {
   @scene.animate(@crossing, milliseconds / 1000.0, is_asleep: @outing.is_asleep())
 }
 
+// One tick of the player's game.
 fn play() {
-  if @outing.has_ended() {
-    controls.let_go()
-    @journal.stop_waiting_for_jam()
-  }
-
+  if @outing.is_walk_over() { wind_down_walk() }
   way = controls.steer(@crossing.mother(), camera())
   events = advance(way)
-  if not keep_walk() { return }
+  is_still_ours = save_walk()
+  if not is_still_ours { return leave_walk_to_other_tab() }
+
   @journal.record(@crossing, events)
+  announce(events)
+  stop_leading_after(events)
+  if events.has(:reached_home) { save_result() }
+  if @ticks_at_rest > closing_ticks { show_report() }
+}
+
+// After a close call, nothing may be waiting to lead her straight back into the traffic as she
+// lands. So the close call lets go of the controls, and a press during the flight is ignored.
+tested claim if @crossing.phase == :fluttering { controls.destination is none }
+
+fn stop_leading_after(events: [Event]) {
+  if events.any(event => event is :close_call(_) | :horn | :reached_home) { controls.let_go() }
+}
+
+pub fn lead_by_pointer(event: PointerEvent) {
+  if @screen == :playing and @crossing.phase != :fluttering {
+    controls.press_pointer(event, camera())
+  }
+}
+
+// The player has nothing more to do, and no jam is coming for the chart to wait for.
+fn wind_down_walk() {
+  controls.let_go()
+  @journal.stop_waiting_for_jam()
+}
+
+fn announce(events: [Event]) {
   for event in events { sound.play(event) }
   if events.has(:reached_home) and @outing.is_at_lake() {
     @scene.celebrate()
     sound.fanfare()
   }
+}
 
-  if events.any(event => event is :close_call(_) | :horn | :reached_home) { controls.let_go() }
-  if events.has(:reached_home) { save_result() }
-  if @ticks_at_rest > closing_ticks {
-    @journal.record_aftermath(@crossing)
-    @screen = :report
-  }
+fn show_report() {
+  @journal.record_aftermath(@crossing)
+  @screen = :report
 }
 
 // Call this after every flap and tick, so that a reload can undo none of them. It returns false if
-// it had to leave the walk.
-fn keep_walk() -> Bool {
+// another tab has taken over the walk.
+fn save_walk() -> Bool {
   walk = @outing.walk else return true
-  if saved_walks.keep(walk) { return true }
+  saved_walks.keep(walk)
+}
+
+fn leave_walk_to_other_tab() {
   show_menu(@level)
   @was_overtaken = true
-  false
 }
 
 fn save_result() {
@@ -164,6 +190,7 @@ fn save_result() {
   @saved.change(it => it.add(crossed, latest))
 }
 
+// One tick of the game behind the menu.
 fn demonstrate() {
   if @crossing.ticks > 2 * ticks_per_second and coach.tip(@crossing) == :flap { flap() }
   _ = advance(autopilot.way(@crossing))

@@ -103,7 +103,7 @@ pub view PauseDialog() {
       }
       <div class="row">
         <button class="primary" autofocus on.click={game.resume()}>"Resume"</button>
-        if not game.outing.has_ended() {
+        if not game.outing.is_walk_over() {
           <button on.click={game.start_over()}>"Start over"</button>
         }
         <button on.click={game.show_menu(game.level)}>"All roads"</button>

@@ -30,15 +30,12 @@ fn fit_to_window(canvas: HTMLCanvasElement, pen: CanvasRenderingContext2D) {
 }
 
 pub view Stage() {
-  // A press during a flight would send her straight back into the traffic.
-  live can_lead = game.screen == :playing and game.crossing.phase != :fluttering
-
   <canvas
     id="stage"
     role="img"
     aria-label="The highway"
     on.mount={await run(element)}
-    on.pointerdown={if @can_lead { controls.press_pointer(event, game.camera()) }}
+    on.pointerdown={game.lead_by_pointer(event)}
     on.pointermove={controls.move_pointer(event)}
     on.pointerup={controls.lift_pointer(event)}
     on.pointercancel={controls.lift_pointer(event)}

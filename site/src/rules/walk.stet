@@ -149,7 +149,7 @@ pub fn Outing.road(self) -> RoadNumber? {
 
 pub fn Outing.unfinished_walk(self) -> Unfinished? { Unfinished.of(copy try @walk) }
 
-pub fn Outing.has_ended(self) -> Bool { @walk is some(walk) and walk.is_over() }
+pub fn Outing.is_walk_over(self) -> Bool { @walk is some(walk) and walk.is_over() }
 
 pub fn Outing.is_at_lake(self) -> Bool { @walk is some(walk) and walk.is_at_lake() }
 
@@ -163,7 +163,7 @@ pub fn Outing.score(self) -> Score {
 }
 
 pub fn Outing.can_flap(self, size: FlapSize) -> Bool {
-  not @has_ended() and @crossing.can_flap(size: size)
+  not @is_walk_over() and @crossing.can_flap(size: size)
 }
 
 // Returns false if she can't flap just now.
@@ -179,7 +179,7 @@ pub fn Outing.flap(edit self, size: FlapSize = :ordinary) -> Bool {
 
   claim if old @walk is some(before) and before.is_over() { @walk == before }
 
-  if @has_ended() or not @crossing.flap(size: size) { return false }
+  if @is_walk_over() or not @crossing.flap(size: size) { return false }
   if edit @walk is some(walk) { walk.follow(@crossing) }
   true
 }
@@ -195,7 +195,7 @@ pub fn Outing.advance(edit self, way: Offset) -> List<Event> {
     }
   }
 
-  if @walk is not none and (@has_ended() or @crossing.phase == :arrived) {
+  if @walk is not none and (@is_walk_over() or @crossing.phase == :arrived) {
     return @crossing.advance(Offset {})
   }
 
