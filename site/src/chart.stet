@@ -41,8 +41,8 @@ view LanePlot(journal: Journal, highway: Highway, lane: Lane) {
   <div class="plot">
     <canvas
       id="waves"
-      width="1600"
-      height="620"
+      width={waves.width}
+      height={waves.height}
       role="img"
       aria-label="Each vehicle's place on the road over time"
       on.mount={paint(element)}

@@ -18,28 +18,16 @@ pub view Report() {
   live title = if game.outing.walk is none { "All nine are home" } else { "All nine are across" }
   live place = if game.outing.road() is some(road) { road_name(road) } else { "{game.level.title}" }
 
-  <AlertDialog
-    class="report"
-    aria-label={@title}
-    on.close={game.show_menu(game.level)}
-    on.keydown={keys.ignore_repeat(event)}
-  >
-    <div class="sheet">
-      <header>
-        <div>
-          <h2>{@title}</h2>
-          <p>"{@place}, in {clock(game.crossing.ticks)}"</p>
-        </div>
-        <Awards/>
-      </header>
-      <Delays/>
-      <Waves>"The waves you caused"</Waves>
-      <footer class="row">
-        if game.outing.walk is some(walk) { <WayOn walk={walk}/> } else { <OtherRoads/> }
-        <button on.click={game.show_menu(game.level)}>"All roads"</button>
-      </footer>
-    </div>
-  </AlertDialog>
+  <Frame title={@title}>
+    view subtitle() { <p>"{@place}, in {clock(game.crossing.ticks)}"</p> }
+    view prizes() { <Awards/> }
+    view actions() {
+      if game.outing.walk is some(walk) { <WayOn walk={walk}/> } else { <OtherRoads/> }
+      <button on.click={game.show_menu(game.level)}>"All roads"</button>
+    }
+    <Delays/>
+    <Waves>"The waves you caused"</Waves>
+  </Frame>
 }
 
 pub view WalkEnd(walk: Walk) {
@@ -51,34 +39,50 @@ pub view WalkEnd(walk: Walk) {
 
   live lines = lines_of(walk)
 
+  <Frame title={@title}>
+    view subtitle() {
+      <p class="result">"Walk {walk.number}: {result_text(result_of(walk))}"</p>
+    }
+    view prizes() {
+      if walk.is_at_lake() { <Parade/> }
+    }
+    view actions() {
+      <button class="primary" autofocus on.click={game.show_menu(game.level)}>"All roads"</button>
+      <Progress/>
+    }
+    <WalkTable lines={@lines}/>
+    <Waves>"The waves you caused on road {@lines.size}"</Waves>
+  </Frame>
+}
+
+// The dialog that both screens are in. Closing it goes to the menu.
+view Frame(title: Str, subtitle: view(), prizes: view(), actions: view(), children: view()) {
   <AlertDialog
     class="report"
-    aria-label={@title}
+    aria-label={title}
     on.close={game.show_menu(game.level)}
     on.keydown={keys.ignore_repeat(event)}
   >
     <div class="sheet">
       <header>
         <div>
-          <h2>{@title}</h2>
-          <p class="result">"Walk {walk.number}: {result_text(result_of(walk))}"</p>
+          <h2>{title}</h2>
+          subtitle()
         </div>
-        if walk.is_at_lake() {
-          <div class="parade">
-            for place in 0..duckling_count {
-              <span style.animation-delay="{place * 70}ms"><Duckling/></span>
-            }
-          </div>
-        }
+        prizes()
       </header>
-      <WalkTable lines={@lines}/>
-      <Waves>"The waves you caused on road {@lines.size}"</Waves>
-      <footer class="row">
-        <button class="primary" autofocus on.click={game.show_menu(game.level)}>"All roads"</button>
-        <Progress/>
-      </footer>
+      children()
+      <footer class="row">actions()</footer>
     </div>
   </AlertDialog>
+}
+
+view Parade() {
+  <div class="parade">
+    for place in 0..duckling_count {
+      <span style.animation-delay="{place * 70}ms"><Duckling/></span>
+    }
+  </div>
 }
 
 view Waves(children: view()) {

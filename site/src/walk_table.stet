@@ -1,53 +1,46 @@
 // A line for each road of a walk that has ended.
-import fields
 import extra/data_table
 
 import ./rules/results { Line }
 import ./stars { StarRow }
 import ./words { clock, lanes_text }
 
-data Cells {
-  road: Int,
-  lanes: Text,
-  weather: Text,
-  time: Text,
-  flaps: Int,
-  close_calls: Int,
-  stars: Int,
-}
-
-Cells is fields.Fields
-
-fn cells_of(line: Line) -> Cells {
-  Cells {
-    road: line.road,
-    lanes: lanes_text(line.layout),
-    weather: line.layout.weather.name,
-    time: clock(line.score.ticks),
-    flaps: line.score.flaps,
-    close_calls: line.score.close_calls,
-    stars: line.stars else 0,
-  }
+table Column  | label: Str    | is_numeric: Bool {
+  road        | "Road"        | true
+  lanes       | "Lanes"       | false
+  weather     | "Weather"     | false
+  time        | "Time"        | false
+  flaps       | "Flaps"       | true
+  close_calls | "Close calls" | true
+  stars       | "Stars"       | true
 }
 
 pub view WalkTable(lines: List<Line>) {
-  live columns = [
-    ("road", "Road"), ("lanes", "Lanes"), ("weather", "Weather"), ("time", "Time"),
-    ("flaps", "Flaps"), ("close_calls", "Close calls"), ("stars", "Stars"),
-  ].map(((field, label)) => data_table.column(field, label, sortable: false))
-  live roads = data_table.table(lines.map(cells_of), it => "{it.road}", @columns)
+  live columns = Column.all.map(it => {
+    data_table.column(it.name, it.label, sortable: false, numeric: it.is_numeric, has_data: false)
+  })
+
+  // `Cell` draws every cell from its Line, so a row is only that line's position.
+  live roads = data_table.table(List.filled_by(lines.size, row => row), row => "{row}", @columns)
 
   <div class="walk-table">
     <data_table.Table table={@roads} label="The roads of this walk" cards={false}>
       view cell(row, field) {
-        if field != "stars" {
-          "{@roads.cell_text(row, field)}"
-        } else if row.stars > 0 {
-          <StarRow stars={row.stars}/>
-        } else {
-          "Not crossed"
-        }
+        column = Column.from_name(field) else panic("there's no such column")
+        <Cell line={lines[row]} column={column}/>
       }
     </data_table.Table>
   </div>
+}
+
+view Cell(line: Line, column: Column) {
+  match column {
+    :road => "{line.road}"
+    :lanes => "{lanes_text(line.layout)}"
+    :weather => "{line.layout.weather.name}"
+    :time => "{clock(line.score.ticks)}"
+    :flaps => "{line.score.flaps}"
+    :close_calls => "{line.score.close_calls}"
+    :stars => if line.stars is some(stars) { <StarRow stars={stars}/> } else { "Not crossed" }
+  }
 }
