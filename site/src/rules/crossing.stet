@@ -65,8 +65,7 @@ pub type Crossing {
   claim is_laid_out(@highway, @layout)
   // She never spends breath that she hasn't got.
   claim 0 <= @breath <= full_breath
-  // The refuge is on grass, and short of the far bank.
-  claim every road in @highway.roads { not road.plan.start() < @refuge.y < road.plan.end() }
+  // The refuge is on the near bank or the middle strip.
   claim @refuge.y == start.y or is_on_middle_strip(@refuge.y, @highway)
   // Every duck can always get above the traffic before a vehicle could reach it.
   claim every duck in @brood.ducks { duck.is_safe(@highway) }

@@ -63,7 +63,7 @@ pub fn layouts(number: WalkNumber) -> List<Layout> {
   roads
 }
 
-// The ticket's table of roads, in terms that share nothing with the tables above.
+// README's table of roads, in terms that share nothing with the tables above.
 spec fn is_as_promised(layout: Layout, road: Int) -> Bool {
   lanes = layout.near_lanes + layout.far_lanes
   is_divided = road == 5 or road == 6 or road >= 8

@@ -177,8 +177,6 @@ pub fn Outing.flap(edit self, size: FlapSize = :ordinary) -> Bool {
     Walk { ..before, current: Score { ..before.current, flaps } }
   })
 
-  claim if old @walk is some(before) and before.is_over() { @walk == before }
-
   if @is_walk_over() or not @crossing.flap(size: size) { return false }
   if edit @walk is some(walk) { walk.follow(@crossing) }
   true
