@@ -1,4 +1,4 @@
-import test_tabs { BrowserTab, wait }
+import test_tabs { BrowserTab, becomes_true, css, wait }
 
 import ./helpers { continue_walk, open_menu, tip }
 
@@ -68,4 +68,41 @@ test "on a walk, from 3 m back, the tip is to step up or get her breath, and nev
       tab.press("f")
     }
   }
+}
+
+// A person takes a fifth of a second to act on what they read.
+fn notice(tab: BrowserTab, words: Str) {
+  expect becomes_true(10s, () => tip(tab) == words)
+  wait(200ms)
+}
+
+test "README's first crossing works as it's written" {
+  set_time_limit(120s)
+  (go_tip, braking_tip) =
+    ("The next lane is green here. Go!", "That lane is braking. Find a green gap.")
+  tab = open_menu()
+  tab.press("enter")
+  expect tab.texts(css("h1")) == ["Mill Lane"]
+  expect tip_after(tab, each(1s, 2s, 3s)) == flap_tip
+  tab.press("space")
+  notice(tab, braking_tip)
+
+  notice(tab, go_tip)
+  tab.key_down("up")
+  notice(tab, flap_tip)
+  tab.key_up("up")
+  tab.press("space")
+
+  notice(tab, step_up_tip)
+  tab.key_down("up")
+  notice(tab, braking_tip)
+  tab.key_up("up")
+
+  notice(tab, go_tip)
+  tab.key_down("up")
+  notice(tab, "On to the river, until all nine are over!")
+  notice(tab, "All nine are across!")
+  wait(3s)
+  expect tab.texts(css("dialog h2")) == ["All nine are home"]
+  expect tab.count(css(".awards .earned")) == 3 and tab.is_visible(css("#waves"))
 }
