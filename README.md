@@ -183,6 +183,8 @@ about the rules, tick by tick, and say nothing of a tick that panics. These thin
 - The page turns keys, clicks and touches into moves, pauses, saves, and draws the game and its reports
   rightly. A report is compared with a replay on Mill Lane, and a sample of a long chart's pixels on Marsh
   Causeway.
+- Start over, the menu, a reload and a second tab bring back no feather, and no walk that has ended.
+- Double clicks, presses during a flight, the menu's opening and damaged saves follow the rules above.
 - A road's traffic has the kinds of vehicle that are listed, and the sight that its weather gives.
 - A flight does end, and a vehicle that's well short of the ducks isn't a close call.
 - The game works out rightly which ducks are hidden, and whom a flap is aimed at.
@@ -195,8 +197,8 @@ about the rules, tick by tick, and say nothing of a tick that panics. These thin
 The tests also check that the game plays as it's meant to. What they try on all five roads, they also try on
 the 18 kinds of road that a walk can have, in a sample of the walks' traffic.
 
-- Left alone, the traffic leaves no gap. One tap grows into a jam that travels backward, and lane changes
-  open holes in the next lane.
+- Left alone, the traffic leaves no gap, and the brood can't just walk over. One tap grows into a jam that
+  travels backward, and lane changes open holes in the next lane.
 - A scripted player who takes the tips a fifth of a second late gets over every road in two minutes, from
   ten starting moments. So does one who keeps to the next lane's edge without being told. The first also
   makes the first crossing above, gets over generated roads in five minutes, and finishes four whole walks.
